@@ -1,0 +1,99 @@
+// The book holds what the grower has entered, and nothing else. Every total and score is worked out
+// from it, so none of them can drift away from the trays.
+import ./batch { Batch, Day, FlushNumber, Label }
+
+pub const max_grams = 9999
+
+pub type Grams = Int where 1 <= it <= max_grams
+
+// A batch's position in the book. No batch is ever taken out of it, so this never changes.
+pub type BatchId = Size
+
+pub data Tray { batch: BatchId, flush: FlushNumber, day: Day, grams: Grams }
+
+pub type Refusal = not_on_shelf | flush_is_empty | flush_is_not_new
+
+pub type Book {
+  pub readonly batches: List<Batch> = [],
+  pub readonly trays: List<Tray> = [],  // In the order that they were entered, whatever the batch.
+}
+  // A tray names one flush of one batch, and that flush exists.
+  claim every tray in @trays {
+    tray.batch < @batches.size and tray.flush <= @batches[tray.batch].flush
+  }
+
+pub fn Book.new() -> Book { Book {} }
+
+pub fn Book.total_on(self, day: Int) -> Int {
+  @trays.filter(tray => tray.day == day).sum(tray => tray.grams)
+}
+
+pub fn Book.is_on_shelf(self, id: BatchId) -> Bool { id < @batches.size }
+
+fn Book.has_picked_current_flush(self, id: BatchId) -> Bool {
+  id < @batches.size and @trays.any(tray => tray.batch == id and tray.flush == @batches[id].flush)
+}
+
+pub fn Book.shelve(edit self, label: Label) -> ignorable BatchId {
+  claim @batches == old @batches + [Batch { label }] and result == old @batches.size
+  claim @trays == old @trays
+
+  @batches.push(Batch { label })
+  @batches.size - 1
+}
+
+pub fn Book.add_tray(edit self, id: BatchId, grams: Grams, today: Day) {
+  claim succeeds == old @is_on_shelf(id)
+  claim if fails { identical(self, old self) }
+  claim if succeeds {
+    @trays == old @trays + [Tray { batch: id, flush: @batches[id].flush, day: today, grams }]
+  }
+
+  claim if succeeds { @total_on(today) == old @total_on(today) + grams }
+  claim every day: Day { day == today or @total_on(day) == (old self).total_on(day) }
+  claim @batches == old @batches
+
+  if not @is_on_shelf(id) { fail Refusal.not_on_shelf }
+  @trays.push(Tray { batch: id, flush: @batches[id].flush, day: today, grams })
+}
+
+// Removes the last tray that was entered, and returns it. It isn't told which batch is open, so
+// switching batches can't change what it does.
+pub fn Book.undo(edit self) -> Tray? {
+  claim (result is none) == old @trays.is_empty()
+  claim if result is none { identical(self, old self) }
+  claim if result is some(tray) { @trays + [tray] == old @trays }
+  claim if result is some(tray) {
+    @total_on(tray.day) == (old self).total_on(tray.day) - tray.grams
+  }
+
+  claim @batches == old @batches
+
+  @trays.pop()
+}
+
+// A flush with no trays can't be followed by another, so a second tap does no harm.
+pub fn Book.begin_flush(edit self, id: BatchId) {
+  claim succeeds == old (@is_on_shelf(id) and @has_picked_current_flush(id))
+  claim if fails {
+    identical(self, old self)
+  } else {
+    @batches[id].flush == old @batches[id].flush + 1 and not @has_picked_current_flush(id)
+  }
+
+  claim @trays == old @trays
+
+  if not @is_on_shelf(id) { fail Refusal.not_on_shelf }
+  if not @has_picked_current_flush(id) { fail Refusal.flush_is_empty }
+  @batches[id].flush += 1
+}
+
+// Takes back a flush that was marked by mistake, as long as it has no trays.
+pub fn Book.unmark_flush(edit self, id: BatchId) {
+  claim if fails { identical(self, old self) }
+  claim @trays == old @trays
+
+  if not @is_on_shelf(id) { fail Refusal.not_on_shelf }
+  if @batches[id].flush == 1 or @has_picked_current_flush(id) { fail Refusal.flush_is_not_new }
+  @batches[id].flush -= 1
+}
