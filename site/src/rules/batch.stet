@@ -24,5 +24,23 @@ pub type FlushNumber = Int where it >= 1
 
 pub data Batch {
   label: Label,
-  flush: FlushNumber = 1,  // The flush that the next tray will join.
+  flush: FlushNumber = 1,   // The flush that the next tray will join.
+  spoiled: List<Day> = [],  // The day that each spoiled block was thrown out.
+  cleared: Day? = none,
+} where spoiled.size < label.blocks
+
+pub fn Batch.is_on_shelf(self) -> Bool { @cleared is none }
+
+pub fn Batch.blocks_left(self) -> Int {
+  if @is_on_shelf() { @label.blocks - @spoiled.size } else { 0 }
 }
+
+// The shelf room that the batch took from `first` through `last`. One block for one day is a
+// block-day, and a spoiled block counts up to and including the day that it was thrown out.
+pub fn Batch.block_days(self, first: Day, last: Day) -> Int {
+  sound_blocks = @label.blocks - @spoiled.size
+  sound_blocks * days_through(first, last)
+    + @spoiled.sum(day => days_through(first, min(day, last)))
+}
+
+fn days_through(first: Day, last: Day) -> Int { max(0, last - first + 1) }

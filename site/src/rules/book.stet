@@ -11,7 +11,13 @@ pub type BatchId = Size
 
 pub data Tray { batch: BatchId, flush: FlushNumber, day: Day, grams: Grams }
 
-pub type Refusal = not_on_shelf | flush_is_empty | flush_is_not_new
+pub type Refusal =
+  | not_on_shelf
+  | flush_is_empty
+  | flush_is_not_new
+  | last_block
+  | too_few_blocks
+  | shelved_too_late
 
 pub type Book {
   pub readonly batches: List<Batch> = [],
@@ -28,7 +34,9 @@ pub fn Book.total_on(self, day: Int) -> Int {
   @trays.filter(tray => tray.day == day).sum(tray => tray.grams)
 }
 
-pub fn Book.is_on_shelf(self, id: BatchId) -> Bool { id < @batches.size }
+pub fn Book.is_on_shelf(self, id: BatchId) -> Bool {
+  id < @batches.size and @batches[id].is_on_shelf()
+}
 
 fn Book.has_picked_current_flush(self, id: BatchId) -> Bool {
   id < @batches.size and @trays.any(tray => tray.batch == id and tray.flush == @batches[id].flush)
@@ -96,4 +104,79 @@ pub fn Book.unmark_flush(edit self, id: BatchId) {
   if not @is_on_shelf(id) { fail Refusal.not_on_shelf }
   if @batches[id].flush == 1 or @has_picked_current_flush(id) { fail Refusal.flush_is_not_new }
   @batches[id].flush -= 1
+}
+
+// The last block can't be thrown out by itself, since that's clearing the batch.
+pub fn Book.throw_out_block(edit self, id: BatchId, today: Day) {
+  claim succeeds == old (id < @batches.size and @batches[id].blocks_left() > 1)
+  claim if fails { identical(self, old self) }
+  claim if succeeds {
+    @batches[id].blocks_left() == old @batches[id].blocks_left() - 1
+  }
+
+  // The block's harvest stays in the book, and so does each day that it has occupied.
+  claim @trays == old @trays
+  claim every first: Day {
+    every last: Day {
+      if succeeds and last <= today {
+        @batches[id].block_days(first, last) == (old self).batches[id].block_days(first, last)
+      }
+    }
+  }
+
+  // From tomorrow, it takes no room.
+  claim every day: Day {
+    if succeeds and day > today {
+      @batches[id].block_days(day, day) == (old self).batches[id].block_days(day, day) - 1
+    }
+  }
+
+  claim @batches.size == old @batches.size
+  claim every other in 0..@batches.size {
+    other == id or @batches[other] == (old self).batches[other]
+  }
+
+  if not @is_on_shelf(id) { fail Refusal.not_on_shelf }
+  if @batches[id].blocks_left() == 1 { fail Refusal.last_block }
+  @batches[id].spoiled.push(today)
+}
+
+// Takes back the last block that was thrown out, as if it had never left.
+pub fn Book.put_block_back(edit self, id: BatchId) {
+  claim @trays == old @trays
+
+  if not @is_on_shelf(id) { fail Refusal.not_on_shelf }
+  _ = @batches[id].spoiled.pop()
+}
+
+pub fn Book.clear_batch(edit self, id: BatchId, today: Day) {
+  claim succeeds == old @is_on_shelf(id)
+  claim if succeeds {
+    @batches[id] == Batch { ..(old self).batches[id], cleared: today }
+  }
+
+  claim @trays == old @trays
+
+  if not @is_on_shelf(id) { fail Refusal.not_on_shelf }
+  @batches[id].cleared = today
+}
+
+pub fn Book.put_batch_back(edit self, id: BatchId) {
+  claim @trays == old @trays
+
+  if id >= @batches.size { fail Refusal.not_on_shelf }
+  @batches[id].cleared = none
+}
+
+// Corrects a label, unless it would contradict what has happened to the batch since.
+pub fn Book.relabel(edit self, id: BatchId, label: Label) {
+  claim if fails { identical(self, old self) } else { @batches[id].label == label }
+  claim @trays == old @trays
+
+  if not @is_on_shelf(id) { fail Refusal.not_on_shelf }
+  if label.blocks <= @batches[id].spoiled.size { fail Refusal.too_few_blocks }
+  was_picked_earlier = @trays.any(tray => tray.batch == id and tray.day < label.shelved)
+  had_spoiled_earlier = @batches[id].spoiled.any(day => day < label.shelved)
+  if was_picked_earlier or had_spoiled_earlier { fail Refusal.shelved_too_late }
+  @batches[id].label = label
 }

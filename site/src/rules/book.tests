@@ -1,4 +1,4 @@
-import ./helpers { book_of }
+import ./helpers { book_of, label }
 
 test "a tray joins the flush that its own batch is on" {
   var book = book_of([10, 8])
@@ -44,4 +44,44 @@ test "a flush can't be marked twice, and can be unmarked until it has a tray" {
 test "a batch that isn't in the book takes no trays" {
   var book = book_of([10])
   expect book.add_tray(1, 500, 10) fails Refusal.not_on_shelf
+}
+
+test "a spoiled block counts through the day that it's thrown out" {
+  var book = book_of([10])
+  book.throw_out_block(0, 4)
+  book.throw_out_block(0, 7)
+  expect book.batches[0].block_days(1, 4) == 40
+  expect book.batches[0].block_days(1, 10) == 8 * 10 + 4 + 7
+  expect book.batches[0].block_days(8, 10) == 8 * 3
+  book.put_block_back(0)
+  expect book.batches[0].block_days(1, 10) == 9 * 10 + 4
+}
+
+test "the last block goes only when the batch is cleared" {
+  var book = book_of([2])
+  book.throw_out_block(0, 4)
+  expect book.throw_out_block(0, 5) fails Refusal.last_block
+  book.clear_batch(0, 5)
+  expect book.batches[0].blocks_left() == 0
+}
+
+test "a cleared batch takes no trays until it's put back" {
+  var book = book_of([10])
+  book.clear_batch(0, 5)
+  expect book.add_tray(0, 500, 5) fails Refusal.not_on_shelf
+  book.put_batch_back(0)
+  book.add_tray(0, 500, 5)
+  expect book.total_on(5) == 500
+}
+
+test "a corrected label has to fit the batch's history" {
+  var book = book_of([10, 10])
+  book.throw_out_block(0, 4)
+  book.add_tray(1, 500, 9)
+  expect book.relabel(0, label(1)) fails Refusal.too_few_blocks
+  expect book.relabel(0, label(10, shelved: 5)) fails Refusal.shelved_too_late
+  expect book.relabel(1, label(10, shelved: 10)) fails Refusal.shelved_too_late
+  book.relabel(0, label(2, shelved: 4))
+  book.relabel(1, label(12, shelved: 9))
+  expect book.batches.map(batch => batch.blocks_left()) == [1, 12]
 }
