@@ -34,6 +34,8 @@ pub fn Book.total_on(self, day: Int) -> Int {
   @trays.filter(tray => tray.day == day).sum(tray => tray.grams)
 }
 
+pub fn Book.trays_of(self, id: BatchId) -> List<Tray> { @trays.filter(tray => tray.batch == id) }
+
 pub fn Book.is_on_shelf(self, id: BatchId) -> Bool {
   id < @batches.size and @batches[id].is_on_shelf()
 }

@@ -1,0 +1,107 @@
+import ./book { BatchId, Book, Grams }
+import ./helpers { book_of }
+
+fn flushes(book: Book, today: Day, id: BatchId = 0) -> List<Flush> {
+  flushes_of(book.batches[id], book.trays_of(id), today)
+}
+
+expect score_of(100, 3) == 33.3
+expect score_of(200, 3) == 66.7
+expect score_of(1, 20) == 0.1
+
+test "a flush is charged for the idle days before it" {
+  var book = book_of([10])
+  book.add_tray(0, 3000, 9)
+  book.add_tray(0, 1500, 10)
+  book.begin_flush(0)
+  book.add_tray(0, 3000, 25)
+  found = flushes(book, 40)
+  expect found.map(flush => (flush.days(), flush.idle_days())) == [(10, 8), (15, 14)]
+  expect found.map(flush => flush.score()) == [45.0, 20.0]
+}
+
+test "a spoiled block is charged for its own days, and no more" {
+  var book = book_of([10])
+  book.add_tray(0, 4500, 10)
+  book.throw_out_block(0, 15)
+  book.begin_flush(0)
+  book.add_tray(0, 1900, 20)
+  expect flushes(book, 40).map(flush => flush.block_days) == [100, 95]
+  expect flushes(book, 40).map(flush => flush.score()) == [45.0, 20.0]
+}
+
+test "a flush is finished by a rest, by the next flush or by clearing the batch" {
+  var book = book_of([10, 10, 10])
+  for id in 0..3 { book.add_tray(id, 500, 10) }
+  expect not flushes(book, 13)[0].is_finished
+  expect flushes(book, 14)[0].is_finished
+  book.begin_flush(1)
+  book.clear_batch(2, 10)
+  expect flushes(book, 10, id: 1)[0].is_finished
+  expect flushes(book, 10, id: 2)[0].is_finished
+}
+
+test "two flushes on the day of shelving are each charged that day" {
+  var book = book_of([10])
+  book.add_tray(0, 500, 0)
+  book.begin_flush(0)
+  book.add_tray(0, 200, 0)
+  expect flushes(book, 0).map(flush => flush.score()) == [50.0, 20.0]
+}
+
+test "the days of a flush that undo has emptied go to the next one" {
+  var book = book_of([10])
+  book.add_tray(0, 500, 10)
+  book.begin_flush(0)
+  book.add_tray(0, 500, 20)
+  book.begin_flush(0)
+  _ = book.undo()
+  book.add_tray(0, 500, 30)
+  expect flushes(book, 30).map(flush => (flush.number, flush.days())) == [(1, 10), (3, 20)]
+}
+
+test "the fresh average pools the finished first flushes" {
+  var book = book_of([30, 10, 10])
+  expect fresh_average([]) is none
+  book.add_tray(0, 9000, 10)
+  book.add_tray(1, 7000, 10)
+  book.begin_flush(1)
+  book.add_tray(1, 100, 12)
+  book.add_tray(2, 100, 20)
+  expect fresh_average([0, 1, 2].flat_map(id => flushes(book, 20, id: id))) == 40.0
+}
+
+type Step = pick(Grams) | next_day | spoil | new_flush
+
+// The model keeps running counts as the days go by, as someone with a slate might.
+test "the flushes agree with a count that's kept day by day" (steps: List<Step>) {
+  var book = book_of([4]), today = 1
+  var standing = 4, uncharged = 4
+  var expected = List<(Int, Int)>(), is_new = true
+  for step in steps {
+    match step {
+      :next_day => {
+        today += 1
+        uncharged += standing
+      }
+      :spoil => if standing > 1 {
+        book.throw_out_block(0, today)
+        standing -= 1
+      }
+      :new_flush => if not is_new {
+        book.begin_flush(0)
+        is_new = true
+      }
+      :pick(grams) => {
+        // Two flushes in one day have a test of their own.
+        if is_new and uncharged == 0 { continue }
+        book.add_tray(0, grams, today)
+        (so_far, charged) = if is_new { (0, 0) } else { expected.pop() else panic("one is open") }
+        expected.push((so_far + grams, charged + uncharged))
+        (uncharged, is_new) = (0, false)
+      }
+    }
+
+    expect flushes(book, today).map(flush => (flush.grams, flush.block_days)) == expected
+  }
+}
