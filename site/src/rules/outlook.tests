@@ -1,0 +1,38 @@
+import ./book { Book }
+import ./helpers { book_of }
+import ./survey { survey_of }
+
+fn outlook_on(book: Book, today: Day) -> Outlook? { survey_of(book, today).reports[0].outlook }
+
+test "a batch keeps its last score until the wait outlasts that flush, and then it falls" {
+  var book = book_of([10])
+  book.add_tray(0, 4400, 10)
+  expect outlook_on(book, 20) == Outlook { score: 44.0, basis: :last_flush(1) }
+  expect outlook_on(book, 21) == Outlook { score: 40.0, basis: :overdue(1, 11) }
+  expect outlook_on(book, 50) == Outlook { score: 11.0, basis: :overdue(1, 40) }
+}
+
+test "a flush that's half picked can raise a batch's standing, but doesn't lower it" {
+  var book = book_of([10])
+  book.add_tray(0, 2000, 10)
+  book.begin_flush(0)
+  book.add_tray(0, 100, 18)
+  expect outlook_on(book, 18) == Outlook { score: 20.0, basis: :last_flush(1) }
+  book.add_tray(0, 2300, 18)
+  expect outlook_on(book, 18) == Outlook { score: 30.0, basis: :rallying(2) }
+}
+
+test "a batch that finishes no flush is judged after four weeks" {
+  var book = book_of([10])
+  expect outlook_on(book, 28) is none
+  expect outlook_on(book, 29) == Outlook { score: 0.0, basis: :slow_start(29) }
+  book.add_tray(0, 600, 30)
+  expect outlook_on(book, 30) == Outlook { score: 2.0, basis: :slow_start(30) }
+}
+
+expect percent_of_fresh(20.0, 30.0) == 67
+expect percent_of_fresh(20.0, 0.0) is none
+expect percent_of_fresh(20.0, none) is none
+
+expect [39, 40, 69, 70].map(it => verdict_for(it)) == [:tired, :slowing, :slowing, :earning]
+expect verdict_for(none) == :unjudged

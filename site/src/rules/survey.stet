@@ -1,0 +1,60 @@
+// Everything that the page says about the batches, worked out from the book for one day.
+import ./batch { Batch, Day }
+import ./book { BatchId, Book }
+import ./flush { Flush, Score, flushes_of, fresh_average }
+import ./outlook { Outlook, Verdict, outlook_of, percent_of_fresh, verdict_for }
+
+pub data Report {
+  key id: BatchId,
+  batch: Batch,
+  flushes: List<Flush>,
+  grams_today: Int,
+  outlook: Outlook?,
+}
+
+pub fn Report.grams(self) -> Int { @flushes.sum(flush => flush.grams) }
+pub fn Report.percent(self, fresh: Score?) -> Int? { percent_of_fresh(try @outlook?.score, fresh) }
+pub fn Report.verdict(self, fresh: Score?) -> Verdict { verdict_for(@percent(fresh)) }
+
+// The flush that the next tray would join, if it has any trays yet.
+pub fn Report.current_flush(self) -> Flush? {
+  @flushes.last_where(flush => flush.number == @batch.flush)
+}
+
+pub data Survey { reports: List<Report>, fresh: Score? }
+
+spec fn trays_in(report: Report) -> Int { report.flushes.sum(flush => flush.tray_count) }
+
+pub fn survey_of(book: Book, today: Day) -> Survey {
+  // Between them, the flushes of all the batches hold as many trays as were entered.
+  claim result.reports.sum(report => trays_in(report)) == book.trays.size
+
+  // The batches' totals for the day add up to the day's total.
+  claim result.reports.sum(report => report.grams_today) == book.total_on(today)
+
+  spec todays = book.trays.filter(tray => tray.day == today)
+  var reports = List<Report>()
+  for id in 0..book.batches.size {
+    invariant reports.sum(report => trays_in(report)) == book.trays.count(tray => tray.batch < id)
+    invariant reports.sum(report => report.grams_today)
+      == todays.filter(tray => tray.batch < id).sum(tray => tray.grams)
+
+    reports.push(report_on(book, id, today))
+  }
+
+  fresh = fresh_average(reports.flat_map(report => report.flushes))
+  Survey { reports, fresh }
+}
+
+fn report_on(book: Book, id: BatchId, today: Day) -> Report {
+  spec own = book.trays.filter(tray => tray.batch == id)
+  claim trays_in(result) == book.trays.count(tray => tray.batch == id)
+  claim result.flushes.sum(flush => flush.grams) == own.sum(tray => tray.grams)
+  claim result.grams_today == own.filter(tray => tray.day == today).sum(tray => tray.grams)
+
+  batch = book.batches[id]
+  trays = book.trays_of(id)
+  flushes = flushes_of(batch, trays, today)
+  grams_today = trays.filter(tray => tray.day == today).sum(tray => tray.grams)
+  Report { id, batch, outlook: outlook_of(batch, flushes, today), flushes, grams_today }
+}
