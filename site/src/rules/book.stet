@@ -6,6 +6,8 @@ pub const max_grams = 9999
 
 pub type Grams = Int where 1 <= it <= max_grams
 
+pub type PlaceCount = Int where 0 <= it <= 99_999, "Give a whole number from 0 to 99,999."
+
 // A batch's position in the book. No batch is ever taken out of it, so this never changes.
 pub type BatchId = Size
 
@@ -22,6 +24,8 @@ pub type Refusal =
 pub type Book {
   pub readonly batches: List<Batch> = [],
   pub readonly trays: List<Tray> = [],  // In the order that they were entered, whatever the batch.
+  places: Int = 0,                      // How many blocks the shelves can hold.
+  pub readonly arriving: PlaceCount = 0,
 }
   // A tray names one flush of one batch, and that flush exists.
   claim every tray in @trays {
@@ -49,6 +53,8 @@ pub fn Book.shelve(edit self, label: Label) -> ignorable BatchId {
   claim @trays == old @trays
 
   @batches.push(Batch { label })
+  @arriving = max(0, @arriving - label.blocks)
+  @grow_to_fit()
   @batches.size - 1
 }
 
@@ -149,6 +155,7 @@ pub fn Book.put_block_back(edit self, id: BatchId) {
 
   if not @is_on_shelf(id) { fail Refusal.not_on_shelf }
   _ = @batches[id].spoiled.pop()
+  @grow_to_fit()
 }
 
 pub fn Book.clear_batch(edit self, id: BatchId, today: Day) {
@@ -168,6 +175,7 @@ pub fn Book.put_batch_back(edit self, id: BatchId) {
 
   if id >= @batches.size { fail Refusal.not_on_shelf }
   @batches[id].cleared = none
+  @grow_to_fit()
 }
 
 // Corrects a label, unless it would contradict what has happened to the batch since.
@@ -180,5 +188,17 @@ pub fn Book.relabel(edit self, id: BatchId, label: Label) {
   was_picked_earlier = @trays.any(tray => tray.batch == id and tray.day < label.shelved)
   had_spoiled_earlier = @batches[id].spoiled.any(day => day < label.shelved)
   if was_picked_earlier or had_spoiled_earlier { fail Refusal.shelved_too_late }
+
+  // Correcting a miscount moves no blocks, so the same places are empty afterward.
+  @places += label.blocks - @batches[id].label.blocks
   @batches[id].label = label
 }
+
+pub fn Book.blocks_standing(self) -> Int { @batches.sum(batch => batch.blocks_left()) }
+pub fn Book.empty_places(self) -> Int { max(0, @places - @blocks_standing()) }
+
+pub fn Book.set_empty_places(edit self, count: PlaceCount) { @places = @blocks_standing() + count }
+pub fn Book.set_arriving(edit self, count: PlaceCount) { @arriving = count }
+
+// The shelves evidently hold whatever is on them, so nobody has to measure them to get started.
+fn Book.grow_to_fit(edit self) { @places = max(@places, @blocks_standing()) }

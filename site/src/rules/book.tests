@@ -85,3 +85,20 @@ test "a corrected label has to fit the batch's history" {
   book.relabel(1, label(12, shelved: 9))
   expect book.batches.map(batch => batch.blocks_left()) == [1, 12]
 }
+
+test "places come free as blocks leave, and arrivals fill them" {
+  var book = book_of([10, 8])
+  expect book.empty_places() == 0
+  book.throw_out_block(0, 4)
+  book.clear_batch(1, 4)
+  expect book.empty_places() == 9
+  book.set_arriving(12)
+  book.shelve(label(7))
+  expect (book.empty_places(), book.arriving) == (2, 5)
+  book.relabel(2, label(70))
+  expect book.empty_places() == 2
+  book.shelve(label(6))
+  expect (book.empty_places(), book.arriving) == (0, 0)
+  book.set_empty_places(3)
+  expect book.empty_places() == 3
+}

@@ -1,0 +1,41 @@
+import ./book { Book }
+import ./helpers { book_of }
+import ./survey { survey_of }
+
+// Each first flush scores 40. The second flushes score 20, 10, 35 and 10, and the last batch has
+// never been picked.
+fn mixed_shelves() -> Book {
+  var book = book_of([10, 5, 10, 5, 10])
+  for id, (first, second) in [(4000, 2000), (2000, 500), (4000, 3500), (2000, 500)] {
+    book.add_tray(id, first, 10)
+    book.begin_flush(id)
+    book.add_tray(id, second, 20)
+  }
+
+  book
+}
+
+fn outcome(book: Book, places_needed: Int) -> (List<BatchId>, Int) {
+  plan = plan_for(weakest_first(survey_of(book, 25)), places_needed)
+  (plan.to_clear.map(candidate => candidate.id), plan.still_short)
+}
+
+test "the weakest go first, and of two that tie, the one that was entered first" {
+  expect outcome(mixed_shelves(), 5) == ([1], 0)
+  expect outcome(mixed_shelves(), 6) == ([1, 3], 0)
+}
+
+test "nothing is cleared if there's room already" {
+  expect outcome(mixed_shelves(), each(0, -3)) == ([], 0)
+}
+
+test "batches that are earning or new stay, even if that leaves her short" {
+  expect outcome(mixed_shelves(), 26) == ([1, 3, 0], 6)
+  expect outcome(Book(), 4) == ([], 4)
+}
+
+test "a batch that has been cleared isn't offered again" {
+  var book = mixed_shelves()
+  book.clear_batch(1, 25)
+  expect outcome(book, 5) == ([3], 0)
+}
