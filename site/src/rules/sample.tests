@@ -1,0 +1,13 @@
+import ./clearing { plan_for, weakest_first }
+import ./outlook { Verdict }
+import ./survey { survey_of }
+
+test "the sample has a pick under way, every verdict, and one batch to clear" {
+  today = 20_000
+  book = sample_book(today)
+  survey = survey_of(book, today)
+  expect book.total_on(today) > 0
+  expect Verdict.all.all(verdict => survey.reports.any(it => it.verdict(survey.fresh) == verdict))
+  plan = plan_for(weakest_first(survey), book.arriving - book.empty_places())
+  expect plan.to_clear.map(candidate => candidate.name) == ["Cellar Door"]
+}
