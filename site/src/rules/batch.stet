@@ -1,4 +1,5 @@
 // A batch is a set of blocks that went on the shelf together.
+import json { Json }
 import time
 
 // A day on the grower's own calendar, counted from January 1, 1970.
@@ -28,6 +29,8 @@ pub data Batch {
   spoiled: List<Day> = [],  // The day that each spoiled block was thrown out.
   cleared: Day? = none,
 } where spoiled.size < label.blocks
+
+pub Batch is Json
 
 pub fn Batch.is_on_shelf(self) -> Bool { @cleared is none }
 

@@ -1,5 +1,6 @@
 // The book holds what the grower has entered, and nothing else. Every total and score is worked out
 // from it, so none of them can drift away from the trays.
+import json { Json }
 import ./batch { Batch, Day, FlushNumber, Label }
 
 pub const max_grams = 9999
@@ -31,6 +32,8 @@ pub type Book {
   claim every tray in @trays {
     tray.batch < @batches.size and tray.flush <= @batches[tray.batch].flush
   }
+
+pub Book is Json
 
 pub fn Book.new() -> Book { Book {} }
 

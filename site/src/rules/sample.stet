@@ -67,7 +67,9 @@ const stories: List<Story> = [
 pub fn sample_book(today: Day) -> Book {
   var book = Book()
   for ago in reverse 0..=stories[0].shelved {
-    for id, story in stories { enter_day(edit book, id, story, ago, today - ago) }
+    for id, story in stories {
+      enter_day(edit book, id, story, ago, today - ago) catch _ { panic("a story breaks a rule") }
+    }
   }
 
   book.set_empty_places(2)

@@ -1,0 +1,36 @@
+// A small book for the page's tests, with figures that are easy to work out by hand.
+import json
+import test_tabs { BrowserTab, open_blank_tab }
+import time
+import ./rules/batch { Day, Label }
+import ./rules/book { Book }
+
+// A test's clock starts on Monday, March 1, 2027, at 9:00 UTC.
+pub fn days_ago(count: Int) -> Day { time.date(Clock.now()).day_number() - count }
+
+// Ash has 10 blocks. Its flushes gave 5,000 g in 10 days (50.0) and 1,800 g in 15 days (12.0).
+// Birch has 20 blocks, and its flush gave 7,000 g in 10 days (35.0).
+// Cedar has 5 blocks, and is being picked: 600 g yesterday and 400 g today, which is day 10 (20.0).
+// So the fresh average is 12,000 g over 300 block-days, which is 40.0.
+pub fn three_batches() -> Book {
+  var book = Book()
+  ash = book.shelve(Label { name: "Ash", variety: :blue, blocks: 10, shelved: days_ago(30) })
+  birch = book.shelve(Label { name: "Birch", variety: :pink, blocks: 20, shelved: days_ago(18) })
+  cedar = book.shelve(Label { name: "Cedar", variety: :pearl, blocks: 5, shelved: days_ago(10) })
+  book.add_tray(ash, 3000, days_ago(21))
+  book.add_tray(ash, 2000, days_ago(20))
+  book.add_tray(birch, 7000, days_ago(8))
+  book.begin_flush(ash)
+  book.add_tray(ash, 1800, days_ago(5))
+  book.add_tray(cedar, 600, days_ago(1))
+  book.add_tray(cedar, 400, days_ago(0))
+  book
+}
+
+pub fn open_with(book: Book) -> BrowserTab {
+  tab = open_blank_tab()
+  tab.set_time_zone("UTC")
+  tab.visit("/")
+  tab.store(:unsent, "flush-tally", "\{\"own\":{json.encode(book)}}")
+  tab
+}

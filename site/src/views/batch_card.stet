@@ -1,0 +1,66 @@
+// A batch's entry in the almanac, with a row of caps for each flush.
+import ../calendar
+import ../rules/batch { Variety }
+import ../rules/flush { Flush }
+import ../rules/survey { Report }
+import ../tally
+import ../words
+import ./caps { CapRow }
+
+pub view BatchCard(report: Report) {
+  live label = report.batch.label
+
+  <li class="batch">
+    <header>
+      <div>
+        <h3>{@label.name}</h3>
+        <p class="about">
+          "{@label.variety.title} · {words.blocks(report.batch.blocks_left())} · "
+          "day {max(0, calendar.today - @label.shelved)}"
+        </p>
+      </div>
+      <Stamp report={report}/>
+    </header>
+    for number in 1..=report.batch.flush {
+      <FlushRow
+        number={number}
+        flush={report.flushes.first_where(flush => flush.number == number)}
+        variety={@label.variety}
+      />
+    }
+    <footer><span class="lately">{lately(report)}</span></footer>
+  </li>
+}
+
+fn lately(report: Report) -> Text {
+  if report.grams_today > 0 { return "{words.grams(report.grams_today)} today" }
+  last = report.flushes.last() else return "Waiting for its first flush"
+  "Last picked {words.days(max(0, calendar.today - last.last_pick))} ago"
+}
+
+view Stamp(report: Report) {
+  live verdict = report.verdict(tally.fresh)
+
+  <p class="stamp verdict-{@verdict.name}">
+    <b>{@verdict.title}</b>
+    if report.percent(tally.fresh) is some(percent) { <small>" {percent}% of fresh"</small> }
+  </p>
+}
+
+pub view FlushRow(number: Int, flush: Flush?, variety: Variety) {
+  <div class="flush">
+    <span class="numeral"><span class="sr-only">"Flush "</span>{words.roman(number)}</span>
+    <CapRow variety={variety} score={flush?.score()} fresh={tally.fresh}/>
+    if flush is some(picked) {
+      <span class="score" class.unfinished={not picked.is_finished}>"{picked.score()}"</span>
+      <small class="working">
+        "{words.grams(picked.grams)} in {words.days(picked.days())}, {picked.idle_days()} of them idle"
+      </small>
+      <small class="beside">
+        if not picked.is_finished { "so far" } else if tally.fresh is some(fresh) { "vs. {fresh}" }
+      </small>
+    } else {
+      <small class="working">"No trays"</small>
+    }
+  </div>
+}
