@@ -29,6 +29,8 @@
   --popover-foreground: var(--ink);
   --muted: var(--paper-dark);
   --muted-foreground: var(--faded-ink);
+  --secondary: var(--paper-dark);
+  --secondary-foreground: var(--ink);
   --accent: var(--paper-dark);
   --border: var(--rule);
   --input: var(--faded-ink);
@@ -66,9 +68,27 @@ ul, ol { margin: 0; padding: 0; list-style: none; }
 li { margin: 0; }
 section { display: grid; grid-template-columns: minmax(0, 1fr); align-content: start; gap: 0.7rem; margin-top: 1.3rem; }
 button { touch-action: manipulation; }
+:where(button:not(.ghost, .link, .plain, [role], th *, .toast *)) { min-height: 44px; border: 1px solid var(--faded-ink); }
 
 /* A section's heading sits between two double rules. */
 section > h2 { display: flex; align-items: center; gap: 0.8rem; font-size: 1.2rem; font-variant: small-caps; letter-spacing: 0.08em; }
 section > h2::before, section > h2::after { content: ""; flex: 1; border-top: 3px double var(--faded-ink); }
 
 .note { max-width: 38rem; margin-inline: auto; color: var(--faded-ink); font-style: italic; line-height: 1.3; text-align: center; text-wrap: balance; }
+
+/* A sheet is a slip of paper that slides up under the thumb. */
+dialog.slip {
+  width: min(100%, 28rem);
+  max-height: 100dvh;
+  margin-inline: auto;
+  padding: 0.7rem 0.9rem max(0.6rem, env(safe-area-inset-bottom));
+  border: 0;
+  border-top: 4px double var(--ink);
+  border-radius: 0;
+  background: var(--paper);
+}
+
+dialog::backdrop { background: #2b190999; }
+
+/* Notices come at the top, where they can't cover the keys. */
+.toasts { --toasts-inset: 0.5rem 0.5rem auto auto; }

@@ -1,6 +1,6 @@
 // A small book for the page's tests, with figures that are easy to work out by hand.
 import json
-import test_tabs { BrowserTab, open_blank_tab }
+import test_tabs { BrowserTab, css, open_blank_tab }
 import time
 import ./rules/batch { Day, Label }
 import ./rules/book { Book }
@@ -34,3 +34,17 @@ pub fn open_with(book: Book) -> BrowserTab {
   tab.store(:unsent, "flush-tally", "\{\"own\":{json.encode(book)}}")
   tab
 }
+
+pub fn thumb_in(tab: BrowserTab, digits: Str) {
+  for digit in digits.chars { tab.click(css(".keys button", text: "{digit}")) }
+}
+
+// Opens a batch, adds one tray and closes it again.
+pub fn weigh(tab: BrowserTab, batch: Str, digits: Str) {
+  tab.click("Weigh {batch}")
+  thumb_in(tab, digits)
+  tab.click("Add tray")
+  tab.click("Close")
+}
+
+pub fn day_total(tab: BrowserTab) -> Text { tab.texts(css(".day-total")).join("") }

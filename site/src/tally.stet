@@ -1,10 +1,12 @@
 // The open book, which is saved in the browser, and what follows from it.
 import json { Json }
 import storage
+import widgets/toasts
 import ./calendar
-import ./rules/book { Book }
+import ./rules/book { BatchId, Book, Grams, Refusal }
 import ./rules/sample { sample_book }
 import ./rules/survey { survey_of }
+import ./words
 
 // While there's a sample, it's the open book, and her own is left alone.
 data Saved { own: Book, sample: Book? }
@@ -21,3 +23,31 @@ live findings = survey_of(@open_book, calendar.today)
 pub live reports = @findings.reports
 pub live fresh = @findings.fresh
 pub live on_shelf = @reports.filter(report => report.batch.is_on_shelf())
+pub live trays_today = @open_book.trays.filter(tray => tray.day == calendar.today)
+pub live total_today = @open_book.total_on(calendar.today)
+
+pub fn name_of(id: BatchId) -> Text { @open_book.batches[id].label.name }
+
+// Changes the newest saved copy of the book. If its rules refuse, this says why and returns false.
+fn write(change: pure fn(edit Book) fails Refusal) -> ignorable Bool {
+  @store.change(saved => {
+    if edit saved.sample is some(sample) { change(edit sample) } else { change(edit saved.own) }
+  }) catch refusal {
+    toasts.show(words.explain(refusal), kind: :error)
+    return false
+  }
+
+  true
+}
+
+pub fn add_tray(id: BatchId, grams: Grams) -> Bool {
+  today = calendar.look_at_clock()
+  write(book => book.add_tray(id, grams, today))
+}
+
+pub fn undo() {
+  write(book => { _ = book.undo() })
+}
+
+pub fn begin_flush(id: BatchId) { write(book => book.begin_flush(id)) }
+pub fn unmark_flush(id: BatchId) { write(book => book.unmark_flush(id)) }

@@ -1,9 +1,14 @@
 // How the page writes its figures.
+import locale
+import time
+import ./rules/batch { Day }
+import ./rules/book { Refusal }
 
 pub fn grams(weight: Int) -> Text { "{weight.with_commas()} g" }
 pub fn blocks(count: Int) -> Text { count.with_noun("block", "blocks") }
 pub fn trays(count: Int) -> Text { count.with_noun("tray", "trays") }
 pub fn days(count: Int) -> Text { count.with_noun("day", "days") }
+pub fn date(day: Day) -> Text { locale.date(time.Date.from_day_number(day), :month_and_day) }
 
 const roman_units = ["", "I", "II", "III", "IV", "V", "VI", "VII", "VIII", "IX"]
 
@@ -11,3 +16,12 @@ const roman_units = ["", "I", "II", "III", "IV", "V", "VI", "VII", "VIII", "IX"]
 pub fn roman(number: Int) -> Text { "X".repeat(number / 10) + roman_units[number % 10] }
 
 expect [1, 4, 10, 19].map(roman) == ["I", "IV", "X", "XIX"]
+
+pub table explain(refusal: Refusal) -> Str {
+  :not_on_shelf     => "That batch is no longer on the shelves."
+  :flush_is_empty   => "This flush has no trays yet."
+  :flush_is_not_new => "That flush already has trays."
+  :last_block       => "That is the last block, so clear the batch instead."
+  :too_few_blocks   => "It has to have more blocks than you have thrown out."
+  :shelved_too_late => "It was already picked, or had lost a block, before that day."
+}

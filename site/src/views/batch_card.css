@@ -37,3 +37,10 @@ h3 { font-size: 1.4rem; line-height: 1.15; overflow-wrap: anywhere; }
 .unfinished { font-style: italic; font-weight: normal; }
 .working, .beside { color: var(--faded-ink); font-size: 0.85rem; line-height: 1.2; }
 .beside { text-align: end; }
+
+.today { color: var(--ink); font-size: 1.05rem; font-style: normal; font-weight: bold; }
+
+/* The button is stretched over the whole card, so that a wet thumb can't miss it. */
+.open { position: static; padding-inline: 1.1rem; font-variant: small-caps; letter-spacing: 0.08em; }
+.open:active { transform: none; translate: none; scale: none; filter: none; }
+.open::after { content: ""; position: absolute; inset: 0; }

@@ -7,7 +7,7 @@ import ../tally
 import ../words
 import ./caps { CapRow }
 
-pub view BatchCard(report: Report) {
+pub view BatchCard(report: Report, on.open) {
   live label = report.batch.label
 
   <li class="batch">
@@ -28,7 +28,10 @@ pub view BatchCard(report: Report) {
         variety={@label.variety}
       />
     }
-    <footer><span class="lately">{lately(report)}</span></footer>
+    <footer>
+      <span class="lately" class.today={report.grams_today > 0}>{lately(report)}</span>
+      <button class="open" aria-label="Weigh {@label.name}" on.click={on.open()}>"Weigh"</button>
+    </footer>
   </li>
 }
 

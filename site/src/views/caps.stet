@@ -33,7 +33,7 @@ pub view CapRow(variety: Variety, score: Score?, fresh: Score?) {
     for place in 0..max(@count, caps_when_fresh) {
       // The caps past the mark make way for it, and each leans its own way, as if drawn by hand.
       x = place * cap_spacing + if place < caps_when_fresh { 0 } else { 4 }
-      <g transform="translate({x} 1) rotate({place * 7 % 5 * 4 - 8} 11 22)">
+      <g transform="translate({x} 1) rotate({place * 7 % 5 * 2 - 4} 11 22)">
         if place < @count { <Cap/> } else { <path class="missing" d={cap_outline}/> }
       </g>
     }

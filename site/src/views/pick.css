@@ -5,3 +5,5 @@
 }
 
 #legend b { color: var(--green); font-size: 1.2em; font-style: normal; }
+
+.morning { display: grid; justify-items: center; gap: 0.3rem; margin-top: 0.7rem; }

@@ -1,9 +1,18 @@
 // The page that she keeps open in the aisle.
+import ../rules/book { BatchId }
 import ../tally
 import ./batch_card { BatchCard }
 import ./caps { stand_in_average }
+import ./day_total { DayTotal, UndoButton }
+import ./weighing { Weighing }
 
 pub view Pick() {
+  var open_batch: BatchId? = none
+
+  <div class="morning">
+    <DayTotal/>
+    <UndoButton/>
+  </div>
   <section>
     <h2>"On the Shelves"</h2>
     <p class="note" id="legend">
@@ -15,7 +24,12 @@ pub view Pick() {
       }
     </p>
     <ul class="batches">
-      for report in tally.on_shelf { <BatchCard report={report}/> }
+      for report in tally.on_shelf {
+        <BatchCard report={report} on.open={@open_batch = report.id}/>
+      }
     </ul>
   </section>
+  if tally.on_shelf.first_where(report => report.id == @open_batch) is some(report) {
+    <Weighing key={report.id} report={report} on.close={@open_batch = none}/>
+  }
 }

@@ -1,0 +1,52 @@
+// The day's total, and the button that takes back its last tray.
+import icons { Icon }
+import widgets/dialog
+import widgets/toasts
+import ../calendar
+import ../rules/book { Tray }
+import ../tally
+import ../words
+
+pub view DayTotal() {
+  <p class="day-total">
+    <strong>{words.grams(tally.total_today)}</strong>
+    " picked today in {words.trays(tally.trays_today.size)}"
+  </p>
+}
+
+fn describe(tray: Tray) -> Text { "{words.grams(tray.grams)} from {tally.name_of(tray.batch)}" }
+
+// The button names its tray, since that may not be from the batch that's open.
+pub view UndoButton() {
+  live last = tally.open_book.trays.last()
+
+  <button class="undo ghost" disabled={@last is none} on.click={undo_last_tray()}>
+    <Icon name={icons.undo_2}/>
+    if @last is some(tray) { "Undo {describe(tray)}" } else { "Nothing to undo" }
+  </button>
+}
+
+// One tap too many shouldn't quietly eat into an earlier day's harvest.
+action undo_last_tray() {
+  skip if running
+
+  tray = tally.open_book.trays.last() else return
+  if tray.day != calendar.look_at_clock() {
+    is_sure = await dialog.confirm(
+      "Undo a tray from {words.date(tray.day)}?",
+      detail: "The last tray was {describe(tray)}, and it wasn't picked today.",
+      accept: "Remove it",
+      decline: "Keep it",
+      is_destructive: true,
+    )
+
+    // Another tab may have entered a tray while the question was open.
+    if not is_sure or tally.open_book.trays.last() != tray { return }
+  }
+
+  tally.undo()
+  toasts.show("Removed {describe(tray)}.")
+
+  // The action ignores calls while it's running, so a double tap removes only one tray.
+  await sleep(400ms)
+}

@@ -1,0 +1,13 @@
+.weighing { display: grid; grid-template-columns: minmax(0, 1fr); gap: clamp(0.3rem, 1.1dvh, 0.6rem); }
+header { display: flex; align-items: center; gap: 0.3rem; }
+header h2 { flex: 1; font-size: 1.5rem; line-height: 1.1; overflow-wrap: anywhere; }
+button { min-width: 44px; min-height: 44px; }
+.actions { display: flex; gap: 0.45rem; }
+
+.tally { min-height: 2.7rem; line-height: 1.3; }
+.tally p { display: flex; align-items: last baseline; gap: 0.4rem; }
+.tally span { color: var(--faded-ink); font-style: italic; }
+.tally b { order: 1; white-space: nowrap; }
+
+/* A row of dots leads the eye to each total. */
+.here::after, .everywhere::after { content: ""; flex: 1; border-bottom: 2px dotted var(--rule); }

@@ -1,0 +1,142 @@
+// The sheet where one batch's trays are weighed.
+import icons { Icon }
+import widgets/dialog
+import widgets/toasts
+import ../calendar
+import ../rules/book { Grams, max_grams }
+import ../rules/entry { Entry, with_digit, without_last_digit }
+import ../rules/flush { Flush }
+import ../rules/survey { Report }
+import ../tally
+import ../words
+import ./batch_card { FlushRow }
+import ./day_total { UndoButton }
+import ./keypad { Key, Keypad, key_named }
+
+pub view Weighing(report: Report, on.close) {
+  var weight: Entry = 0
+  var is_too_heavy = false
+  var is_asking = false
+
+  fn press(key: Key) {
+    @is_too_heavy = false
+    match key {
+      :digit(digit) => if with_digit(@weight, digit) is some(longer) {
+        @weight = longer
+      } else {
+        @is_too_heavy = true
+      }
+      :erase => @weight = without_last_digit(@weight)
+      :add => if @weight > 0 and report.current_flush()?.is_finished == true {
+        @is_asking = true
+      } else {
+        add_tray()
+      }
+    }
+  }
+
+  fn add_tray() {
+    grams = Grams.of(@weight) else return
+    if tally.add_tray(report.id, grams) { @weight = 0 }
+  }
+
+  fn answer(is_new_flush: Bool) {
+    @is_asking = false
+    if is_new_flush { tally.begin_flush(report.id) }
+    add_tray()
+  }
+
+  fn close() {
+    if @weight > 0 {
+      toasts.show("{words.grams(@weight)} was not added.", kind: :warning)
+    }
+
+    on.close()
+  }
+
+  <dialog.Sheet
+    side={:bottom}
+    class="slip"
+    aria-label="Weighing {report.batch.label.name}"
+    on.close={close()}
+    on.keydown={
+      press(key_named(event.key) else return)
+
+      // Enter should now add the tray, and not press whichever button was used last.
+      Window.focus("weight")
+    }
+  >
+    <div class="weighing">
+      <header>
+        <h2>{report.batch.label.name}</h2>
+        <button class="ghost icon" aria-label="Close" on.click={close()}>
+          <Icon name={icons.x}/>
+        </button>
+      </header>
+      <FlushRow
+        number={report.batch.flush}
+        flush={report.current_flush()}
+        variety={report.batch.label.variety}
+      />
+      <div class="actions"><FlushButtons report={report}/></div>
+      <div class="tally" role="status">
+        if @is_too_heavy {
+          <p class="danger">
+            "A tray holds up to {words.grams(max_grams)}. Weigh more in two parts."
+          </p>
+        } else {
+          <TraysToday report={report}/>
+        }
+      </div>
+      // The display lies between Undo and the keys, so a stray thumb can't remove a tray.
+      <UndoButton/>
+      <Keypad entry={@weight} on.press={press(value)}/>
+    </div>
+  </dialog.Sheet>
+  if @is_asking and report.current_flush() is some(rested) {
+    <FlushQuestion rested={rested} on.answer={answer(value)} on.close={@is_asking = false}/>
+  }
+}
+
+// The two buttons keep their places, so a double tap can't mark a flush and then unmark it.
+view FlushButtons(report: Report) {
+  live is_unpicked = report.current_flush() is none
+
+  <button disabled={@is_unpicked} on.click={tally.begin_flush(report.id)}>
+    <Icon name={icons.sprout}/>"New flush"
+  </button>
+  if @is_unpicked and report.batch.flush > 1 {
+    <button class="ghost" on.click={tally.unmark_flush(report.id)}>
+      "Back to flush {words.roman(report.batch.flush - 1)}"
+    </button>
+  }
+}
+
+view TraysToday(report: Report) {
+  live weights =
+    tally.trays_today.filter(tray => tray.batch == report.id).map(tray => tray.grams.with_commas())
+
+  <p class="here">
+    <span>
+      if @weights.is_empty() { "No trays here today" } else { {@weights.join(" + ")} }
+    </span>
+    <b>" {words.grams(report.grams_today)}"</b>
+  </p>
+  <p class="everywhere">
+    <span>"All batches today"</span><b>" {words.grams(tally.total_today)}"</b>
+  </p>
+}
+
+// Forgetting to mark a flush would merge two scores, so a tray after a long rest is asked about.
+view FlushQuestion(rested: Flush, on.answer: Bool, on.close) {
+  <dialog.AlertDialog class="confirm" aria-label="Has a new flush begun?" on.close={on.close()}>
+    <h2>"Has a new flush begun?"</h2>
+    <p>"This batch was last picked {words.days(calendar.today - rested.last_pick)} ago."</p>
+    <div class="confirm-buttons">
+      <button on.click={on.answer(false)}>"No, still flush {words.roman(rested.number)}"</button>
+      <button class="primary" autofocus on.click={on.answer(true)}>
+        "Yes, flush {words.roman(rested.number + 1)}"
+      </button>
+    </div>
+  </dialog.AlertDialog>
+}

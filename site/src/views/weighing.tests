@@ -1,0 +1,136 @@
+import test_tabs { css, open_tab, wait }
+import ../fixtures { day_total, open_with, three_batches, thumb_in, weigh }
+
+with test_tabs
+
+test "trays add to their flush, their batch and the day, and outlast a reload" {
+  tab = open_with(three_batches())
+  tab.click("Weigh Cedar")
+  thumb_in(tab, "03509")
+  tab.click("Erase a digit")
+  expect tab.texts(css("#weight")) == ["350 g"]
+  tab.double_click("Add tray")
+  expect tab.is_disabled("Add tray")
+  expect tab.texts(css(".tally p")) == ["400 + 350 750 g", "All batches today 750 g"]
+  expect tab.texts(css("dialog .score")) == ["27.0"]
+  tab.reload()
+  expect day_total(tab) == "750 g picked today in 2 trays"
+}
+
+test "undo takes the last tray, whichever batch is open" {
+  tab = open_with(three_batches())
+  tab.click("Weigh Ash")
+  tab.click("New flush")
+  thumb_in(tab, "90")
+  tab.click("Add tray")
+  tab.click("Close")
+  weigh(tab, "Cedar", "250")
+  tab.click("Weigh Ash")
+  tab.click("Undo 250 g from Cedar")
+  expect tab.texts(css(".tally p")) == ["90 90 g", "All batches today 490 g"]
+  expect tab.texts(css("dialog .undo")) == ["Undo 90 g from Ash"]
+}
+
+test "a double tap on undo removes one tray, and says which" {
+  tab = open_with(three_batches())
+  weigh(tab, "Cedar", "250")
+  tab.double_click(css(".undo"))
+  expect day_total(tab) == "400 g picked today in 1 tray"
+  expect tab.is_visible("Removed 250 g from Cedar.")
+}
+
+test "undo asks before it takes a tray from an earlier day" {
+  tab = open_with(three_batches())
+  tab.click("Undo 400 g from Cedar")
+  wait(1s)
+  tab.click("Undo 600 g from Cedar")
+  expect tab.is_visible("Undo a tray from Feb 28?")
+  tab.click("Keep it")
+  tab.click("Undo 600 g from Cedar")
+  tab.click("Remove it")
+  expect tab.is_visible("Undo 1,800 g from Ash")
+}
+
+test "a tray after a rest asks whether it's a new flush, and Escape keeps its weight" {
+  tab = open_with(three_batches())
+  tab.click("Weigh Birch")
+  thumb_in(tab, "800")
+  tab.click("Add tray")
+  expect tab.is_visible("This batch was last picked 8 days ago.")
+  tab.press("escape")
+  expect tab.texts(css("#weight")) == ["800 g"]
+  tab.click("Add tray")
+  tab.click("Yes, flush II")
+  expect tab.texts(css("dialog .working")) == ["800 g in 8 days, 7 of them idle"]
+}
+
+test "a straggler can still join the old flush" {
+  tab = open_with(three_batches())
+  tab.click("Weigh Birch")
+  thumb_in(tab, "200")
+  tab.click("Add tray")
+  tab.click("No, still flush I")
+  expect tab.texts(css("dialog .score")) == ["20.0"]  // That's 7,200 g, 20 blocks and 18 days.
+}
+
+test "marking a flush finishes the last one, counts once if it's tapped twice, and can be taken back" {
+  tab = open_with(three_batches())
+  tab.click("Weigh Cedar")
+  tab.double_click("New flush")
+  expect tab.texts(css("dialog .numeral")) == ["Flush II"]
+  tab.click("Close")
+  expect tab.texts(css("#legend b")) == ["37.1"]
+  tab.click("Weigh Cedar")
+  tab.click("Back to flush I")
+  expect tab.texts(css("dialog .beside")) == ["so far"]
+}
+
+test "a half-typed weight isn't carried to the next batch, and she's told" {
+  tab = open_with(three_batches())
+  tab.click("Weigh Cedar")
+  thumb_in(tab, "42")
+  tab.press("escape")
+  expect tab.is_visible("42 g was not added.")
+  expect day_total(tab) == "400 g picked today in 1 tray"
+  tab.click("Weigh Ash")
+  expect tab.texts(css("#weight")) == ["0 g"]
+}
+
+test "a fifth digit is turned down in words" {
+  tab = open_with(three_batches())
+  tab.click("Weigh Cedar")
+  thumb_in(tab, "12345")
+  expect tab.texts(css("#weight")) == ["1,234 g"]
+  expect tab.is_visible("A tray holds up to 9,999 g. Weigh more in two parts.")
+}
+
+test "a keyboard works the keys, even after a button was pressed" {
+  tab = open_with(three_batches())
+  tab.click("Weigh Cedar")
+  tab.click(css("dialog .undo"))
+  for key in ["6", "1", "7", "backspace", "enter", "enter"] { tab.press(key) }
+  tab.click("New flush")
+  for key in ["9", "enter"] { tab.press(key) }
+  expect tab.texts(css(".here")) == ["61 + 9 70 g"]
+}
+
+test "the total starts again at midnight" {
+  tab = open_with(three_batches())
+  wait(15h + 1m)
+  expect day_total(tab) == "0 g picked today in 0 trays"
+  weigh(tab, "Cedar", "75")
+  expect day_total(tab) == "75 g picked today in 1 tray"
+}
+
+test "two tabs share one book, and a late yes doesn't undo the other's tray" {
+  tab = open_with(three_batches())
+  other = open_tab("/")
+  tab.click("Undo 400 g from Cedar")
+  wait(1s)
+  tab.click("Undo 600 g from Cedar")
+  weigh(other, "Cedar", "120")
+  tab.click("Remove it")
+  weigh(tab, "Cedar", "30")
+  expect day_total(tab) == "150 g picked today in 2 trays"
+  expect day_total(other) == "150 g picked today in 2 trays"
+}
