@@ -92,3 +92,6 @@ dialog::backdrop { background: #2b190999; }
 
 /* Notices come at the top, where they can't cover the keys. */
 .toasts { --toasts-inset: 0.5rem 0.5rem auto auto; }
+
+.centered { justify-self: center; }
+[role="menuitem"] { min-height: 48px; }

@@ -3,6 +3,7 @@ import json { Json }
 import storage
 import widgets/toasts
 import ./calendar
+import ./rules/batch { Label }
 import ./rules/book { BatchId, Book, Grams, Refusal }
 import ./rules/sample { sample_book }
 import ./rules/survey { survey_of }
@@ -51,3 +52,20 @@ pub fn undo() {
 
 pub fn begin_flush(id: BatchId) { write(book => book.begin_flush(id)) }
 pub fn unmark_flush(id: BatchId) { write(book => book.unmark_flush(id)) }
+pub fn put_block_back(id: BatchId) { write(book => book.put_block_back(id)) }
+pub fn put_batch_back(id: BatchId) { write(book => book.put_batch_back(id)) }
+pub fn relabel(id: BatchId, label: Label) -> Bool { write(book => book.relabel(id, label)) }
+
+pub fn shelve(label: Label) -> Bool {
+  write(book => { _ = book.shelve(label) })
+}
+
+pub fn throw_out_block(id: BatchId) -> Bool {
+  today = calendar.look_at_clock()
+  write(book => book.throw_out_block(id, today))
+}
+
+pub fn clear_batch(id: BatchId) -> Bool {
+  today = calendar.look_at_clock()
+  write(book => book.clear_batch(id, today))
+}

@@ -7,6 +7,7 @@ import ./rules/book { Refusal }
 pub fn grams(weight: Int) -> Text { "{weight.with_commas()} g" }
 pub fn blocks(count: Int) -> Text { count.with_noun("block", "blocks") }
 pub fn trays(count: Int) -> Text { count.with_noun("tray", "trays") }
+pub fn places(count: Int) -> Text { count.with_noun("place", "places") }
 pub fn days(count: Int) -> Text { count.with_noun("day", "days") }
 pub fn date(day: Day) -> Text { locale.date(time.Date.from_day_number(day), :month_and_day) }
 

@@ -28,6 +28,9 @@ pub view BatchCard(report: Report, on.open) {
         variety={@label.variety}
       />
     }
+    if not report.batch.spoiled.is_empty() {
+      <p class="spoiled">"{report.batch.spoiled.size} of its {@label.blocks} blocks thrown out"</p>
+    }
     <footer>
       <span class="lately" class.today={report.grams_today > 0}>{lately(report)}</span>
       <button class="open" aria-label="Weigh {@label.name}" on.click={on.open()}>"Weigh"</button>

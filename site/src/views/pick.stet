@@ -4,10 +4,18 @@ import ../tally
 import ./batch_card { BatchCard }
 import ./caps { stand_in_average }
 import ./day_total { DayTotal, UndoButton }
+import ./label_form { ShelveButton }
 import ./weighing { Weighing }
 
 pub view Pick() {
   var open_batch: BatchId? = none
+  live open_report = tally.on_shelf.first_where(report => report.id == @open_batch)
+
+  // Otherwise a batch that's cleared while it's open would spring open again if it were put back.
+  task forget_cleared_batch {
+    run while @open_batch is not none and @open_report is none
+    @open_batch = none
+  }
 
   <div class="morning">
     <DayTotal/>
@@ -28,8 +36,14 @@ pub view Pick() {
         <BatchCard report={report} on.open={@open_batch = report.id}/>
       }
     </ul>
+    if tally.on_shelf.is_empty() {
+      <p class="note">
+        "The shelves are bare. Shelve a batch, and then tap it to weigh its trays."
+      </p>
+    }
+    <ShelveButton/>
   </section>
-  if tally.on_shelf.first_where(report => report.id == @open_batch) is some(report) {
+  if @open_report is some(report) {
     <Weighing key={report.id} report={report} on.close={@open_batch = none}/>
   }
 }

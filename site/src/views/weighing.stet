@@ -12,11 +12,14 @@ import ../words
 import ./batch_card { FlushRow }
 import ./day_total { UndoButton }
 import ./keypad { Key, Keypad, key_named }
+import ./label_form { LabelForm }
+import ./tending { TendMenu }
 
 pub view Weighing(report: Report, on.close) {
   var weight: Entry = 0
   var is_too_heavy = false
   var is_asking = false
+  var is_relabeling = false
 
   fn press(key: Key) {
     @is_too_heavy = false
@@ -69,6 +72,7 @@ pub view Weighing(report: Report, on.close) {
     <div class="weighing">
       <header>
         <h2>{report.batch.label.name}</h2>
+        <TendMenu report={report} on.relabel={@is_relabeling = true}/>
         <button class="ghost icon" aria-label="Close" on.click={close()}>
           <Icon name={icons.x}/>
         </button>
@@ -93,6 +97,14 @@ pub view Weighing(report: Report, on.close) {
       <Keypad entry={@weight} on.press={press(value)}/>
     </div>
   </dialog.Sheet>
+  if @is_relabeling {
+    <LabelForm
+      title="Correct the label"
+      label={report.batch.label}
+      on.save={if tally.relabel(report.id, value) { @is_relabeling = false }}
+      on.close={@is_relabeling = false}
+    />
+  }
   if @is_asking and report.current_flush() is some(rested) {
     <FlushQuestion rested={rested} on.answer={answer(value)} on.close={@is_asking = false}/>
   }

@@ -1,0 +1,91 @@
+// The form for shelving a batch, and for correcting its label afterward.
+import icons { Icon }
+import time { Date }
+import unicode
+import widgets/dialog
+import ../calendar
+import ../rules/batch { BlockCount, Label, Variety, max_blocks }
+import ../tally
+
+const max_name_length = 30
+
+pub view ShelveButton() {
+  var is_open = false
+
+  <button class="centered" on.click={@is_open = true}>
+    <Icon name={icons.plus}/>"Shelve a batch"
+  </button>
+  if @is_open {
+    <LabelForm
+      title="A new batch"
+      label={suggested_label()}
+      on.save={if tally.shelve(value) { @is_open = false }}
+      on.close={@is_open = false}
+    />
+  }
+}
+
+// A new batch is most likely the blocks that she was expecting.
+fn suggested_label() -> Label {
+  blocks = BlockCount.of(tally.open_book.arriving) else 12
+  Label { name: "", variety: :pearl, blocks, shelved: calendar.today }
+}
+
+fn is_name_taken(name: Str) -> Bool {
+  tally.on_shelf.any(report => report.batch.label.name == name)
+}
+
+pub view LabelForm(title: Str, label: Label, on.save: Label, on.close) {
+  var name = label.name
+  var variety = label.variety
+  var blocks: Int? = label.blocks
+  var shelved: Date? = Date.from_day_number(label.shelved)
+  var problem = ""
+
+  fn refuse(reason: Str) { @problem = reason }
+
+  fn save() {
+    trimmed = unicode.trim(@name)
+    if trimmed.is_empty() { return refuse("Give the batch a name.") }
+    if trimmed != label.name and is_name_taken(trimmed) {
+      return refuse("Another batch on the shelves has that name.")
+    }
+
+    count =
+      BlockCount.of(@blocks else 0) else return refuse("A batch has from 1 to {max_blocks} blocks.")
+    day = @shelved?.day_number() else return refuse("Give the day that it went on the shelf.")
+    if day > calendar.look_at_clock() { return refuse("That day hasn't come yet.") }
+    if day != label.shelved and day < calendar.today - 365 {
+      return refuse("That is over a year ago.")
+    }
+
+    on.save(Label { name: trimmed, variety: @variety, blocks: count, shelved: day })
+  }
+
+  <dialog.Sheet side={:bottom} class="slip" aria-label={title} on.close={on.close()}>
+    <form on.submit={save()}>
+      <h2>{title}</h2>
+      <label>
+        "Name"
+        <input
+          value={edit @name}
+          maxlength={max_name_length}
+          placeholder="Where it stands, such as Rack 2"
+        />
+      </label>
+      <label>
+        "Variety"
+        <select value={edit @variety}>
+          for choice in Variety.all { <option value={choice.name}>{choice.title}</option> }
+        </select>
+      </label>
+      <label>"Blocks shelved" <input inputmode="numeric" value={edit @blocks}/></label>
+      <label>"Shelved on" <input type="date" value={edit @shelved}/></label>
+      if @problem != "" { <p class="danger" role="alert">{@problem}</p> }
+      <footer>
+        <button type="button" on.click={on.close()}>"Cancel"</button>
+        <button class="primary">"Write it in"</button>
+      </footer>
+    </form>
+  </dialog.Sheet>
+}

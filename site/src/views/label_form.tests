@@ -1,0 +1,38 @@
+import test_tabs { css }
+import ../fixtures { open_with, three_batches }
+
+with test_tabs
+
+test "a new batch is shelved once, however eagerly it's written in" {
+  tab = open_with(three_batches())
+  tab.click("Shelve a batch")
+  tab.type("Name", " Damson ")
+  tab.type("Variety", "Golden oyster")
+  tab.type("Blocks shelved", "7")
+  tab.type("Shelved on", "2027-02-26")
+  tab.double_click("Write it in")
+  expect tab.texts(css(".batch h3")) == ["Ash", "Birch", "Cedar", "Damson"]
+  expect tab.texts(css(".about"))[3] == "Golden oyster · 7 blocks · day 3"
+}
+
+test "each mistake in a label is explained" {
+  tab = open_with(three_batches())
+  for (field, typed, problem) in [
+    ("Name", " ", "Give the batch a name."),
+    ("Name", "Ash", "Another batch on the shelves has that name."),
+    ("Blocks shelved", "", "A batch has from 1 to 999 blocks."),
+    ("Blocks shelved", "1000", "A batch has from 1 to 999 blocks."),
+    ("Shelved on", "", "Give the day that it went on the shelf."),
+    ("Shelved on", "2027-03-02", "That day hasn't come yet."),
+    ("Shelved on", "2026-02-02", "That is over a year ago."),
+  ] {
+    tab.click("Shelve a batch")
+    tab.type("Name", "Damson")
+    tab.type(field, typed)
+    tab.click("Write it in")
+    expect tab.texts(css("form [role=alert]")) == [problem]
+    tab.click("Cancel")
+  }
+
+  expect tab.count(css(".batch")) == 3
+}

@@ -1,0 +1,44 @@
+// What's done to a batch besides picking it.
+import icons { Icon }
+import widgets/dialog
+import widgets/menus
+import widgets/toasts
+import ../rules/survey { Report }
+import ../tally
+import ../words
+
+pub view TendMenu(report: Report, on.relabel) {
+  <menus.Menu class="ghost" style.min-height="44px">
+    view label() { "Tend" <Icon name={icons.chevron_down}/> }
+    <menus.MenuItem on.click={throw_out_block(report)}>"Throw out a spoiled block"</menus.MenuItem>
+    if report.batch.spoiled.last() is some(day) {
+      <menus.MenuItem on.click={tally.put_block_back(report.id)}>
+        "Put back the block from {words.date(day)}"
+      </menus.MenuItem>
+    }
+    <menus.MenuItem on.click={on.relabel()}>"Correct the label"</menus.MenuItem>
+    <menus.MenuItem on.click={ask_to_clear(report)}>"Clear the whole batch"</menus.MenuItem>
+  </menus.Menu>
+}
+
+fn throw_out_block(report: Report) {
+  left = report.batch.blocks_left() - 1
+  if left == 0 {
+    ask_to_clear(report)
+  } else if tally.throw_out_block(report.id) {
+    toasts.show("{words.blocks(left)} left. The spoiled one's harvest and days still count.")
+  }
+}
+
+pub action ask_to_clear(report: Report) {
+  skip if running
+
+  name = report.batch.label.name
+  is_sure = await dialog.confirm(
+    "Clear {name}?",
+    detail: "That frees {words.places(report.batch.blocks_left())}. Its harvests stay in the book.",
+    accept: "Clear it",
+    decline: "Keep it",
+  )
+  if is_sure and tally.clear_batch(report.id) { toasts.show("{name} is cleared.") }
+}

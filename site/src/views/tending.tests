@@ -1,0 +1,58 @@
+import test_tabs { BrowserTab, css, wait }
+import ../fixtures { day_total, open_with, three_batches, thumb_in }
+
+with test_tabs
+
+fn tend(tab: BrowserTab, chore: Str) {
+  tab.click("Tend")
+  tab.click(chore)
+}
+
+test "throwing out a block changes no score so far, and it's not charged for later days" {
+  tab = open_with(three_batches())
+  tab.click("Weigh Cedar")
+  tend(tab, "Throw out a spoiled block")
+  tab.click("Close")
+  expect tab.texts(css(".score")) == ["50.0", "12.0", "35.0", "20.0"]
+  expect tab.texts(css(".spoiled")) == ["1 of its 5 blocks thrown out"]
+  expect tab.texts(css(".about"))[2] == "Pearl oyster · 4 blocks · day 10"
+  wait(48h)
+  tab.click("Weigh Cedar")
+  thumb_in(tab, "740")
+  tab.click("Add tray")
+  expect tab.texts(css("dialog .score")) == ["30.0"]  // That's 1,740 g over 5 × 10 + 4 × 2.
+  tend(tab, "Put back the block from Mar 1")
+  expect tab.texts(css("dialog .score")) == ["29.0"]
+}
+
+test "clearing a batch asks first, and keeps its trays in the day's total" {
+  tab = open_with(three_batches())
+  tab.click("Weigh Cedar")
+  tend(tab, "Clear the whole batch")
+  tab.click("Keep it")
+  tend(tab, "Clear the whole batch")
+  tab.click("Clear it")
+  expect tab.texts(css(".batch h3")) == ["Ash", "Birch"]
+  expect day_total(tab) == "400 g picked today in 1 tray"
+}
+
+test "throwing out the last block offers to clear the batch" {
+  tab = open_with(three_batches())
+  tab.click("Weigh Cedar")
+  for _ in 0..5 { tend(tab, "Throw out a spoiled block") }
+  expect tab.is_visible("That frees 1 place. Its harvests stay in the book.")
+}
+
+test "a corrected label changes the scores, unless it contradicts the trays" {
+  tab = open_with(three_batches())
+  tab.click("Weigh Cedar")
+  tend(tab, "Correct the label")
+  tab.type("Blocks shelved", "10")
+  tab.type("Shelved on", "2027-03-01")
+  tab.click("Write it in")
+  expect tab.is_visible("It was already picked, or had lost a block, before that day.")
+  tab.type("Shelved on", "2027-02-21")
+  tab.click("Write it in")
+  expect tab.texts(css("dialog .score")) == ["12.5"]
+  expect tab.texts(css("#weight")) == ["0 g"]
+}
