@@ -95,3 +95,34 @@ dialog::backdrop { background: #2b190999; }
 
 .centered { justify-self: center; }
 [role="menuitem"] { min-height: 48px; }
+
+/* The leaves' tabs stay at the foot of the window, in reach of a thumb. */
+[role="tablist"] {
+  position: fixed;
+  inset: auto 0 0;
+  z-index: 5;
+  justify-content: center;
+  gap: 0;
+  padding-bottom: env(safe-area-inset-bottom);
+  border-top: 3px double var(--ink);
+  background: var(--paper-dark);
+}
+
+[role="tab"] {
+  flex: 0 1 10rem;
+  justify-content: center;
+  height: 52px;
+  padding: 0;
+  border: 0;
+  border-radius: 0;
+  box-shadow: none;
+  color: var(--ink);
+  font-size: 1.1rem;
+  font-variant: small-caps;
+}
+
+[role="tab"][aria-selected="true"] { background: var(--ink); color: var(--paper-light); }
+[role="tabpanel"] { padding: 0; }
+
+/* On a wide screen, two sections face each other like the pages of a book. */
+.spread { display: grid; grid-template-columns: repeat(auto-fit, minmax(min(24rem, 100%), 1fr)); column-gap: 2.5rem; }

@@ -1,12 +1,42 @@
 // The Flush Tally: a tally for the morning mushroom pick.
 import widgets/dialog
+import widgets/tabs
 import widgets/toasts
 import ./views/pick { Pick }
+import ./views/room { Room }
+
+table Leaf | title: Str {
+  pick     | "The Pick"
+  room     | "Make Room"
+}
 
 view Page() {
+  var leaf = Leaf.pick
+
+  fn turn_to(next: Leaf) {
+    @leaf = next
+    Window.scroll("html", 0, 0)
+  }
+
   <div class="almanac light">
     <h1>"The Flush Tally"</h1>
-    <main><Pick/></main>
+    <main>
+      <tabs.Tabs
+        id="leaves"
+        aria-label="Leaves of the almanac"
+        items={Leaf.all}
+        selected={@leaf}
+        on.select={turn_to(value)}
+      >
+        view label(item) { {item.title} }
+      </tabs.Tabs>
+      <tabs.Panel id="leaves">
+        match @leaf {
+          :pick => <Pick/>
+          :room => <Room/>
+        }
+      </tabs.Panel>
+    </main>
     <dialog.ConfirmDialog/>
     <toasts.ToastList/>
   </div>

@@ -4,7 +4,8 @@ import storage
 import widgets/toasts
 import ./calendar
 import ./rules/batch { Label }
-import ./rules/book { BatchId, Book, Grams, Refusal }
+import ./rules/book { BatchId, Book, Grams, PlaceCount, Refusal }
+import ./rules/clearing { plan_for, weakest_first }
 import ./rules/sample { sample_book }
 import ./rules/survey { survey_of }
 import ./words
@@ -26,7 +27,10 @@ pub live fresh = @findings.fresh
 pub live on_shelf = @reports.filter(report => report.batch.is_on_shelf())
 pub live trays_today = @open_book.trays.filter(tray => tray.day == calendar.today)
 pub live total_today = @open_book.total_on(calendar.today)
+pub live ranked = weakest_first(@findings)
+pub live plan = plan_for(@ranked, @open_book.arriving - @open_book.empty_places())
 
+pub fn is_to_be_cleared(id: BatchId) -> Bool { @plan.to_clear.any(candidate => candidate.id == id) }
 pub fn name_of(id: BatchId) -> Text { @open_book.batches[id].label.name }
 
 // Changes the newest saved copy of the book. If its rules refuse, this says why and returns false.
@@ -54,6 +58,8 @@ pub fn begin_flush(id: BatchId) { write(book => book.begin_flush(id)) }
 pub fn unmark_flush(id: BatchId) { write(book => book.unmark_flush(id)) }
 pub fn put_block_back(id: BatchId) { write(book => book.put_block_back(id)) }
 pub fn put_batch_back(id: BatchId) { write(book => book.put_batch_back(id)) }
+pub fn set_arriving(count: PlaceCount) { write(book => book.set_arriving(count)) }
+pub fn set_empty_places(count: PlaceCount) { write(book => book.set_empty_places(count)) }
 pub fn relabel(id: BatchId, label: Label) -> Bool { write(book => book.relabel(id, label)) }
 
 pub fn shelve(label: Label) -> Bool {

@@ -28,6 +28,7 @@ h3 { font-size: 1.4rem; line-height: 1.15; overflow-wrap: anywhere; }
   rotate: 2.5deg;
 }
 
+.stamp.next { border-color: var(--paper-light); outline: 1px solid var(--red); background: var(--red); color: var(--paper-light); }
 .stamp b { font-size: 0.85rem; letter-spacing: 0.12em; text-transform: uppercase; }
 .stamp small { color: inherit; font-size: 0.8rem; }
 

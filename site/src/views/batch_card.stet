@@ -19,7 +19,7 @@ pub view BatchCard(report: Report, on.open) {
           "day {max(0, calendar.today - @label.shelved)}"
         </p>
       </div>
-      <Stamp report={report}/>
+      <Stamp report={report} is_next={tally.is_to_be_cleared(report.id)}/>
     </header>
     for number in 1..=report.batch.flush {
       <FlushRow
@@ -44,11 +44,13 @@ fn lately(report: Report) -> Text {
   "Last picked {words.days(max(0, calendar.today - last.last_pick))} ago"
 }
 
-view Stamp(report: Report) {
+view Stamp(report: Report, is_next: Bool) {
   live verdict = report.verdict(tally.fresh)
 
-  <p class="stamp verdict-{@verdict.name}">
-    <b>{@verdict.title}</b>
+  <p class="stamp verdict-{@verdict.name}" class.next={is_next}>
+    <b>
+      if is_next { "Clear next" } else { {@verdict.title} }
+    </b>
     if report.percent(tally.fresh) is some(percent) { <small>" {percent}% of fresh"</small> }
   </p>
 }

@@ -1,6 +1,7 @@
 // The page that she keeps open in the aisle.
 import ../rules/book { BatchId }
 import ../tally
+import ./advice { Advice }
 import ./batch_card { BatchCard }
 import ./caps { stand_in_average }
 import ./day_total { DayTotal, UndoButton }
@@ -20,6 +21,7 @@ pub view Pick() {
   <div class="morning">
     <DayTotal/>
     <UndoButton/>
+    if not tally.on_shelf.is_empty() { <Advice/> }
   </div>
   <section>
     <h2>"On the Shelves"</h2>

@@ -1,0 +1,17 @@
+.advice {
+  display: flex;
+  justify-content: center;
+  align-items: center;
+  gap: 0.7rem;
+  width: 100%;
+  padding: 0.55rem 0.6rem;
+  border-block: 1px solid;
+  font-size: 1.12rem;
+  line-height: 1.25;
+  overflow-wrap: anywhere;
+}
+
+.urgent { color: var(--red); font-weight: bold; }
+svg { flex: none; width: 2.8rem; }
+path { fill: var(--paper-light); stroke: currentColor; stroke-width: 1.2; stroke-linejoin: round; }
+.cuff { fill: currentColor; }

@@ -1,0 +1,36 @@
+// The answer to her question, in a sentence: which batch should go?
+import locale
+import ../tally
+import ../words
+
+pub view Advice() {
+  <p class="advice" class.urgent={not tally.plan.to_clear.is_empty()}>
+    <PointingHand/>
+    <span>{advice()}</span>
+  </p>
+}
+
+fn advice() -> Text {
+  if tally.open_book.arriving == 0 {
+    weakest = tally.ranked.first() else return "No batch can be judged yet."
+    return "No blocks are due. {weakest.name} earns least, at {weakest.percent}% of fresh."
+  }
+
+  arrivals = "the {words.blocks(tally.open_book.arriving)} arriving"
+  names = locale.list(tally.plan.to_clear.map(candidate => candidate.name))
+  match (tally.plan.to_clear.size, tally.plan.still_short) {
+    (0, 0) => "There is room for {arrivals}."
+    (_, 0) => "Clear {names} to make room for {arrivals}."
+    (0, short) =>
+      "You are {words.places(short)} short for {arrivals}, but no batch is worth clearing yet."
+    (_, short) => "Clear {names}. You will still be {words.places(short)} short for {arrivals}."
+  }
+}
+
+view PointingHand() {
+  <svg viewBox="0 0 48 24" aria-hidden="true">
+    <path d="M9 6C14 5 17 2 22 3L26 5H44C47 5 47 9 44 9H29C32 9 32 13 28 13C31 14 30 17 27 17C29 18 28 21 25 21H17C14 21 12 19 9 18Z"/>
+    <path d="M29 9H24C23 11 20 12 17 11M28 13H22M27 17H21"/>
+    <path class="cuff" d="M2 4H8V20H2Z"/>
+  </svg>
+}

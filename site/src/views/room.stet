@@ -1,0 +1,93 @@
+// The leaf for deciding what to clear.
+import ../rules/book { PlaceCount }
+import ../rules/clearing { Candidate }
+import ../rules/outlook { Basis, verdict_for }
+import ../tally
+import ../words
+import ./advice { Advice }
+import ./shelves { Shelves }
+import ./tending
+
+pub view Room() {
+  <div class="spread">
+    <section>
+      <h2>"For Tomorrow"</h2>
+      <div class="counts">
+        <CountField
+          label="Blocks arriving"
+          count={tally.open_book.arriving}
+          on.count={tally.set_arriving(value)}
+        />
+        <CountField
+          label="Places empty now"
+          count={tally.open_book.empty_places()}
+          on.count={tally.set_empty_places(value)}
+        />
+      </div>
+      <Advice/>
+      <Shelves/>
+    </section>
+    <section>
+      <h2>"Weakest First"</h2>
+      if tally.fresh is some(fresh) and not tally.ranked.is_empty() {
+        <p class="note">
+          "In grams per block per day. The green line is the fresh average, {fresh}."
+        </p>
+        <ol>
+          for candidate in tally.ranked { <Ranking candidate={candidate}/> }
+        </ol>
+      } else {
+        <p class="note">"A batch is ranked here once it has finished a flush."</p>
+      }
+    </section>
+  </div>
+}
+
+// The advice follows each key. A blank field counts as none at all.
+view CountField(label: Str, count: Int, on.count: PlaceCount) {
+  live shown: PlaceCount? = if count == 0 { none } else { PlaceCount.of(count) }
+
+  <label>
+    {label}
+    <input inputmode="numeric" placeholder="0" value={@shown} on.input={on.count(value else 0)}/>
+  </label>
+}
+
+// The bar's track ends at this percentage of the fresh average.
+const track_percent = 125
+
+view Ranking(candidate: Candidate) {
+  live report = tally.reports[candidate.id]
+
+  <li class="verdict-{verdict_for(candidate.percent).name}">
+    <div class="heading">
+      <h3>{candidate.name} <small>" {words.blocks(candidate.blocks)}"</small></h3>
+      <b class="pace">"{candidate.score}"</b>
+    </div>
+    <div class="track">
+      <div class="bar" style.width="{min(100, candidate.percent * 100 / track_percent)}%"></div>
+      <div class="fresh" style.left="{100 * 100 / track_percent}%"></div>
+    </div>
+    <p class="reason">
+      if @report.outlook is some(outlook) { {reason(outlook.basis)} }
+      if @report.current_flush()?.is_finished == false { " Pick it clean before clearing." }
+    </p>
+    <button
+      class.primary={tally.is_to_be_cleared(candidate.id)}
+      aria-label="Clear {candidate.name}"
+      on.click={tending.ask_to_clear(@report)}
+    >
+      "Clear"
+    </button>
+  </li>
+}
+
+fn reason(basis: Basis) -> Text {
+  match basis {
+    :last_flush(number) => "The score of flush {words.roman(number)}, the last it finished."
+    :overdue(number, days) =>
+      "What a repeat of flush {words.roman(number)} would score today, {words.days(days)} after it."
+    :rallying(number) => "The score of flush {words.roman(number)} so far."
+    :slow_start(days) => "It has finished no flush in {words.days(days)}."
+  }
+}

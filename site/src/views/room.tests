@@ -1,0 +1,72 @@
+import test_tabs { BrowserTab, css, wait }
+import ../fixtures { open_with, three_batches }
+
+with test_tabs
+
+fn open_room(arriving: Str) -> BrowserTab {
+  tab = open_with(three_batches())
+  tab.click("Make Room")
+  tab.type("Blocks arriving", arriving)
+  tab
+}
+
+fn advice(tab: BrowserTab) -> Text { tab.texts(css(".advice")).join("") }
+
+fn drawn(tab: BrowserTab) -> List<Int> {
+  [".vacant", ".leaving", ".staying"].map(kind => tab.count(css(kind)))
+}
+
+test "the advice follows the number arriving and the room that there is" {
+  tab = open_room("10")
+  expect advice(tab) == "Clear Ash to make room for the 10 blocks arriving."
+  tab.type("Blocks arriving", "13")
+  expect advice(tab) == "Clear Ash. You will still be 3 places short for the 13 blocks arriving."
+  tab.type("Places empty now", "13")
+  expect advice(tab) == "There is room for the 13 blocks arriving."
+  tab.type("Blocks arriving", "")
+  expect advice(tab) == "No blocks are due. Ash earns least, at 30% of fresh."
+}
+
+test "the batch to clear is stamped in the aisle" {
+  tab = open_room("10")
+  tab.click("The Pick")
+  expect tab.texts(css(".stamp b")) == ["Clear next", "Earning", "New"]
+}
+
+test "clearing a batch and shelving the arrivals settles the matter" {
+  tab = open_room("12")
+  tab.click("Clear Ash")
+  tab.click("Clear it")
+  expect advice(tab)
+    == "You are 2 places short for the 12 blocks arriving, but no batch is worth clearing yet."
+  tab.click("The Pick")
+  tab.click("Shelve a batch")
+  expect tab.value("Blocks shelved") == "12"
+  tab.type("Name", "Ash")
+  tab.click("Write it in")
+  expect advice(tab) == "No blocks are due. Birch earns least, at 88% of fresh."
+}
+
+test "the picture has a block for each place, or for several in a large room" {
+  tab = open_room("12")
+  tab.type("Places empty now", "3")
+  expect drawn(tab) == [3, 10, 25]
+  expect tab.texts(css("figcaption")) == ["3 empty, 10 to clear and 25 staying."]
+  tab.type("Places empty now", "500")
+  expect drawn(tab) == [100, 0, 7]
+  expect tab.has_text(css("figcaption"), "Each one drawn stands for about 5.")
+}
+
+test "the ranking gives each batch's figure and the reason for it" {
+  tab = open_room("")
+  expect tab.texts(css("ol h3")) == ["Ash 10 blocks", "Birch 20 blocks"]
+  expect tab.texts(css(".pace")) == ["12.0", "35.0"]
+  expect tab.attribute(css(".verdict-tired .bar"), "style")?.contains("24%") == true
+  wait(24h * 6)
+  expect tab.texts(css(".pace")) == ["12.0", "20.0", "25.0"]
+  expect tab.texts(css(".reason")) == [
+    "The score of flush II, the last it finished.",
+    "The score of flush I, the last it finished.",
+    "What a repeat of flush I would score today, 14 days after it.",
+  ]
+}
