@@ -2,6 +2,7 @@
 import widgets/dialog
 import widgets/tabs
 import widgets/toasts
+import ./views/masthead { Masthead, Tailpiece }
 import ./views/pick { Pick }
 import ./views/room { Room }
 
@@ -19,7 +20,7 @@ view Page() {
   }
 
   <div class="almanac light">
-    <h1>"The Flush Tally"</h1>
+    <Masthead/>
     <main>
       <tabs.Tabs
         id="leaves"
@@ -37,6 +38,7 @@ view Page() {
         }
       </tabs.Panel>
     </main>
+    <Tailpiece/>
     <dialog.ConfirmDialog/>
     <toasts.ToastList/>
   </div>
