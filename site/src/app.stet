@@ -2,6 +2,7 @@
 import widgets/dialog
 import widgets/tabs
 import widgets/toasts
+import ./views/ledger { Ledger }
 import ./views/masthead { Masthead, Tailpiece }
 import ./views/pick { Pick }
 import ./views/room { Room }
@@ -9,6 +10,7 @@ import ./views/room { Room }
 table Leaf | title: Str {
   pick     | "The Pick"
   room     | "Make Room"
+  ledger   | "The Ledger"
 }
 
 view Page() {
@@ -35,6 +37,7 @@ view Page() {
         match @leaf {
           :pick => <Pick/>
           :room => <Room/>
+          :ledger => <Ledger/>
         }
       </tabs.Panel>
     </main>

@@ -1,0 +1,123 @@
+// The leaf that holds the record: the days, the finished flushes and the batches that have gone.
+import fields
+import time { Date }
+import extra/data_table
+import ../rules/flush { Score, rest_days }
+import ../rules/outlook { slowing_below, tired_below }
+import ../rules/survey { Report }
+import ../tally
+import ../words
+import ./days { Days }
+
+pub view Ledger() {
+  <div class="spread">
+    <div><Days/><Cleared/></div>
+    <FinishedFlushes/>
+    <Reckoning/>
+  </div>
+}
+
+data FlushLine {
+  id: Text,
+  batch: Text,
+  number: Int,
+  ended: Date,
+  grams: Int,
+  block_days: Int,
+  score: Score,
+}
+
+pub FlushLine is fields.Fields
+
+fn lines_for(report: Report) -> List<FlushLine> {
+  report.flushes.filter(flush => flush.is_finished).map(flush => FlushLine {
+    id: "{report.id}-{flush.number}",
+    batch: report.batch.label.name,
+    number: flush.number,
+    ended: Date.from_day_number(flush.last_pick),
+    grams: flush.grams,
+    block_days: flush.block_days,
+    score: flush.score(),
+  })
+}
+
+const lines_per_page = data_table.Query {}.page_size
+
+view FinishedFlushes() {
+  live columns = [
+    data_table.column("batch", "Flush", cell_class: "wrap"),
+    data_table.column("ended", "Ended"),
+    data_table.column("grams", "Grams"),
+    data_table.column("block_days", "Block-days"),
+    data_table.column("score", "Score"),
+  ]
+  live lines = tally.reports.flat_map(lines_for)
+  live table = data_table.table(@lines, line => line.id, @columns, default_sort: "-ended")
+
+  <section class="ledger">
+    <h2>"Finished Flushes"</h2>
+    <data_table.Table
+      table={@table}
+      label="Finished flushes"
+      empty="No flush has finished yet."
+      cards={false}
+    >
+      view cell(line, field) {
+        match field {
+          "batch" => "{line.batch} {words.roman(line.number)}"
+          "ended" => "{words.date(line.ended.day_number())}"
+          "grams" => "{line.grams.with_commas()}"
+          "score" => <b>"{line.score}"</b>
+          else => "{@table.cell_text(line, field)}"
+        }
+      }
+    </data_table.Table>
+    if @lines.size > lines_per_page { <data_table.Footer table={@table}/> }
+  </section>
+}
+
+view Cleared() {
+  live gone = tally.reports
+    .filter(report => not report.batch.is_on_shelf())
+    .sorted_by(report => -(report.batch.cleared else 0))
+
+  if @gone.is_empty() { return }
+  <section>
+    <h2>"Cleared Away"</h2>
+    <ul class="gone">
+      for report in @gone {
+        name = report.batch.label.name
+        day = report.batch.cleared else continue
+        <li>
+          <p>
+            <b>{name}</b>
+            " gave {words.grams(report.grams())}, and was cleared on {words.date(day)}."
+          </p>
+          <button aria-label="Put back {name}" on.click={tally.put_batch_back(report.id)}>
+            "Put back"
+          </button>
+        </li>
+      }
+    </ul>
+  </section>
+}
+
+view Reckoning() {
+  <section class="reckoning">
+    <h2>"How It Is Reckoned"</h2>
+    <p>
+      "One block on the shelf for one day is a block-day. A flush's score is its grams divided by "
+      "its block-days, counted from the end of the flush before, or from shelving, to its own last "
+      "tray. A spoiled block counts through the day it is thrown out."
+    </p>
+    <p>
+      "A flush is finished when you mark the next or clear the batch, or after {rest_days} days "
+      "without a tray. The fresh average is all the finished first flushes taken together."
+    </p>
+    <p>
+      "A batch stands at the score of its last finished flush, and sinks once it has kept you "
+      "waiting longer than that flush took. Under {slowing_below}% of fresh it is slowing, and "
+      "under {tired_below}% it is tired."
+    </p>
+  </section>
+}
