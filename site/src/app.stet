@@ -2,10 +2,15 @@
 import widgets/dialog
 import widgets/tabs
 import widgets/toasts
+import ./tally
+import ./views/keeping { BookNotices }
 import ./views/ledger { Ledger }
 import ./views/masthead { Masthead, Tailpiece }
 import ./views/pick { Pick }
 import ./views/room { Room }
+
+// Her book is never replaced unless she has said yes.
+claim before tally.replace_own_book(_) { dialog.confirm returned true }
 
 table Leaf | title: Str {
   pick     | "The Pick"
@@ -23,6 +28,7 @@ view Page() {
 
   <div class="almanac light">
     <Masthead/>
+    <BookNotices/>
     <main>
       <tabs.Tabs
         id="leaves"
@@ -35,7 +41,7 @@ view Page() {
       </tabs.Tabs>
       <tabs.Panel id="leaves">
         match @leaf {
-          :pick => <Pick/>
+          :pick => <Pick key={tally.is_sample}/>
           :room => <Room/>
           :ledger => <Ledger/>
         }

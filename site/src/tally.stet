@@ -20,6 +20,11 @@ live store = storage.slot(
   area: :unsent,
 )
 
+pub live is_unreadable = @store.is_unreadable
+pub live has_save_failed = @store.has_failed
+pub live is_sample = @store.value.sample is not none
+pub live own_tray_count = @store.value.own.trays.size
+
 pub live open_book = @store.value.sample else @store.value.own
 live findings = survey_of(@open_book, calendar.today)
 pub live reports = @findings.reports
@@ -75,3 +80,12 @@ pub fn clear_batch(id: BatchId) -> Bool {
   today = calendar.look_at_clock()
   write(book => book.clear_batch(id, today))
 }
+
+pub fn open_sample() {
+  today = calendar.look_at_clock()
+  @store.change(saved => saved.sample = sample_book(today))
+}
+
+pub fn close_sample() { @store.change(saved => saved.sample = none) }
+
+pub fn replace_own_book(book: Book) { @store.set(Saved { own: book, sample: none }) }

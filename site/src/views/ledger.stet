@@ -8,12 +8,14 @@ import ../rules/survey { Report }
 import ../tally
 import ../words
 import ./days { Days }
+import ./keeping { Keeping }
 
 pub view Ledger() {
   <div class="spread">
     <div><Days/><Cleared/></div>
     <FinishedFlushes/>
     <Reckoning/>
+    <Keeping/>
   </div>
 }
 

@@ -1,0 +1,12 @@
+import ./helpers { book_of }
+import ./sample { sample_book }
+
+expect read_backup(write_backup(sample_book(20_000))) == sample_book(20_000)
+expect read_backup(each("", `{}`, `{"trays":[]}`)) is none
+
+test "a file with a tray outside any flush isn't a book" {
+  var book = book_of([10])
+  book.add_tray(0, 500, 10)
+  astray = each(`"batch":0,"flush":2`, `"batch":1,"flush":1`)
+  expect read_backup(write_backup(book).replace(`"batch":0,"flush":1`, astray)) is none
+}

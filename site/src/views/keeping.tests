@@ -1,0 +1,69 @@
+import test_tabs { css, open_tab }
+import ../fixtures { day_total, open_with, three_batches, weigh }
+
+with test_tabs
+
+test "she starts a book of her own, and every leaf copes with it being empty" {
+  tab = open_tab("/")
+  tab.click("Open my own book")
+  tab.click("Keep looking")
+  expect tab.count(css(".batch")) == 6
+  tab.click("Open my own book")
+  tab.click("Put it away")
+  tab.reload()
+  expect tab.count(css(".batch")) == 0 and tab.is_disabled("Nothing to undo")
+  tab.click("Make Room")
+  expect tab.is_visible("No batch can be judged yet.")
+  tab.click("The Ledger")
+  expect tab.is_visible("No flush has finished yet.")
+}
+
+test "playing with the sample leaves her own book alone" {
+  tab = open_with(three_batches())
+  for step in ["The Ledger", "Look at the sample", "The Pick"] { tab.click(step) }
+  weigh(tab, "Top Shelf", "900")
+  tab.click("Open my own book")
+  tab.click("Put it away")
+  expect day_total(tab) == "400 g picked today in 1 tray"
+}
+
+test "a copy carries the book to another phone" {
+  tab = open_with(three_batches())
+  tab.click("The Ledger")
+  tab.click("Save a copy")
+  saved = tab.downloads()[0]
+  expect saved.name == "flush-tally-2027-03-01.json"
+  phone = open_tab("/", browser: "phone")
+  phone.click("The Ledger")
+  phone.add_file(saved.name, "application/json", saved.body)
+  phone.type(css("input[type=file]"), saved.name)
+  expect phone.is_visible("Yours has 0 trays, and the copy has 6.")
+  phone.click("Replace it")
+  phone.click("The Pick")
+  expect phone.texts(css(".score")) == ["50.0", "12.0", "35.0", "20.0"]
+}
+
+test "the wrong file replaces nothing" {
+  tab = open_with(three_batches())
+  tab.click("The Ledger")
+  tab.add_file("other.json", "application/json", `{}`)
+  tab.type(css("input[type=file]"), "other.json")
+  expect tab.is_visible("That file isn't a copy of a Flush Tally book.")
+  expect tab.texts(css(".turner h3")) == ["Mar 1: 400 g"]
+}
+
+test "a tray that can't be saved is still counted, and she's warned" {
+  tab = open_with(three_batches())
+  tab.set_storage_full(true)
+  weigh(tab, "Cedar", "100")
+  weigh(tab, "Cedar", "50")
+  expect day_total(tab) == "550 g picked today in 3 trays"
+  expect tab.has_text(css(".alert"), "This browser isn't saving.")
+}
+
+test "a damaged book is reported" {
+  tab = open_tab("/")
+  tab.store(:unsent, "flush-tally", "smudged")
+  tab.reload()
+  expect tab.has_text(css(".alert"), "Your saved book can't be read.")
+}
