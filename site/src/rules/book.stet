@@ -7,7 +7,7 @@ pub const max_grams = 9999
 
 pub type Grams = Int where 1 <= it <= max_grams
 
-pub type PlaceCount = Int where 0 <= it <= 99_999, "Give a whole number from 0 to 99,999."
+pub type PlaceCount = Int where 0 <= it <= 99_999
 
 // A batch's position in the book. No batch is ever taken out of it, so this never changes.
 pub type BatchId = Size

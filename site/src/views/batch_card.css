@@ -14,7 +14,7 @@ header, footer { display: flex; justify-content: space-between; align-items: cen
 header { align-items: start; }
 footer { margin-top: auto; padding-top: 0.45rem; border-top: 1px solid var(--rule); }
 h3 { font-size: 1.4rem; line-height: 1.15; overflow-wrap: anywhere; }
-.about, .lately, .spoiled { color: var(--faded-ink); font-size: 0.95rem; font-style: italic; }
+.about, .lately, .spoiled, .overdue { color: var(--faded-ink); font-size: 0.95rem; font-style: italic; }
 
 .stamp {
   display: grid;
@@ -37,6 +37,7 @@ h3 { font-size: 1.4rem; line-height: 1.15; overflow-wrap: anywhere; }
 .score { font-size: 1.3rem; font-weight: bold; line-height: 1; text-align: end; }
 .unfinished { font-style: italic; font-weight: normal; }
 .working, .beside { color: var(--faded-ink); font-size: 0.85rem; line-height: 1.2; }
+.working { grid-column: 2; }
 .beside { text-align: end; }
 
 .today { color: var(--ink); font-size: 1.05rem; font-style: normal; font-weight: bold; }

@@ -31,6 +31,9 @@ pub view BatchCard(report: Report, on.open) {
     if not report.batch.spoiled.is_empty() {
       <p class="spoiled">"{report.batch.spoiled.size} of its {@label.blocks} blocks thrown out"</p>
     }
+    if report.outlook is some(outlook) and outlook.basis is :overdue(_, _) {
+      <p class="overdue">"The long wait brings it down to {outlook.score}"</p>
+    }
     <footer>
       <span class="lately" class.today={report.grams_today > 0}>{lately(report)}</span>
       <button class="open" aria-label="Weigh {@label.name}" on.click={on.open()}>"Weigh"</button>
@@ -49,7 +52,7 @@ view Stamp(report: Report, is_next: Bool) {
 
   <p class="stamp verdict-{@verdict.name}" class.next={is_next}>
     <b>
-      if is_next { "Clear next" } else { {@verdict.title} }
+      if is_next { "To clear" } else { {@verdict.title} }
     </b>
     if report.percent(tally.fresh) is some(percent) { <small>" {percent}% of fresh"</small> }
   </p>

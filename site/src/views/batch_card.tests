@@ -38,4 +38,5 @@ test "as the days pass, a quiet flush is finished and an idle batch slips" {
 
   // Birch's 7,000 g would now have taken 14 days, which scores 25.0.
   expect tab.texts(css(".stamp"))[1] == "Slowing 67% of fresh"
+  expect tab.texts(css(".overdue")) == ["The long wait brings it down to 25.0"]
 }

@@ -42,7 +42,12 @@ view Chart(last: Day, chosen: Day, on.choose: Day) {
   <figure>
     <div class="chart" aria-hidden="true">
       for at, total in @totals key at {
-        <div class="column" class.chosen={@first + at == chosen} on.click={on.choose(@first + at)}>
+        <div
+          role="presentation"
+          class="column"
+          class.chosen={@first + at == chosen}
+          on.click={on.choose(@first + at)}
+        >
           if total > 0 {
             <div class="stalk" style.height="{total * 100 / @most}%"></div>
           }

@@ -25,14 +25,7 @@ pub view Pick() {
   </div>
   <section>
     <h2>"On the Shelves"</h2>
-    <p class="note" id="legend">
-      if tally.fresh is some(fresh) {
-        "Fresh batches average " <b>"{fresh}"</b> " grams per block per day. That is ten caps."
-      } else {
-        "There is no fresh average until a first flush is finished. "
-        "For now, ten caps are {stand_in_average} grams per block per day."
-      }
-    </p>
+    if not tally.on_shelf.is_empty() { <Legend/> }
     <ul class="batches">
       for report in tally.on_shelf {
         <BatchCard report={report} on.open={@open_batch = report.id}/>
@@ -48,4 +41,16 @@ pub view Pick() {
   if @open_report is some(report) {
     <Weighing key={report.id} report={report} on.close={@open_batch = none}/>
   }
+}
+
+view Legend() {
+  <p class="note" id="legend">
+    if tally.fresh is some(fresh) {
+      "Fresh batches average " <b>"{fresh}"</b> " grams per block per day, drawn as ten caps. "
+    } else {
+      "There is no fresh average until a first flush is finished. "
+      "For now, ten caps are {stand_in_average} grams per block per day. "
+    }
+    "Tap a batch to weigh it."
+  </p>
 }

@@ -43,13 +43,18 @@ pub view Room() {
   </div>
 }
 
-// The advice follows each key. A blank field counts as none at all.
+// The advice follows each key. A blank field counts as 0, and anything but a count is turned down.
 view CountField(label: Str, count: Int, on.count: PlaceCount) {
-  live shown: PlaceCount? = if count == 0 { none } else { PlaceCount.of(count) }
+  live shown = if count == 0 { "" } else { "{count}" }
+
+  fn enter(typed: Str) {
+    number = "0{typed}".to_int() else return
+    on.count(PlaceCount.of(number) else return)
+  }
 
   <label>
     {label}
-    <input inputmode="numeric" placeholder="0" value={@shown} on.input={on.count(value else 0)}/>
+    <input inputmode="numeric" placeholder="0" value={@shown} on.input={enter(value)}/>
   </label>
 }
 

@@ -27,10 +27,18 @@ test "the advice follows the number arriving and the room that there is" {
   expect advice(tab) == "No blocks are due. Ash earns least, at 30% of fresh."
 }
 
+test "a key that would spoil the count is turned down" {
+  tab = open_room("10")
+  for (typed, kept) in [("-", "10"), ("12x", "12"), ("1000000", "10000")] {
+    tab.type("Blocks arriving", typed)
+    expect tab.value("Blocks arriving") == kept
+  }
+}
+
 test "the batch to clear is stamped in the aisle" {
   tab = open_room("10")
   tab.click("The Pick")
-  expect tab.texts(css(".stamp b")) == ["Clear next", "Earning", "New"]
+  expect tab.texts(css(".stamp b")) == ["To clear", "Earning", "New"]
 }
 
 test "clearing a batch and shelving the arrivals settles the matter" {
