@@ -19,7 +19,15 @@ pub table Variety | title: Str {
 }
 
 // What the grower writes down when she shelves a batch.
-pub data Label { name: Text, variety: Variety, blocks: BlockCount, shelved: Day }
+pub data Label {
+  name: Text,
+  variety: Variety,
+  blocks: BlockCount,
+  shelved: Day,
+
+  // This is for a batch that's older than the book. Its `shelved` is then the day of its last pick.
+  has_fruited_before: Bool = false,
+}
 
 pub type FlushNumber = Int where it >= 1
 

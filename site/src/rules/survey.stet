@@ -42,7 +42,8 @@ pub fn survey_of(book: Book, today: Day) -> Survey {
     reports.push(report_on(book, id, today))
   }
 
-  fresh = fresh_average(reports.flat_map(report => report.flushes))
+  begun_fresh = reports.filter(report => not report.batch.label.has_fruited_before)
+  fresh = fresh_average(begun_fresh.flat_map(report => report.flushes))
   Survey { reports, fresh }
 }
 

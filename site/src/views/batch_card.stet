@@ -28,6 +28,9 @@ pub view BatchCard(report: Report, on.open) {
         variety={@label.variety}
       />
     }
+    if @label.has_fruited_before {
+      <p class="older">"Its earlier flushes are not in this book"</p>
+    }
     if not report.batch.spoiled.is_empty() {
       <p class="spoiled">"{report.batch.spoiled.size} of its {@label.blocks} blocks thrown out"</p>
     }

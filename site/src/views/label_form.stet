@@ -40,6 +40,7 @@ pub view LabelForm(title: Str, label: Label, on.save: Label, on.close) {
   var variety = label.variety
   var blocks: Int? = label.blocks
   var shelved: Date? = Date.from_day_number(label.shelved)
+  var has_fruited_before = label.has_fruited_before
   var problem = ""
 
   fn refuse(reason: Str) { @problem = reason }
@@ -53,13 +54,19 @@ pub view LabelForm(title: Str, label: Label, on.save: Label, on.close) {
 
     count =
       BlockCount.of(@blocks else 0) else return refuse("A batch has from 1 to {max_blocks} blocks.")
-    day = @shelved?.day_number() else return refuse("Give the day that it went on the shelf.")
+    day = @shelved?.day_number() else return refuse("Give the date too.")
     if day > calendar.look_at_clock() { return refuse("That day hasn't come yet.") }
     if day != label.shelved and day < calendar.today - 365 {
       return refuse("That is over a year ago.")
     }
 
-    on.save(Label { name: trimmed, variety: @variety, blocks: count, shelved: day })
+    on.save(Label {
+      name: trimmed,
+      variety: @variety,
+      blocks: count,
+      shelved: day,
+      has_fruited_before: @has_fruited_before,
+    })
   }
 
   <dialog.Sheet side={:bottom} class="slip" aria-label={title} on.close={on.close()}>
@@ -80,7 +87,14 @@ pub view LabelForm(title: Str, label: Label, on.save: Label, on.close) {
         </select>
       </label>
       <label>"Blocks shelved" <input inputmode="numeric" value={edit @blocks}/></label>
-      <label>"Shelved on" <input type="date" value={edit @shelved}/></label>
+      <label>
+        <input type="checkbox" checked={edit @has_fruited_before}/>
+        "It had fruited before I began this book"
+      </label>
+      <label>
+        if @has_fruited_before { "Last picked on" } else { "Shelved on" }
+        <input type="date" value={edit @shelved}/>
+      </label>
       if @problem != "" { <p class="danger" role="alert">{@problem}</p> }
       <footer>
         <button type="button" on.click={on.close()}>"Cancel"</button>

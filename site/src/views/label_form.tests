@@ -1,5 +1,5 @@
 import test_tabs { css }
-import ../fixtures { open_with, three_batches }
+import ../fixtures { open_with, three_batches, weigh }
 
 with test_tabs
 
@@ -22,7 +22,7 @@ test "each mistake in a label is explained" {
     ("Name", "Ash", "Another batch on the shelves has that name."),
     ("Blocks shelved", "", "A batch has from 1 to 999 blocks."),
     ("Blocks shelved", "1000", "A batch has from 1 to 999 blocks."),
-    ("Shelved on", "", "Give the day that it went on the shelf."),
+    ("Shelved on", "", "Give the date too."),
     ("Shelved on", "2027-03-02", "That day hasn't come yet."),
     ("Shelved on", "2026-02-02", "That is over a year ago."),
   ] {
@@ -35,4 +35,18 @@ test "each mistake in a label is explained" {
   }
 
   expect tab.count(css(".batch")) == 3
+}
+
+test "a batch that's older than the book is scored, but isn't taken for a fresh one" {
+  tab = open_with(three_batches())
+  tab.click("Shelve a batch")
+  tab.type("Name", "Elder")
+  tab.click("It had fruited before I began this book")
+  tab.type("Last picked on", "2027-02-19")
+  tab.click("Write it in")
+  weigh(tab, "Elder", "960")
+  for step in ["Weigh Elder", "New flush", "Close"] { tab.click(step) }
+  expect tab.texts(css("#legend b")) == ["40.0"]
+  expect tab.texts(css(".stamp"))[3] == "Tired 20% of fresh"  // That's 12 blocks for 10 days.
+  expect tab.is_visible("Its earlier flushes are not in this book")
 }
