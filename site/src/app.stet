@@ -1,4 +1,5 @@
 // The Flush Tally: a tally for the morning mushroom pick.
+import site
 import widgets/dialog
 import widgets/tabs
 import widgets/toasts
@@ -8,6 +9,18 @@ import ./views/ledger { Ledger }
 import ./views/masthead { Masthead, Tailpiece }
 import ./views/pick { Pick }
 import ./views/room { Room }
+
+// A fruiting room seldom has a signal, so the page opens without one.
+const config = site.Config {
+  base: "./",
+  offline: site.Offline {},
+  install: site.Install {
+    name: "The Flush Tally",
+    short_name: "Flush Tally",
+    icon: "icon.png",
+    theme_color: "#efe1c0",
+  },
+}
 
 // Her book is never replaced unless she has said yes.
 claim before tally.replace_own_book(_) { dialog.confirm returned true }
