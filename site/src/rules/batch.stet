@@ -55,3 +55,12 @@ pub fn Batch.block_days(self, first: Day, last: Day) -> Int {
 }
 
 fn days_through(first: Day, last: Day) -> Int { max(0, last - first + 1) }
+
+// Counted a day at a time, each day adds the blocks that hadn't been thrown out before it.
+pub proof fn each_day_adds_its_blocks(batch: Batch, first: Day, day: Day) {
+  spec standing = batch.label.blocks - batch.spoiled.count(gone => gone < day)
+  claim batch.block_days(day, day) == standing
+  claim if first < day {
+    batch.block_days(first, day) == batch.block_days(first, day - 1) + standing
+  }
+}

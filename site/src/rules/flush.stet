@@ -40,6 +40,12 @@ pub fn flush_of(batch: Batch, trays: [Tray], number: Int, today: Day) -> Flush? 
   // Whatever the dates are, there's something to divide by.
   claim if result is some(flush) { flush.block_days > 0 }
 
+  // No idle day goes uncharged, whether it follows the shelving or an earlier flush.
+  claim if result is some(flush) {
+    flush.first_day <= batch.label.shelved + 1
+      or any tray in trays { tray.flush < number and flush.first_day <= tray.day + 1 }
+  }
+
   own = trays.filter(tray => tray.flush == number)
   picks = own.map(tray => tray.day)
   (first_pick, last_pick) = (try picks.min(), try picks.max())
