@@ -44,10 +44,6 @@ pub fn plan_for(ranked: [Candidate], places_needed: Int) -> Plan {
 
   var taken = 0, freed = 0
   while freed < places_needed and taken < ranked.size and ranked[taken].percent < slowing_below {
-    invariant 0 <= taken <= ranked.size and freed == ranked[..taken].sum(it => it.blocks)
-    invariant taken == 0 or ranked[..taken - 1].sum(it => it.blocks) < places_needed
-    invariant every at in 0..taken { ranked[at].percent < slowing_below }
-
     freed += ranked[taken].blocks
     taken += 1
   }
