@@ -130,7 +130,7 @@ view TraysToday(report: Report) {
 
   <p class="here">
     <span>
-      if @weights.is_empty() { "No trays here today" } else { {@weights.join(" + ")} }
+      if @weights.is_empty() { "No trays here today" } else { "Trays here: {@weights.join(" + ")}" }
     </span>
     <b>" {words.grams(report.grams_today)}"</b>
   </p>

@@ -11,7 +11,7 @@ test "trays add to their flush, their batch and the day, and outlast a reload" {
   expect tab.texts(css("#weight")) == ["350 g"]
   tab.double_click("Add tray")
   expect tab.is_disabled("Add tray")
-  expect tab.texts(css(".tally p")) == ["400 + 350 750 g", "All batches today 750 g"]
+  expect tab.texts(css(".tally p")) == ["Trays here: 400 + 350 750 g", "All batches today 750 g"]
   expect tab.texts(css("dialog .score")) == ["27.0"]
   tab.reload()
   expect day_total(tab) == "750 g picked today in 2 trays"
@@ -27,7 +27,7 @@ test "undo takes the last tray, whichever batch is open" {
   weigh(tab, "Cedar", "250")
   tab.click("Weigh Ash")
   tab.click("Undo 250 g from Cedar")
-  expect tab.texts(css(".tally p")) == ["90 90 g", "All batches today 490 g"]
+  expect tab.texts(css(".tally p")) == ["Trays here: 90 90 g", "All batches today 490 g"]
   expect tab.texts(css("dialog .undo")) == ["Undo 90 g from Ash"]
 }
 
@@ -111,7 +111,7 @@ test "a keyboard works the keys, even after a button was pressed" {
   for key in ["6", "1", "7", "backspace", "enter", "enter"] { tab.press(key) }
   tab.click("New flush")
   for key in ["9", "enter"] { tab.press(key) }
-  expect tab.texts(css(".here")) == ["61 + 9 70 g"]
+  expect tab.texts(css(".here")) == ["Trays here: 61 + 9 70 g"]
 }
 
 test "the total starts again at midnight" {
