@@ -1,4 +1,4 @@
-import test_tabs { BrowserTab, css }
+import test_tabs { BrowserTab, css, wait }
 import ../fixtures { open_with, three_batches, weigh }
 
 with test_tabs
@@ -31,6 +31,16 @@ test "the chart has a stalk in proportion for each day that had trays" {
 
   tab.click(css(".column:nth-child(20)"))
   expect tab.texts(css(".turner h3")) == ["Feb 21: 7,000 g"]
+}
+
+test "the chart turns back four weeks to follow the chosen day" {
+  tab = open_with(three_batches())
+  wait(24h * 8)
+  tab.click("The Ledger")
+  tab.click(css(".column:nth-child(1)"))
+  tab.click("Day before")
+  expect tab.texts(css(".turner h3")) == ["Feb 9: 2,000 g"]
+  expect tab.texts(css("figcaption span")) == ["Jan 13", "The tallest is 3,000 g", "Feb 9"]
 }
 
 test "the table shows the working for each finished flush, newest first" {

@@ -1,5 +1,5 @@
 import test_tabs { BrowserTab, css, wait }
-import ../fixtures { open_with, three_batches }
+import ../fixtures { days_ago, open_with, three_batches }
 
 with test_tabs
 
@@ -77,4 +77,14 @@ test "the ranking gives each batch's figure and the reason for it" {
     "The score of flush I, the last it finished.",
     "What a repeat of flush I would score today, 14 days after it.",
   ]
+}
+
+test "a spoiled block's place is empty, and isn't freed again by clearing its batch" {
+  var book = three_batches()
+  for id in 0..2 { book.throw_out_block(id, days_ago(0)) }
+  book.set_arriving(12)
+  tab = open_with(book)
+  tab.click("Make Room")
+  expect drawn(tab) == [2, 9, 24]
+  expect advice(tab) == "Clear Ash. You will still be 1 place short for the 12 blocks arriving."
 }

@@ -29,6 +29,9 @@ test "undo takes the last tray, whichever batch is open" {
   tab.click("Undo 250 g from Cedar")
   expect tab.texts(css(".tally p")) == ["Trays here: 90 90 g", "All batches today 490 g"]
   expect tab.texts(css("dialog .undo")) == ["Undo 90 g from Ash"]
+  tab.click("Close")
+  tab.click("Weigh Cedar")
+  expect tab.texts(css(".here")) == ["Trays here: 400 400 g"]
 }
 
 test "a double tap on undo removes one tray, and says which" {
