@@ -56,11 +56,25 @@ pub fn Batch.block_days(self, first: Day, last: Day) -> Int {
 
 fn days_through(first: Day, last: Day) -> Int { max(0, last - first + 1) }
 
-// Counted a day at a time, each day adds the blocks that hadn't been thrown out before it.
+// The blocks that hadn't been thrown out before this day.
+pub spec fn Batch.blocks_on(self, day: Int) -> Int {
+  @label.blocks - @spoiled.count(gone => gone < day)
+}
+
+// Counted a day at a time, each day adds the blocks that stood on it.
 pub proof fn each_day_adds_its_blocks(batch: Batch, first: Day, day: Day) {
-  spec standing = batch.label.blocks - batch.spoiled.count(gone => gone < day)
+  spec standing = batch.blocks_on(day)
   claim batch.block_days(day, day) == standing
   claim if first < day {
     batch.block_days(first, day) == batch.block_days(first, day - 1) + standing
   }
+}
+
+pub proof fn block_days_add_up(batch: Batch, first: Day, last: Day) {
+  claim batch.block_days(first, last)
+    == range_list(first, last + 1).sum(day => batch.blocks_on(day))
+  decreases max(0, last - first)
+
+  each_day_adds_its_blocks(batch, first, last)
+  if first < last { block_days_add_up(batch, first, last - 1) }
 }

@@ -1,5 +1,5 @@
 // Scores a flush by what it gave for the shelf room that it took.
-import ./batch { Batch, Day }
+import ./batch { Batch, Day, block_days_add_up }
 import ./book { Tray }
 
 // A flush that has gone this many days without a tray is finished, even if no other has begun.
@@ -8,11 +8,14 @@ pub const rest_days = 4
 // Grams per block per day, to the tenth that the page shows.
 pub type Score = Decimal(1)
 
+// The score is the grams divided by the block-days, to the nearest tenth, and a half goes up.
+pub spec fn is_quotient(score: Score, grams: Int, block_days: Int) -> Bool {
+  -block_days < 2 * (score.units * block_days - 10 * grams) <= block_days
+}
+
 pub fn score_of(grams: Int, block_days: Int) -> Score {
   require grams >= 0 and block_days > 0
-
-  // It's never further than half a tenth from the exact answer.
-  claim 2 * (result.units * block_days - 10 * grams).abs() <= block_days
+  claim is_quotient(result, grams, block_days)
 
   Score.units((20 * grams + block_days) / (2 * block_days))
 }
@@ -28,17 +31,59 @@ pub data Flush {
   is_finished: Bool,
 }
 
-pub fn Flush.score(self) -> Score { score_of(@grams, @block_days) }
+pub fn Flush.score(self) -> Score {
+  claim is_quotient(result, @grams, @block_days)
+
+  score_of(@grams, @block_days)
+}
+
 pub fn Flush.days(self) -> Int { @last_pick - @first_day + 1 }
 pub fn Flush.idle_days(self) -> Int { max(0, @first_pick - @first_day) }
+
+// Its first and last picks are the days of its earliest and latest trays, in whatever order.
+spec fn spans_its_trays(flush: Flush, trays: [Tray]) -> Bool {
+  opaque
+  own = trays.filter(tray => tray.flush == flush.number)
+  own.any(tray => tray.day == flush.first_pick)
+    and own.any(tray => tray.day == flush.last_pick)
+    and own.all(tray => flush.first_pick <= tray.day <= flush.last_pick)
+}
+
+// It begins the day after the last tray of any earlier flush, or else the day after shelving, but
+// never so late that it would have no days.
+spec fn begins_with_the_wait(flush: Flush, batch: Batch, trays: [Tray]) -> Bool {
+  opaque
+  earlier = trays.filter(tray => tray.flush < flush.number)
+  if earlier.is_empty() {
+    return flush.first_day == min(batch.label.shelved + 1, flush.last_pick)
+  }
+
+  earlier.any(tray => flush.first_day == min(tray.day + 1, flush.last_pick))
+    and earlier.all(tray => flush.first_day >= min(tray.day + 1, flush.last_pick))
+}
 
 // Works out one flush from all of its batch's trays. It's none if it has no trays of its own.
 pub fn flush_of(batch: Batch, trays: [Tray], number: Int, today: Day) -> Flush? {
   claim (result?.grams else 0) == trays.filter(tray => tray.flush == number).sum(tray => tray.grams)
   claim (result?.tray_count else 0) == trays.count(tray => tray.flush == number)
 
-  // Whatever the dates are, there's something to divide by.
-  claim if result is some(flush) { flush.block_days > 0 }
+  claim (result is none) == every tray in trays { tray.flush != number }
+  claim if result is some(flush) { flush.number == number and spans_its_trays(flush, trays) }
+  claim if result is some(flush) { begins_with_the_wait(flush, batch, trays) }
+
+  // It's charged for each of its days, whether or not anything was picked on it.
+  claim if result is some(flush) {
+    flush.block_days == batch.block_days(flush.first_day, flush.last_pick)
+  }
+
+  // It stays open only while it's the latest flush of a batch on the shelf, and has a recent tray.
+  claim if result is some(flush) {
+    has_rested = every tray in trays { tray.flush != number or tray.day + rest_days <= today }
+    flush.is_finished == (number < batch.flush or batch.cleared is not none or has_rested)
+  }
+
+  // Whatever the dates are, there's something to divide, and something to divide it by.
+  claim if result is some(flush) { flush.grams > 0 and flush.block_days > 0 }
 
   // No idle day goes uncharged, whether it follows the shelving or an earlier flush.
   claim if result is some(flush) {
@@ -75,16 +120,48 @@ pub fn flushes_of(batch: Batch, trays: [Tray], today: Day) -> List<Flush> {
   claim result.sum(flush => flush.tray_count) == trays.size
   claim result.sum(flush => flush.grams) == trays.sum(tray => tray.grams)
 
+  // Each tray's flush is listed, just once, and as `flush_of` works it out.
+  claim every tray in trays {
+    any flush in result { flush.number == tray.flush }
+  }
+
+  claim every later in 0..result.size {
+    every earlier in 0..later { result[earlier].number < result[later].number }
+  }
+
+  claim every flush in result { flush_of(batch, trays, flush.number, today) == flush }
+
   var flushes = List<Flush>()
   for number in 1..=batch.flush {
     invariant flushes.sum(flush => flush.tray_count) == trays.count(tray => tray.flush < number)
     invariant flushes.sum(flush => flush.grams)
       == trays.filter(tray => tray.flush < number).sum(tray => tray.grams)
+    invariant every tray in trays {
+      tray.flush >= number or any flush in flushes { flush.number == tray.flush }
+    }
 
     if flush_of(batch, trays, number, today) is some(flush) { flushes.push(flush) }
   }
 
   flushes
+}
+
+// From the trays to the score: its grams are spread over every block that stood on any of its days.
+pub proof fn idle_days_count(batch: Batch, trays: [Tray], today: Day, flush: Flush) {
+  require flush_of(batch, trays, flush.number, today) == flush
+
+  spec days = range_list(flush.first_day, flush.last_pick + 1)
+  spec grams = trays.filter(tray => tray.flush == flush.number).sum(tray => tray.grams)
+  claim if flush.score() returns score {
+    is_quotient(score, grams, days.sum(day => batch.blocks_on(day)))
+  }
+
+  claim flush.days() == days.size
+  claim flush.idle_days() == range_list(flush.first_day, flush.first_pick).size
+
+  block_days_add_up(batch, flush.first_day, flush.last_pick)
+  prove flush.grams == grams
+  prove flush.block_days == days.sum(day => batch.blocks_on(day))
 }
 
 // Throwing out a block changes nothing about a flush that has been picked so far.

@@ -60,6 +60,19 @@ test "the days of a flush that undo has emptied go to the next one" {
   expect flushes(book, 30).map(flush => (flush.number, flush.days())) == [(1, 10), (3, 20)]
 }
 
+test "a flush runs from its earliest tray to its latest, even if the clock was set back" {
+  var book = book_of([10])
+  for day in [9, 10, 8] { book.add_tray(0, 1000, day) }
+  book.begin_flush(0)
+  book.add_tray(0, 200, 7)
+  book.begin_flush(0)
+  book.add_tray(0, 500, 20)
+  found = flushes(book, 20)
+  expect found.map(it => (it.first_day, it.first_pick, it.last_pick))
+    == [(1, 8, 10), (7, 7, 7), (11, 20, 20)]
+  expect found.map(flush => flush.score()) == [30.0, 20.0, 5.0]
+}
+
 test "the fresh average pools the finished first flushes" {
   var book = book_of([30, 10, 10])
   expect fresh_average([]) is none
