@@ -43,6 +43,8 @@ pub Batch is Json
 pub fn Batch.is_on_shelf(self) -> Bool { @cleared is none }
 
 pub fn Batch.blocks_left(self) -> Int {
+  claim if @cleared is none { result + @spoiled.size == @label.blocks } else { result == 0 }
+
   if @is_on_shelf() { @label.blocks - @spoiled.size } else { 0 }
 }
 

@@ -33,7 +33,30 @@ pub type Book {
     tray.batch < @batches.size and tray.flush <= @batches[tray.batch].flush
   }
 
+  // These hold for every change to the book, including one that's added later.
+  claim every method except [add_tray, undo] { @trays == old @trays }
+  claim every method except [put_block_back] { keeps_spoiled_days(old @batches, @batches) }
+  claim every method except [relabel] { keeps_labels(old @batches, @batches) }
+
 pub Book is Json
+
+spec fn keeps_spoiled_days(was: [Batch], now: [Batch]) -> Bool {
+  was.size <= now.size and every id in 0..was.size { was[id].spoiled.is_prefix_of(now[id].spoiled) }
+}
+
+spec fn keeps_labels(was: [Batch], now: [Batch]) -> Bool {
+  was.size <= now.size and every id in 0..was.size { now[id].label == was[id].label }
+}
+
+// The trays, the other batches and the blocks arriving are all as they were.
+spec fn changes_only_batch(was: Book, now: Book, id: BatchId) -> Bool {
+  now.trays == was.trays
+    and now.arriving == was.arriving
+    and now.batches.size == was.batches.size
+    and every other in 0..was.batches.size {
+      other == id or now.batches[other] == was.batches[other]
+    }
+}
 
 pub fn Book.new() -> Book { Book {} }
 
@@ -44,6 +67,8 @@ pub fn Book.total_on(self, day: Int) -> Int {
 pub fn Book.trays_of(self, id: BatchId) -> List<Tray> { @trays.filter(tray => tray.batch == id) }
 
 pub fn Book.is_on_shelf(self, id: BatchId) -> Bool {
+  claim result == (@batches.get(id) is some(batch) and batch.cleared is none)
+
   id < @batches.size and @batches[id].is_on_shelf()
 }
 
@@ -53,7 +78,8 @@ fn Book.has_picked_current_flush(self, id: BatchId) -> Bool {
 
 pub fn Book.shelve(edit self, label: Label) -> ignorable BatchId {
   claim @batches == old @batches + [Batch { label }] and result == old @batches.size
-  claim @trays == old @trays
+  claim @arriving == max(0, old @arriving - label.blocks)
+  claim @empty_places() == max(0, old @empty_places() - label.blocks)
 
   @batches.push(Batch { label })
   @arriving = max(0, @arriving - label.blocks)
@@ -70,7 +96,7 @@ pub fn Book.add_tray(edit self, id: BatchId, grams: Grams, today: Day) {
 
   claim if succeeds { @total_on(today) == old @total_on(today) + grams }
   claim every day: Day { day == today or @total_on(day) == (old self).total_on(day) }
-  claim @batches == old @batches
+  claim identical(self, Book { ..old self, trays: @trays })
 
   if not @is_on_shelf(id) { fail Refusal.not_on_shelf }
   @trays.push(Tray { batch: id, flush: @batches[id].flush, day: today, grams })
@@ -86,7 +112,7 @@ pub fn Book.undo(edit self) -> Tray? {
     @total_on(tray.day) == (old self).total_on(tray.day) - tray.grams
   }
 
-  claim @batches == old @batches
+  claim identical(self, Book { ..old self, trays: @trays })
 
   @trays.pop()
 }
@@ -100,7 +126,11 @@ pub fn Book.begin_flush(edit self, id: BatchId) {
     @batches[id].flush == old @batches[id].flush + 1 and not @has_picked_current_flush(id)
   }
 
-  claim @trays == old @trays
+  claim if succeeds {
+    @batches[id] == Batch { ..(old self).batches[id], flush: @batches[id].flush }
+  }
+
+  claim changes_only_batch(old self, self, id) and @places == old @places
 
   if not @is_on_shelf(id) { fail Refusal.not_on_shelf }
   if not @has_picked_current_flush(id) { fail Refusal.flush_is_empty }
@@ -109,8 +139,19 @@ pub fn Book.begin_flush(edit self, id: BatchId) {
 
 // Takes back a flush that was marked by mistake, as long as it has no trays.
 pub fn Book.unmark_flush(edit self, id: BatchId) {
-  claim if fails { identical(self, old self) }
-  claim @trays == old @trays
+  claim succeeds
+    == old (@is_on_shelf(id) and @batches[id].flush > 1 and not @has_picked_current_flush(id))
+  claim if fails {
+    identical(self, old self)
+  } else {
+    @batches[id].flush == old @batches[id].flush - 1
+  }
+
+  claim if succeeds {
+    @batches[id] == Batch { ..(old self).batches[id], flush: @batches[id].flush }
+  }
+
+  claim changes_only_batch(old self, self, id) and @places == old @places
 
   if not @is_on_shelf(id) { fail Refusal.not_on_shelf }
   if @batches[id].flush == 1 or @has_picked_current_flush(id) { fail Refusal.flush_is_not_new }
@@ -142,10 +183,12 @@ pub fn Book.throw_out_block(edit self, id: BatchId, today: Day) {
     }
   }
 
-  claim @batches.size == old @batches.size
-  claim every other in 0..@batches.size {
-    other == id or @batches[other] == (old self).batches[other]
+  claim if succeeds {
+    was = (old self).batches[id]
+    @batches[id] == Batch { ..was, spoiled: was.spoiled + [today] }
   }
+
+  claim changes_only_batch(old self, self, id) and @places == old @places
 
   if not @is_on_shelf(id) { fail Refusal.not_on_shelf }
   if @batches[id].blocks_left() == 1 { fail Refusal.last_block }
@@ -154,7 +197,19 @@ pub fn Book.throw_out_block(edit self, id: BatchId, today: Day) {
 
 // Takes back the last block that was thrown out, as if it had never left.
 pub fn Book.put_block_back(edit self, id: BatchId) {
-  claim @trays == old @trays
+  claim succeeds == old @is_on_shelf(id)
+  claim if fails {
+    identical(self, old self)
+  } else {
+    @places == max(old @places, @blocks_standing())
+  }
+
+  claim if succeeds {
+    was = (old self).batches[id]
+    @batches[id] == Batch { ..was, spoiled: was.spoiled[..max(0, was.spoiled.size - 1)] }
+  }
+
+  claim changes_only_batch(old self, self, id)
 
   if not @is_on_shelf(id) { fail Refusal.not_on_shelf }
   _ = @batches[id].spoiled.pop()
@@ -163,28 +218,49 @@ pub fn Book.put_block_back(edit self, id: BatchId) {
 
 pub fn Book.clear_batch(edit self, id: BatchId, today: Day) {
   claim succeeds == old @is_on_shelf(id)
+  claim if fails { identical(self, old self) }
   claim if succeeds {
     @batches[id] == Batch { ..(old self).batches[id], cleared: today }
   }
 
-  claim @trays == old @trays
+  claim changes_only_batch(old self, self, id) and @places == old @places
 
   if not @is_on_shelf(id) { fail Refusal.not_on_shelf }
   @batches[id].cleared = today
 }
 
 pub fn Book.put_batch_back(edit self, id: BatchId) {
-  claim @trays == old @trays
+  claim succeeds == (id < old @batches.size)
+  claim if fails {
+    identical(self, old self)
+  } else {
+    @places == max(old @places, @blocks_standing())
+  }
+
+  claim if succeeds {
+    @batches[id] == Batch { ..(old self).batches[id], cleared: none }
+  }
+
+  claim changes_only_batch(old self, self, id)
 
   if id >= @batches.size { fail Refusal.not_on_shelf }
   @batches[id].cleared = none
   @grow_to_fit()
 }
 
+spec fn Book.fits_history(self, id: BatchId, label: Label) -> Bool {
+  id < @batches.size
+    and label.blocks > @batches[id].spoiled.size
+    and @batches[id].spoiled.all(day => day >= label.shelved)
+    and @trays.all(tray => tray.batch != id or tray.day >= label.shelved)
+}
+
 // Corrects a label, unless it would contradict what has happened to the batch since.
 pub fn Book.relabel(edit self, id: BatchId, label: Label) {
-  claim if fails { identical(self, old self) } else { @batches[id].label == label }
-  claim @trays == old @trays
+  claim succeeds == old (@is_on_shelf(id) and @fits_history(id, label))
+  claim if fails { identical(self, old self) }
+  claim if succeeds { @batches[id] == Batch { ..(old self).batches[id], label } }
+  claim changes_only_batch(old self, self, id) and @empty_places() == old @empty_places()
 
   if not @is_on_shelf(id) { fail Refusal.not_on_shelf }
   if label.blocks <= @batches[id].spoiled.size { fail Refusal.too_few_blocks }
@@ -200,8 +276,17 @@ pub fn Book.relabel(edit self, id: BatchId, label: Label) {
 pub fn Book.blocks_standing(self) -> Int { @batches.sum(batch => batch.blocks_left()) }
 pub fn Book.empty_places(self) -> Int { max(0, @places - @blocks_standing()) }
 
-pub fn Book.set_empty_places(edit self, count: PlaceCount) { @places = @blocks_standing() + count }
-pub fn Book.set_arriving(edit self, count: PlaceCount) { @arriving = count }
+pub fn Book.set_empty_places(edit self, count: PlaceCount) {
+  claim @empty_places() == count and identical(self, Book { ..old self, places: @places })
+
+  @places = @blocks_standing() + count
+}
+
+pub fn Book.set_arriving(edit self, count: PlaceCount) {
+  claim identical(self, Book { ..old self, arriving: count })
+
+  @arriving = count
+}
 
 // The shelves evidently hold whatever is on them, so nobody has to measure them to get started.
 fn Book.grow_to_fit(edit self) { @places = max(@places, @blocks_standing()) }

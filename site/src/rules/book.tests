@@ -57,6 +57,23 @@ test "a spoiled block counts through the day that it's thrown out" {
   expect book.batches[0].block_days(1, 10) == 9 * 10 + 4
 }
 
+test "a spoiled block's days outlast whatever is done to its batch, or to another" {
+  var book = book_of([10, 8])
+  book.throw_out_block(0, 4)
+  book.throw_out_block(1, 6)
+  id = each(0, 1)
+  book.add_tray(id, 500, 10)
+  book.begin_flush(id)
+  book.unmark_flush(id)
+  book.clear_batch(id, 11)
+  book.put_batch_back(id)
+  book.relabel(id, Label { ..book.batches[id].label, name: "Cellar" })
+  book.throw_out_block(id, 12)
+  book.put_block_back(id)
+  _ = book.undo()
+  expect book.batches.map(batch => batch.block_days(1, 20)) == [9 * 20 + 4, 7 * 20 + 6]
+}
+
 test "the last block goes only when the batch is cleared" {
   var book = book_of([2])
   book.throw_out_block(0, 4)
