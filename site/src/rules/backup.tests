@@ -10,3 +10,10 @@ test "a file with a tray outside any flush isn't a book" {
   astray = each(`"batch":0,"flush":2`, `"batch":1,"flush":1`)
   expect read_backup(write_backup(book).replace(`"batch":0,"flush":1`, astray)) is none
 }
+
+test "a copy whose shelves hold an absurdly low number has no empty places" {
+  text = write_backup(book_of([10]))
+  damaged = text.replace(`"places":10`, `"places":-9223372036854775807`)
+  expect damaged != text
+  expect read_backup(damaged)?.empty_places() == 0
+}

@@ -274,7 +274,14 @@ pub fn Book.relabel(edit self, id: BatchId, label: Label) {
 }
 
 pub fn Book.blocks_standing(self) -> Int { @batches.sum(batch => batch.blocks_left()) }
-pub fn Book.empty_places(self) -> Int { max(0, @places - @blocks_standing()) }
+
+// A copy can hold any number of places, so this compares before it subtracts.
+pub fn Book.empty_places(self) -> Int {
+  claim result == max(0, @places - @batches.sum(batch => batch.blocks_left()))
+
+  standing = @blocks_standing()
+  max(@places, standing) - standing
+}
 
 pub fn Book.set_empty_places(edit self, count: PlaceCount) {
   claim @empty_places() == count and identical(self, Book { ..old self, places: @places })
