@@ -3,6 +3,9 @@ import site
 import widgets/dialog
 import widgets/tabs
 import widgets/toasts
+import ./calendar
+import ./rules/batch { Day }
+import ./rules/book { Book }
 import ./tally
 import ./views/keeping { BookNotices }
 import ./views/ledger { Ledger }
@@ -24,6 +27,17 @@ const config = site.Config {
 
 // Her book is never replaced unless she has said yes.
 claim before tally.replace_own_book(_) { dialog.confirm returned true }
+
+// The day that the page shows may be yesterday's, so a date has to come from a look at the clock
+// during the same tap. Only the sample is let off, since it's written into a book that's just been
+// made.
+spec fn is_from_the_clock(day: Day) -> Bool {
+  calendar.look_at_clock returned day or Book.new returned _
+}
+
+claim before Book.add_tray(_, _, _, day) { is_from_the_clock(day) }
+claim before Book.throw_out_block(_, _, day) { is_from_the_clock(day) }
+claim before Book.clear_batch(_, _, day) { is_from_the_clock(day) }
 
 table Leaf | title: Str {
   pick     | "The Pick"

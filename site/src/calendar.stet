@@ -11,6 +11,8 @@ fn day_now() -> Day {
 
 // A sleeping phone runs no timers, so whatever writes a date in the book looks at the clock first.
 pub fn look_at_clock() -> ignorable Day {
+  claim day_now returned result
+
   @today = day_now()
   @today
 }

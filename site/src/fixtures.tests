@@ -27,9 +27,9 @@ pub fn three_batches() -> Book {
   book
 }
 
-pub fn open_with(book: Book) -> BrowserTab {
+pub fn open_with(book: Book, zone: Str = "UTC") -> BrowserTab {
   tab = open_blank_tab()
-  tab.set_time_zone("UTC")
+  tab.set_time_zone(zone)
   tab.visit("/")
   tab.store(:unsent, "flush-tally", "\{\"own\":{json.encode(book)}}")
   tab

@@ -1,0 +1,58 @@
+import test_tabs { BrowserTab, css, wait }
+import ./fixtures { day_total, open_with, three_batches, thumb_in, weigh }
+
+with test_tabs
+
+// A test can't stop the page's timers, as sleep does. So this loads the page just before midnight,
+// and comes back just after it, before any timer has run. The page still shows the day before.
+fn wake_after(nights: Int) -> BrowserTab {
+  tab = open_with(three_batches())
+  wait(24h * nights - 9h - 5s)
+  tab.reload()
+  wait(10s)
+  expect tab.texts(css(".about"))[2] == "Pearl oyster · 5 blocks · day {9 + nights}"
+  tab
+}
+
+test "the morning's first tray isn't put in yesterday's total" {
+  tab = wake_after(1)
+  weigh(tab, "Cedar", "75")
+  expect day_total(tab) == "75 g picked today in 1 tray"
+  tab.click("The Ledger")
+  expect tab.texts(css(".turner h3")) == ["Mar 2: 75 g"]
+  tab.click("Day before")
+  expect tab.texts(css(".turner h3")) == ["Mar 1: 400 g"]
+}
+
+test "a block that's thrown out first thing counts through that morning" {
+  tab = wake_after(1)
+  for step in ["Weigh Cedar", "Tend", "Throw out a spoiled block", "Tend"] { tab.click(step) }
+  expect tab.is_visible("Put back the block from Mar 2")
+}
+
+test "a batch that's cleared first thing is dated that morning" {
+  tab = wake_after(1)
+  for step in ["Make Room", "Clear Ash", "Clear it", "The Ledger"] { tab.click(step) }
+  expect tab.texts(css(".gone p")) == ["Ash gave 6,800 g, and was cleared on Mar 2."]
+}
+
+test "undo first thing asks before it takes yesterday's tray" {
+  tab = wake_after(1)
+  tab.click("Undo 400 g from Cedar")
+  expect tab.is_visible("Undo a tray from Mar 1?")
+}
+
+test "the total starts again as soon as the page is shown" {
+  tab = wake_after(1)
+  tab.hide()
+  tab.show()
+  expect day_total(tab) == "0 g picked today in 0 trays"
+}
+
+test "a tray is dated by the phone's calendar, and not by Greenwich's" {
+  // It's 23:00 on February 28 there.
+  tab = open_with(three_batches(), zone: "Pacific/Honolulu")
+  weigh(tab, "Cedar", "75")
+  tab.click("The Ledger")
+  expect tab.texts(css(".turner h3")) == ["Feb 28: 675 g"]
+}
