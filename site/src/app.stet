@@ -28,6 +28,9 @@ const config = site.Config {
 // Her book is never replaced unless she has said yes.
 claim before tally.replace_own_book(_) { dialog.confirm returned true }
 
+// No tray is removed without being named.
+claim never uses Book.undo except [Book.undo_named]
+
 // The day that the page shows may be yesterday's, so a date has to come from a look at the clock
 // during the same tap. Only the sample is let off, since it's written into a book that's just been
 // made.

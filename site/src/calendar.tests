@@ -36,6 +36,20 @@ test "a batch that's cleared first thing is dated that morning" {
   expect tab.texts(css(".gone p")) == ["Ash gave 6,800 g, and was cleared on Mar 2."]
 }
 
+test "a batch that's shelved first thing is dated that morning" {
+  tab = wake_after(1)
+  tab.click("Shelve a batch")
+  expect tab.value("Shelved on") == "2027-03-02"
+}
+
+test "the first tray asks about a new flush if the rest ended overnight" {
+  tab = wake_after(4)
+  tab.click("Weigh Cedar")
+  thumb_in(tab, "75")
+  tab.click("Add tray")
+  expect tab.is_visible("This batch was last picked 4 days ago.")
+}
+
 test "undo first thing asks before it takes yesterday's tray" {
   tab = wake_after(1)
   tab.click("Undo 400 g from Cedar")

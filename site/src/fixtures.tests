@@ -31,8 +31,13 @@ pub fn open_with(book: Book, zone: Str = "UTC") -> BrowserTab {
   tab = open_blank_tab()
   tab.set_time_zone(zone)
   tab.visit("/")
-  tab.store(:unsent, "flush-tally", "\{\"own\":{json.encode(book)}}")
+  store_book(tab, book)
   tab
+}
+
+// Saves her book as another tab would.
+pub fn store_book(tab: BrowserTab, book: Book, is_heard: Bool = true) {
+  tab.store(:unsent, "flush-tally", "\{\"own\":{json.encode(book)}}", is_heard: is_heard)
 }
 
 pub fn thumb_in(tab: BrowserTab, digits: Str) {

@@ -4,7 +4,7 @@ import storage
 import widgets/toasts
 import ./calendar
 import ./rules/batch { Label }
-import ./rules/book { BatchId, Book, Grams, PlaceCount, Refusal }
+import ./rules/book { BatchId, Book, Grams, PlaceCount, Refusal, Tray }
 import ./rules/clearing { plan_for, weakest_first }
 import ./rules/sample { sample_book }
 import ./rules/survey { survey_of }
@@ -55,10 +55,7 @@ pub fn add_tray(id: BatchId, grams: Grams) -> Bool {
   write(book => book.add_tray(id, grams, today))
 }
 
-pub fn undo() {
-  write(book => { _ = book.undo() })
-}
-
+pub fn undo(named: Tray) -> Bool { write(book => book.undo_named(named)) }
 pub fn begin_flush(id: BatchId) { write(book => book.begin_flush(id)) }
 pub fn unmark_flush(id: BatchId) { write(book => book.unmark_flush(id)) }
 pub fn put_block_back(id: BatchId) { write(book => book.put_block_back(id)) }

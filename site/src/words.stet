@@ -25,4 +25,5 @@ pub table explain(refusal: Refusal) -> Str {
   :last_block       => "That is the last block, so clear the batch instead."
   :too_few_blocks   => "It has to have more blocks than you have thrown out."
   :shelved_too_late => "It was already picked, or had lost a block, before that day."
+  :not_last_tray    => "The last tray has changed, so nothing was removed."
 }

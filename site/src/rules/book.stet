@@ -21,6 +21,7 @@ pub type Refusal =
   | last_block
   | too_few_blocks
   | shelved_too_late
+  | not_last_tray
 
 pub type Book {
   pub readonly batches: List<Batch> = [],
@@ -34,7 +35,7 @@ pub type Book {
   }
 
   // These hold for every change to the book, including one that's added later.
-  claim every method except [add_tray, undo] { @trays == old @trays }
+  claim every method except [add_tray, undo, undo_named] { @trays == old @trays }
   claim every method except [put_block_back] { keeps_spoiled_days(old @batches, @batches) }
   claim every method except [relabel] { keeps_labels(old @batches, @batches) }
 
@@ -115,6 +116,16 @@ pub fn Book.undo(edit self) -> Tray? {
   claim identical(self, Book { ..old self, trays: @trays })
 
   @trays.pop()
+}
+
+// She agrees to lose the tray that the page names, and another tab may have entered one since.
+pub fn Book.undo_named(edit self, named: Tray) {
+  claim succeeds == (old @trays.last() == named)
+  claim if fails { identical(self, old self) } else { @trays + [named] == old @trays }
+  claim identical(self, Book { ..old self, trays: @trays })
+
+  if @trays.last() != named { fail Refusal.not_last_tray }
+  _ = @undo()
 }
 
 // A flush with no trays can't be followed by another, so a second tap does no harm.

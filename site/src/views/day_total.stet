@@ -39,13 +39,10 @@ action undo_last_tray() {
       decline: "Keep it",
       is_destructive: true,
     )
-
-    // Another tab may have entered a tray while the question was open.
-    if not is_sure or tally.open_book.trays.last() != tray { return }
+    if not is_sure { return }
   }
 
-  tally.undo()
-  toasts.show("Removed {describe(tray)}.")
+  if tally.undo(tray) { toasts.show("Removed {describe(tray)}.") }
 
   // The action ignores calls while it's running, so a double tap removes only one tray.
   await sleep(400ms)

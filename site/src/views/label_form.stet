@@ -12,7 +12,13 @@ const max_name_length = 30
 pub view ShelveButton() {
   var is_open = false
 
-  <button class="centered" on.click={@is_open = true}>
+  // The form suggests today's date, which may have changed while the phone slept.
+  fn open_form() {
+    calendar.look_at_clock()
+    @is_open = true
+  }
+
+  <button class="centered" on.click={open_form()}>
     <Icon name={icons.plus}/>"Shelve a batch"
   </button>
   if @is_open {

@@ -30,12 +30,14 @@ pub view Weighing(report: Report, on.close) {
         @is_too_heavy = true
       }
       :erase => @weight = without_last_digit(@weight)
-      :add => if @weight > 0 and report.current_flush()?.is_finished == true {
-        @is_asking = true
-      } else {
-        add_tray()
-      }
+      :add => if @weight > 0 and has_rested() { @is_asking = true } else { add_tray() }
     }
+  }
+
+  // The rest may have ended overnight, since this report was drawn.
+  fn has_rested() -> Bool {
+    calendar.look_at_clock()
+    tally.reports[report.id].current_flush()?.is_finished == true
   }
 
   fn add_tray() {

@@ -1,5 +1,5 @@
-import test_tabs { css, open_tab, wait }
-import ../fixtures { day_total, open_with, three_batches, thumb_in, weigh }
+import test_tabs { BrowserTab, css, open_tab, wait }
+import ../fixtures { day_total, days_ago, open_with, store_book, three_batches, thumb_in, weigh }
 
 with test_tabs
 
@@ -136,4 +136,30 @@ test "two tabs share one book, and a late yes doesn't undo the other's tray" {
   weigh(tab, "Cedar", "30")
   expect day_total(tab) == "150 g picked today in 2 trays"
   expect day_total(other) == "150 g picked today in 2 trays"
+}
+
+// Another tab has added 120 g to Ash while this one was frozen in the background.
+fn miss_a_tray() -> BrowserTab {
+  var book = three_batches()
+  tab = open_with(book)
+  book.add_tray(0, 120, days_ago(0))
+  store_book(tab, book, is_heard: false)
+  expect day_total(tab) == "400 g picked today in 1 tray"
+  tab
+}
+
+test "a tab that has missed a tray doesn't write over it" {
+  tab = miss_a_tray()
+  weigh(tab, "Cedar", "30")
+  expect day_total(tab) == "550 g picked today in 3 trays"
+}
+
+test "a tab that has missed a tray doesn't undo it in place of the one that it names" {
+  tab = miss_a_tray()
+  tab.click("Undo 400 g from Cedar")
+  expect day_total(tab) == "520 g picked today in 2 trays"
+  expect tab.is_visible("The last tray has changed, so nothing was removed.")
+  wait(1s)
+  tab.click("Undo 120 g from Ash")
+  expect day_total(tab) == "400 g picked today in 1 tray"
 }
