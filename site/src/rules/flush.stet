@@ -172,10 +172,49 @@ pub proof fn spoiling_keeps_the_past(batch: Batch, trays: [Tray], number: Int, t
     == flush_of(batch, trays, number, today)
 }
 
+pub spec fn Flush.is_finished_first(self) -> Bool { @number == 1 and @is_finished }
+
+// It's all their grams over all their block-days, and none if there are no flushes to average.
+pub spec fn is_average_of(average: Score?, flushes: [Flush]) -> Bool {
+  score = average else return flushes.is_empty()
+  not flushes.is_empty()
+    and is_quotient(
+      score,
+      flushes.sum(flush => flush.grams),
+      flushes.sum(flush => flush.block_days),
+    )
+}
+
 // What a place on the shelf earns under a new block: all the finished first flushes taken together,
 // so that a large batch counts for more than a small one.
 pub fn fresh_average(flushes: [Flush]) -> Score? {
+  claim is_average_of(result, flushes.filter(flush => flush.is_finished_first()))
+
   firsts = flushes.filter(flush => flush.number == 1 and flush.is_finished)
   if firsts.is_empty() { return none }
   score_of(firsts.sum(flush => flush.grams), firsts.sum(flush => flush.block_days))
+}
+
+// No batch is held to a standard that no fresh flush reached, or let off with one that they all
+// beat.
+pub proof fn average_lies_between(average: Score, flushes: [Flush], low: Score, high: Score) {
+  require is_average_of(average, flushes)
+  require every flush in flushes {
+    low.units * flush.block_days <= 10 * flush.grams <= high.units * flush.block_days
+  }
+
+  claim low <= average <= high
+
+  pooling_keeps_bounds(flushes, low.units, high.units)
+}
+
+proof fn pooling_keeps_bounds(flushes: [Flush], low: Int, high: Int) {
+  require every flush in flushes {
+    low * flush.block_days <= 10 * flush.grams <= high * flush.block_days
+  }
+
+  spec block_days = flushes.sum(flush => flush.block_days)
+  claim low * block_days <= 10 * flushes.sum(flush => flush.grams) <= high * block_days
+
+  if not flushes.is_empty() { pooling_keeps_bounds(flushes[1..], low, high) }
 }

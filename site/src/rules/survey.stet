@@ -1,7 +1,7 @@
 // Everything that the page says about the batches, worked out from the book for one day.
 import ./batch { Batch, Day }
 import ./book { BatchId, Book }
-import ./flush { Flush, Score, flushes_of, fresh_average }
+import ./flush { Flush, Score, flushes_of, fresh_average, is_average_of }
 import ./outlook { Outlook, Verdict, outlook_of, percent_of_fresh, verdict_for }
 
 pub data Report {
@@ -25,12 +25,35 @@ pub data Survey { reports: List<Report>, fresh: Score? }
 
 spec fn trays_in(report: Report) -> Int { report.flushes.sum(flush => flush.tray_count) }
 
+// The report is worked out from its own batch and that batch's trays, as they are today.
+spec fn is_true_to(report: Report, book: Book, today: Day) -> Bool {
+  opaque
+  own = book.trays.filter(tray => tray.batch == report.id)
+  book.batches.get(report.id) == report.batch
+    and report.flushes == flushes_of(report.batch, own, today)
+    and report.outlook == outlook_of(report.batch, report.flushes, today)
+}
+
+spec fn fresh_flushes(reports: [Report]) -> [Flush] {
+  reports
+    .filter(report => not report.batch.label.has_fruited_before)
+    .flat_map(report => report.flushes)
+    .filter(flush => flush.is_finished_first())
+}
+
 pub fn survey_of(book: Book, today: Day) -> Survey {
   // Between them, the flushes of all the batches hold as many trays as were entered.
   claim result.reports.sum(report => trays_in(report)) == book.trays.size
 
   // The batches' totals for the day add up to the day's total.
   claim result.reports.sum(report => report.grams_today) == book.total_on(today)
+
+  // Each batch has a report, in the book's order.
+  claim result.reports.size == book.batches.size
+  claim every id, report in result.reports { report.id == id and is_true_to(report, book, today) }
+
+  // The fresh average takes in every batch that began in this book, cleared or not.
+  claim is_average_of(result.fresh, fresh_flushes(result.reports))
 
   spec todays = book.trays.filter(tray => tray.day == today)
   var reports = List<Report>()
@@ -49,6 +72,7 @@ pub fn survey_of(book: Book, today: Day) -> Survey {
 
 fn report_on(book: Book, id: BatchId, today: Day) -> Report {
   spec own = book.trays.filter(tray => tray.batch == id)
+  claim result.id == id and is_true_to(result, book, today)
   claim trays_in(result) == book.trays.count(tray => tray.batch == id)
   claim result.flushes.sum(flush => flush.grams) == own.sum(tray => tray.grams)
   claim result.grams_today == own.filter(tray => tray.day == today).sum(tray => tray.grams)

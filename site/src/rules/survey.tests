@@ -1,0 +1,13 @@
+import ./batch { Label }
+import ./helpers { book_of, label }
+
+test "the fresh average takes in cleared batches and every variety, but no batch that's older than the book" {
+  var book = book_of([10])
+  book.shelve(Label { ..label(30), variety: :king })
+  book.shelve(Label { ..label(10), has_fruited_before: true })
+  for id, grams in [7000, 9000, 100] { book.add_tray(id, grams, 10) }
+  expect survey_of(book, 10).fresh is none
+  book.clear_batch(0, 10)
+  expect survey_of(book, 13).fresh == 70.0
+  expect survey_of(book, 14).fresh == 40.0
+}
