@@ -1,7 +1,7 @@
 // How a batch stands today. Its last finished flush is the best guide, but that alone would let a
 // batch that never fruits again keep a good score for ever.
 import ./batch { Batch, Day }
-import ./flush { Flush, Score, score_of }
+import ./flush { Flush, Score, is_quotient, score_of }
 
 // A new batch has this long to finish a flush before it's judged without one.
 pub const grace_days = 28
@@ -14,8 +14,31 @@ pub type Basis =
 
 pub data Outlook { score: Score, basis: Basis }
 
+spec fn is_last_finished(flushes: [Flush], at: Int) -> Bool {
+  0 <= at < flushes.size
+    and flushes[at].is_finished
+    and every later in at + 1..flushes.size { not flushes[later].is_finished }
+}
+
 // It's none for a batch that's too new to judge.
 pub fn outlook_of(batch: Batch, flushes: [Flush], today: Day) -> Outlook? {
+  spec has_finished = flushes.any(flush => flush.is_finished)
+  claim (result is none) == (not has_finished and today <= batch.label.shelved + grace_days)
+  claim if not has_finished { result == slow_start(batch, flushes, today) }
+
+  // A flush that's being picked takes over from the last finished one just when it's better.
+  claim every at in 0..flushes.size {
+    if is_last_finished(flushes, at) {
+      resting = after_flush(flushes[at], today)
+      newest = flushes[flushes.size - 1]
+      if not newest.is_finished and newest.score() > resting.score {
+        result == Outlook { score: newest.score(), basis: :rallying(newest.number) }
+      } else {
+        result == resting
+      }
+    }
+  }
+
   last =
     flushes.last_where(flush => flush.is_finished) else return slow_start(batch, flushes, today)
   outlook = after_flush(last, today)
@@ -29,6 +52,18 @@ pub fn outlook_of(batch: Batch, flushes: [Flush], today: Day) -> Outlook? {
 }
 
 fn after_flush(last: Flush, today: Day) -> Outlook {
+  spec took = last.last_pick - last.first_day + 1
+  spec waited = today - last.last_pick
+  claim if waited <= took {
+    is_quotient(result.score, last.grams, last.block_days)
+      and result.basis == :last_flush(last.number)
+  } else {
+    is_quotient(result.score, last.grams * took, last.block_days * waited)
+      and result.basis is :overdue(number, days)
+      and number == last.number
+      and days == waited
+  }
+
   days_since = today - last.last_pick
   if days_since <= last.days() {
     return Outlook { score: last.score(), basis: :last_flush(last.number) }
@@ -39,7 +74,26 @@ fn after_flush(last: Flush, today: Day) -> Outlook {
   Outlook { score, basis: :overdue(last.number, days_since) }
 }
 
+// A tired batch can't climb out of the way by giving nothing.
+pub proof fn waiting_never_helps(last: Flush, today: Day, later: Day) {
+  require last.grams > 0 and last.block_days > 0 and last.first_day <= last.last_pick
+  require today <= later
+  claim if after_flush(last, today) returns now {
+    if after_flush(last, later) returns then { then.score <= now.score }
+  }
+}
+
 fn slow_start(batch: Batch, flushes: [Flush], today: Day) -> Outlook? {
+  claim (result is none) == (today <= batch.label.shelved + grace_days)
+
+  // All that it has given is spread over all the room that it has taken.
+  claim if result is some(outlook) {
+    grams = flushes.sum(flush => flush.grams)
+    is_quotient(outlook.score, grams, batch.block_days(batch.label.shelved + 1, today))
+      and outlook.basis is :slow_start(days)
+      and batch.label.shelved + days == today
+  }
+
   days_shelved = today - batch.label.shelved
   if days_shelved <= grace_days { return none }
   block_days = batch.block_days(batch.label.shelved + 1, today)
@@ -49,9 +103,14 @@ fn slow_start(batch: Batch, flushes: [Flush], today: Day) -> Outlook? {
 
 // A score as a share of the fresh average, to the nearest percent.
 pub fn percent_of_fresh(score: Score, fresh: Score?) -> Int? {
+  claim (result is none) == ((fresh?.units else 0) <= 0)
+  claim if result is some(percent) and fresh is some(average) {
+    -average.units < 2 * (percent * average.units - 100 * score.units) <= average.units
+  }
+
   whole = (try fresh).units
   if whole <= 0 { return none }
-  (200 * score.units + whole) / (2 * whole)
+  (200 * score.units + whole).floor_div(2 * whole)
 }
 
 // These are percentages of the fresh average.
@@ -66,6 +125,10 @@ pub table Verdict | title: Str {
 }
 
 pub fn verdict_for(percent: Int?) -> Verdict {
+  claim (result == :unjudged) == (percent is none)
+  claim (result == :tired) == (percent is some(low) and low < tired_below)
+  claim (result == :earning) == (percent is some(high) and high >= slowing_below)
+
   share = percent else return :unjudged
   if share < tired_below { :tired } else if share < slowing_below { :slowing } else { :earning }
 }

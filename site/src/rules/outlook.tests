@@ -22,6 +22,23 @@ test "a flush that's half picked can raise a batch's standing, but doesn't lower
   expect outlook_on(book, 18) == Outlook { score: 30.0, basis: :rallying(2) }
 }
 
+test "a batch stands on its latest finished flush, and a tie isn't a rally" {
+  var book = book_of([10])
+  for (grams, day) in [(5000, 10), (2000, 20)] {
+    book.add_tray(0, grams, day)
+    book.begin_flush(0)
+  }
+
+  book.add_tray(0, 1000, 25)
+  expect outlook_on(book, 25) == Outlook { score: 20.0, basis: :last_flush(2) }
+}
+
+test "a batch that never fruits again sinks to nothing" {
+  var book = book_of([1])
+  book.add_tray(0, 9999, 1)
+  expect outlook_on(book, 2_932_896)?.score == 0.0
+}
+
 test "a batch that finishes no flush is judged after four weeks" {
   var book = book_of([10])
   expect outlook_on(book, 28) is none
