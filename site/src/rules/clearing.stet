@@ -1,15 +1,49 @@
 // Chooses which batches should give up their places to new blocks.
 import ./book { BatchId }
 import ./flush { Score }
-import ./outlook { slowing_below }
+import ./outlook { percent_of_fresh, slowing_below }
 import ./survey { Report, Survey }
 
 // A batch that's on the shelf, and old enough to judge.
 pub data Candidate { key id: BatchId, name: Text, blocks: Int, score: Score, percent: Int }
 
+spec fn can_be_ranked(report: Report, fresh: Score?) -> Bool {
+  report.batch.cleared is none and report.outlook is not none and (fresh?.units else 0) > 0
+}
+
+spec fn stands_for(candidate: Candidate, report: Report, fresh: Score?) -> Bool {
+  can_be_ranked(report, fresh)
+    and candidate.id == report.id
+    and candidate.name == report.batch.label.name
+    and candidate.blocks == report.batch.label.blocks - report.batch.spoiled.size
+    and report.outlook?.score == candidate.score
+    and percent_of_fresh(candidate.score, fresh) == candidate.percent
+}
+
 pub fn weakest_first(survey: Survey) -> List<Candidate> {
+  // Every batch that can be ranked is there, with its own figures, and nothing else is.
+  claim result.size == survey.reports.count(report => can_be_ranked(report, survey.fresh))
+  claim every report in survey.reports {
+    if can_be_ranked(report, survey.fresh) {
+      any candidate in result { stands_for(candidate, report, survey.fresh) }
+    }
+  }
+
+  claim every candidate in result {
+    any report in survey.reports { stands_for(candidate, report, survey.fresh) }
+  }
+
   claim every later in 0..result.size {
     every earlier in 0..later { result[earlier].score <= result[later].score }
+  }
+
+  // Of two that tie, the one that was entered first comes first.
+  claim if every id, report in survey.reports { report.id == id } {
+    every later in 0..result.size {
+      every earlier in 0..later {
+        result[earlier].score < result[later].score or result[earlier].id < result[later].id
+      }
+    }
   }
 
   var ranked = survey.reports.filter_map(report => candidate_from(report, survey.fresh))
@@ -18,6 +52,9 @@ pub fn weakest_first(survey: Survey) -> List<Candidate> {
 }
 
 fn candidate_from(report: Report, fresh: Score?) -> Candidate? {
+  claim (result is not none) == can_be_ranked(report, fresh)
+  claim if result is some(candidate) { stands_for(candidate, report, fresh) }
+
   if not report.batch.is_on_shelf() { return none }
   Candidate {
     id: report.id,

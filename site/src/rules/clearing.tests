@@ -39,3 +39,11 @@ test "a batch that has been cleared isn't offered again" {
   book.clear_batch(1, 25)
   expect outcome(book, 5) == ([3], 0)
 }
+
+test "a batch that has never fruited is ranked weakest, once there's a fresh average" {
+  var book = book_of([10, 6])
+  expect weakest_first(survey_of(book, 29)).is_empty()
+  book.add_tray(0, 4000, 20)
+  ranked = weakest_first(survey_of(book, 29))
+  expect ranked.map(it => (it.id, it.blocks, it.percent)) == [(1, 6, 0), (0, 10, 100)]
+}
