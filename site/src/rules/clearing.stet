@@ -87,3 +87,42 @@ pub fn plan_for(ranked: [Candidate], places_needed: Int) -> Plan {
 
   Plan { to_clear: ranked[..taken], still_short: max(0, places_needed - freed) }
 }
+
+spec fn Plan.clears(self, id: BatchId) -> Bool { @to_clear.any(candidate => candidate.id == id) }
+
+// What the ranking and the plan promise her when they're put together.
+pub proof fn advice_does_no_harm(
+  survey: Survey,
+  ranked: List<Candidate>,
+  places_needed: Int,
+  plan: Plan,
+) {
+  require ranked == weakest_first(survey) and plan == plan_for(ranked, places_needed)
+
+  // She's never told to clear a batch that's gone already, too new to judge, or earning.
+  claim every going in plan.to_clear {
+    going.percent < slowing_below
+      and any report in survey.reports { stands_for(going, report, survey.fresh) }
+  }
+
+  // She's never told to clear a batch while a weaker one stays.
+  claim every going in plan.to_clear {
+    every report in survey.reports {
+      if report.batch.cleared is none
+          and report.outlook is some(outlook)
+          and outlook.score < going.score {
+        plan.clears(report.id)
+      }
+    }
+  }
+
+  // She's never left short while a slowing or tired batch stays.
+  claim every report in survey.reports {
+    if plan.still_short > 0
+        and report.batch.cleared is none
+        and report.percent(survey.fresh) is some(percent)
+        and percent < slowing_below {
+      plan.clears(report.id)
+    }
+  }
+}

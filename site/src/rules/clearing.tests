@@ -1,4 +1,4 @@
-import ./book { Book }
+import ./book { Book, Grams }
 import ./helpers { book_of }
 import ./survey { survey_of }
 
@@ -46,4 +46,39 @@ test "a batch that has never fruited is ranked weakest, once there's a fresh ave
   book.add_tray(0, 4000, 20)
   ranked = weakest_first(survey_of(book, 29))
   expect ranked.map(it => (it.id, it.blocks, it.percent)) == [(1, 6, 0), (0, 10, 100)]
+}
+
+type Rack = Int where 0 <= it <= 2
+type Nights = Int where -5 <= it <= 30  // Below 0, the phone's clock has been set back.
+type Chore = pick(Grams) | new_flush(Grams) | undo | spoil | clear | put_back
+
+// The claims only cover calls that return, so this looks for a history that stops the reckoning.
+test "any history can be ranked, and clearing what's advised makes the room that's promised" (
+  history: List<(Nights, Rack, Chore)>,
+  arriving: u8,
+) {
+  var book = book_of([2, 7, 999]), today = 0
+  for (nights, id, chore) in history {
+    today += nights
+    {
+      match chore {
+        :pick(grams) => book.add_tray(id, grams, today)
+        :new_flush(grams) => {
+          book.begin_flush(id)
+          book.add_tray(id, grams, today)
+        }
+        :undo => { _ = book.undo() }
+        :spoil => book.throw_out_block(id, today)
+        :clear => book.clear_batch(id, today)
+        :put_back => book.put_batch_back(id)
+      }
+    } catch _ {
+      continue
+    }
+
+    plan = plan_for(weakest_first(survey_of(book, today)), arriving - book.empty_places())
+    var cleared = copy book
+    for going in plan.to_clear { cleared.clear_batch(going.id, today) }
+    expect max(0, arriving - cleared.empty_places()) == plan.still_short
+  }
 }

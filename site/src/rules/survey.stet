@@ -13,7 +13,17 @@ pub data Report {
 }
 
 pub fn Report.grams(self) -> Int { @flushes.sum(flush => flush.grams) }
-pub fn Report.percent(self, fresh: Score?) -> Int? { percent_of_fresh(try @outlook?.score, fresh) }
+
+pub fn Report.percent(self, fresh: Score?) -> Int? {
+  claim if @outlook is some(outlook) {
+    result == percent_of_fresh(outlook.score, fresh)
+  } else {
+    result is none
+  }
+
+  percent_of_fresh(try @outlook?.score, fresh)
+}
+
 pub fn Report.verdict(self, fresh: Score?) -> Verdict { verdict_for(@percent(fresh)) }
 
 // The flush that the next tray would join, if it has any trays yet.
