@@ -1,0 +1,68 @@
+import random
+import test_tabs { BrowserTab, css, open_tab, wait }
+import ./fixtures { day_total, days_ago, open_with, thumb_in }
+
+with test_tabs
+
+type Rack = ash | birch
+type Deed = weigh | new_flush | spoil | undo | sleep
+
+// Weighing is the likeliest, so that trays pile up.
+const deeds: List<Deed> = [:weigh, :weigh, :weigh, :weigh, :undo, :undo, :new_flush, :spoil, :sleep]
+
+data Chalked { rack: Rack, grams: Int, night: Int }
+
+fn click_if_shown(tab: BrowserTab, target: Str) {
+  if tab.count(target) > 0 { tab.click(target) }
+}
+
+test "the day's total and Undo agree with a plain list of trays, in both of two tabs" {
+  set_time_limit(120s)
+  var book = Book()
+  for rack in Rack.all {
+    book.shelve(Label { name: rack.name, variety: :pearl, blocks: 60, shelved: days_ago(9) })
+  }
+
+  tabs = [open_with(book), open_tab("/")]
+  var slate = List<Chalked>(), night = 0, dice = random.new(each(1, 2, 3))
+  for _ in 0..50 {
+    tab = tabs[dice.below(2)]
+    rack = Rack.all[dice.below(2)]
+    match deeds[dice.below(deeds.size)] {
+      :weigh => {
+        grams = 1 + dice.below(9999)
+        tab.click("Weigh {rack.name}")
+        thumb_in(tab, "{grams}")
+        tab.click("Add tray")
+        click_if_shown(tab, css("button", showing: "Yes, flush"))
+        tab.click("Close")
+        slate.push(Chalked { rack, grams, night })
+      }
+      :new_flush => {
+        tab.click("Weigh {rack.name}")
+        if tab.is_enabled("New flush") { tab.click("New flush") }
+        tab.click("Close")
+      }
+      :spoil => for step in ["Weigh {rack.name}", "Tend", "Throw out a spoiled block", "Close"] {
+        tab.click(step)
+      }
+      :undo => if slate.pop() is some(last) {
+        tab.click("Undo {last.grams.with_commas()} g from {last.rack.name}")
+        if last.night < night { tab.click("Remove it") }
+        wait(1s)
+      }
+      :sleep => {
+        wait(24h)
+        night += 1
+      }
+    }
+
+    todays = slate.filter(tray => tray.night == night)
+    total = todays.sum(tray => tray.grams).with_commas()
+    for shown in tabs {
+      expect day_total(shown)
+        == "{total} g picked today in {todays.size.with_noun("tray", "trays")}"
+      expect shown.is_disabled(css(".undo")) == slate.is_empty()
+    }
+  }
+}
