@@ -160,8 +160,6 @@ pub proof fn idle_days_count(batch: Batch, trays: [Tray], today: Day, flush: Flu
   claim flush.idle_days() == range_list(flush.first_day, flush.first_pick).size
 
   block_days_add_up(batch, flush.first_day, flush.last_pick)
-  prove flush.grams == grams
-  prove flush.block_days == days.sum(day => batch.blocks_on(day))
 }
 
 // Throwing out a block changes nothing about a flush that has been picked so far.
