@@ -3,12 +3,18 @@ import ./fixtures { day_total, open_with, three_batches, thumb_in, weigh }
 
 with test_tabs
 
-// A test can't stop the page's timers, as sleep does. So this loads the page just before midnight,
-// and comes back just after it, before any timer has run. The page still shows the day before.
-fn wake_after(nights: Int) -> BrowserTab {
+// A test can't stop the page's timers, as sleep does. So this loads the page five seconds before
+// midnight, and its first timer is then a minute away.
+fn open_before_midnight(nights: Int) -> BrowserTab {
   tab = open_with(three_batches())
   wait(24h * nights - 9h - 5s)
   tab.reload()
+  tab
+}
+
+// It's a new day, and the page still shows the one before.
+fn wake_after(nights: Int) -> BrowserTab {
+  tab = open_before_midnight(nights)
   wait(10s)
   expect tab.texts(css(".about"))[2] == "Pearl oyster · 5 blocks · day {9 + nights}"
   tab
@@ -22,6 +28,17 @@ test "the morning's first tray isn't put in yesterday's total" {
   expect tab.texts(css(".turner h3")) == ["Mar 2: 75 g"]
   tab.click("Day before")
   expect tab.texts(css(".turner h3")) == ["Mar 1: 400 g"]
+}
+
+test "a tray whose question is answered after midnight belongs to the new day" {
+  tab = open_before_midnight(1)
+  tab.click("Weigh Birch")
+  thumb_in(tab, "75")
+  tab.click("Add tray")
+  wait(10s)
+  expect day_total(tab) == "400 g picked today in 1 tray"
+  tab.click("Yes, flush II")
+  expect day_total(tab) == "75 g picked today in 1 tray"
 }
 
 test "a block that's thrown out first thing counts through that morning" {

@@ -1,5 +1,6 @@
 import test_tabs { BrowserTab, css, wait }
 import ../fixtures { days_ago, open_with, three_batches }
+import ../rules/batch { Label }
 
 with test_tabs
 
@@ -87,4 +88,16 @@ test "a spoiled block's place is empty, and isn't freed again by clearing its ba
   tab.click("Make Room")
   expect drawn(tab) == [2, 9, 24]
   expect advice(tab) == "Clear Ash. You will still be 1 place short for the 12 blocks arriving."
+}
+
+test "two batches to clear are both named and stamped, and each button clears its own" {
+  var book = three_batches()
+  book.shelve(Label { name: "Damson", variety: :king, blocks: 4, shelved: days_ago(29) })
+  book.set_arriving(12)
+  tab = open_with(book)
+  expect advice(tab) == "Clear Damson and Ash to make room for the 12 blocks arriving."
+  expect tab.texts(css(".stamp b")) == ["To clear", "Earning", "New", "To clear"]
+  for step in ["Make Room", "Clear Damson", "Clear it"] { tab.click(step) }
+  expect tab.texts(css("ol h3")) == ["Ash 10 blocks", "Birch 20 blocks"]
+  expect advice(tab) == "Clear Ash to make room for the 12 blocks arriving."
 }
