@@ -36,6 +36,8 @@ pub view Room() {
         <ol>
           for candidate in tally.ranked { <Ranking candidate={candidate}/> }
         </ol>
+      } else if tally.fresh is none {
+        <p class="note">"Nothing is ranked until a fresh batch has finished its first flush."</p>
       } else {
         <p class="note">"A batch is ranked here once it has finished a flush."</p>
       }

@@ -101,3 +101,15 @@ test "two batches to clear are both named and stamped, and each button clears it
   expect tab.texts(css("ol h3")) == ["Ash 10 blocks", "Birch 20 blocks"]
   expect advice(tab) == "Clear Ash to make room for the 12 blocks arriving."
 }
+
+test "with only batches that are older than the book, it says why none is ranked" {
+  var book = three_batches()
+  for id in 0..3 {
+    book.relabel(id, Label { ..book.batches[id].label, has_fruited_before: true })
+  }
+
+  tab = open_with(book)
+  tab.click("Make Room")
+  expect advice(tab) == "No batch can be judged yet."
+  expect tab.is_visible("Nothing is ranked until a fresh batch has finished its first flush.")
+}
