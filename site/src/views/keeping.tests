@@ -43,6 +43,12 @@ test "a copy carries the book to another phone" {
   expect phone.texts(css(".score")) == ["50.0", "12.0", "35.0", "20.0"]
 }
 
+test "a copy that's saved while the sample is open is of her own book" {
+  tab = open_with(three_batches())
+  for step in ["The Ledger", "Look at the sample", "Save a copy"] { tab.click(step) }
+  expect read_backup(tab.downloads()[0].text())?.trays.size == 6
+}
+
 test "the wrong file replaces nothing" {
   tab = open_with(three_batches())
   tab.click("The Ledger")
