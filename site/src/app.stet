@@ -4,6 +4,7 @@ import widgets/dialog
 import widgets/tabs
 import widgets/toasts
 import ./calendar
+import ./rules/backup { write_backup }
 import ./rules/batch { Day }
 import ./rules/book { Book }
 import ./tally
@@ -27,6 +28,9 @@ const config = site.Config {
 
 // Her book is never replaced unless she has said yes.
 claim before tally.replace_own_book(_) { dialog.confirm returned true }
+
+// Every copy is of her own book, as it's saved at that moment.
+claim before write_backup(book) { tally.newest_own_book returned book }
 
 // No tray is removed without being named.
 claim never uses Book.undo except [Book.undo_named]

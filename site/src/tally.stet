@@ -85,4 +85,10 @@ pub fn open_sample() {
 
 pub fn close_sample() { @store.change(saved => saved.sample = none) }
 
+// This has whatever another tab has saved, even if the page hasn't heard of it.
+pub fn newest_own_book() -> Book {
+  @store.read_again()
+  @store.value.own
+}
+
 pub fn replace_own_book(book: Book) { @store.set(Saved { own: book, sample: none }) }
