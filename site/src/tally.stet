@@ -23,6 +23,7 @@ live store = storage.slot(
 pub live is_unreadable = @store.is_unreadable
 pub live has_save_failed = @store.has_failed
 pub live is_sample = @store.value.sample is not none
+pub live is_own_book_blank = @store.value.own.batches.is_empty()
 pub live own_tray_count = @store.value.own.trays.size
 
 pub live open_book = @store.value.sample else @store.value.own

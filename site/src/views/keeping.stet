@@ -45,7 +45,10 @@ pub view Keeping() {
   <section>
     <h2>"Keeping the Book"</h2>
     <p class="note">"It is kept in this browser and nowhere else, so save a copy now and then."</p>
-    <button on.click={save_copy()}>"Save a copy"</button>
+    if tally.is_sample {
+      <p class="note">"A copy has your own book, and none of the sample."</p>
+    }
+    <button disabled={tally.is_own_book_blank} on.click={save_copy()}>"Save a copy"</button>
     <uploads.FileButton
       accept=".json"
       multiple={false}
@@ -67,8 +70,8 @@ pub view Keeping() {
 }
 
 fn save_copy() {
-  name = "flush-tally-{Date.from_day_number(calendar.today)}.json"
-  Files.download(File([write_backup(tally.open_book)], name))
+  name = "flush-tally-{Date.from_day_number(calendar.look_at_clock())}.json"
+  Files.download(File([write_backup(tally.newest_own_book())], name))
 }
 
 action open_copy(file: File) {

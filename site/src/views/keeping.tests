@@ -1,5 +1,5 @@
 import test_tabs { css, open_tab }
-import ../fixtures { day_total, open_with, three_batches, weigh }
+import ../fixtures { day_total, days_ago, open_with, store_book, three_batches, weigh }
 
 with test_tabs
 
@@ -49,6 +49,21 @@ test "a copy that's saved while the sample is open is of her own book" {
   expect read_backup(tab.downloads()[0].text())?.trays.size == 6
 }
 
+test "a copy has a tray that its tab had missed" {
+  var book = three_batches()
+  tab = open_with(book)
+  book.add_tray(0, 120, days_ago(0))
+  store_book(tab, book, is_heard: false)
+  for step in ["The Ledger", "Save a copy"] { tab.click(step) }
+  expect read_backup(tab.downloads()[0].text()) == book
+}
+
+test "there's no copy to save until she has begun her own book" {
+  tab = open_tab("/")
+  tab.click("The Ledger")
+  expect tab.is_disabled("Save a copy")
+}
+
 test "the wrong file replaces nothing" {
   tab = open_with(three_batches())
   tab.click("The Ledger")
@@ -65,6 +80,8 @@ test "a tray that can't be saved is still counted, and she's warned" {
   weigh(tab, "Cedar", "50")
   expect day_total(tab) == "550 g picked today in 3 trays"
   expect tab.has_text(css(".alert"), "This browser isn't saving.")
+  for step in ["The Ledger", "Save a copy"] { tab.click(step) }
+  expect read_backup(tab.downloads()[0].text())?.total_on(days_ago(0)) == 550
 }
 
 test "a damaged book is reported" {
