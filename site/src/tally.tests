@@ -1,6 +1,6 @@
 import random
 import test_tabs { BrowserTab, css, open_tab, wait }
-import ./fixtures { day_total, days_ago, open_with, thumb_in }
+import ./fixtures { day_total, days_ago, open_with, three_batches, thumb_in }
 
 with test_tabs
 
@@ -65,4 +65,16 @@ test "the day's total and Undo agree with a plain list of trays, in both of two 
       expect shown.is_disabled(css(".undo")) == slate.is_empty()
     }
   }
+}
+
+test "a yes to clearing one of the sample's batches doesn't clear one of hers" {
+  tab = open_with(three_batches())
+  for step in ["The Ledger", "Look at the sample", "Make Room", "Clear Cellar Door"] {
+    tab.click(step)
+  }
+
+  other = open_tab("/")
+  for step in ["Open my own book", "Put it away"] { other.click(step) }
+  tab.click("Clear it")
+  expect other.texts(css(".batch h3")) == ["Ash", "Birch", "Cedar"]
 }
