@@ -36,9 +36,12 @@ pub fn open_with(book: Book, zone: Str = "UTC") -> BrowserTab {
 }
 
 // Saves her book as another tab would.
-pub fn store_book(tab: BrowserTab, book: Book, is_heard: Bool = true) {
-  tab.store(:unsent, "flush-tally", "\{\"own\":{json.encode(book)}}", is_heard: is_heard)
+pub fn store_book(tab: BrowserTab, book: Book, sample: Book? = none, is_heard: Bool = true) {
+  text = "\{\"own\":{json.encode(book)},\"sample\":{json.encode(sample)}}"
+  tab.store(:unsent, "flush-tally", text, is_heard: is_heard)
 }
+
+pub fn stored_text(tab: BrowserTab) -> Text? { tab.stored(:unsent, "flush-tally") }
 
 pub fn thumb_in(tab: BrowserTab, digits: Str) {
   for digit in digits.chars { tab.click(css(".keys button", text: "{digit}")) }

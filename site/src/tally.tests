@@ -1,6 +1,8 @@
 import random
 import test_tabs { BrowserTab, css, open_tab, wait }
-import ./fixtures { day_total, days_ago, open_with, three_batches, thumb_in }
+import ./fixtures {
+  day_total, days_ago, open_with, store_book, stored_text, three_batches, thumb_in,
+}
 
 with test_tabs
 
@@ -77,4 +79,64 @@ test "a yes to clearing one of the sample's batches doesn't clear one of hers" {
   for step in ["Open my own book", "Put it away"] { other.click(step) }
   tab.click("Clear it")
   expect other.texts(css(".batch h3")) == ["Ash", "Birch", "Cedar"]
+}
+
+// Ash has lost a block and has a new flush marked, and Damson has been cleared.
+fn tended_batches() -> Book {
+  var book = three_batches()
+  book.throw_out_block(0, days_ago(1))
+  book.begin_flush(0)
+  damson = book.shelve(Label { name: "Damson", variety: :king, blocks: 4, shelved: days_ago(3) })
+  book.clear_batch(damson, days_ago(1))
+  book
+}
+
+// These are all the ways to change a batch. The last tap of each is the one that writes.
+const batch_chores: List<List<Text>> = [
+  ["Weigh Cedar", "7", "Add tray"],
+  ["Weigh Birch", "7", "Add tray", "Yes, flush II"],
+  ["Weigh Birch", "7", "Add tray", "No, still flush I"],
+  ["Weigh Cedar", "New flush"],
+  ["Weigh Ash", "Back to flush II"],
+  ["Weigh Ash", "Tend", "Throw out a spoiled block"],
+  ["Weigh Ash", "Tend", "Put back the block from Feb 28"],
+  ["Weigh Ash", "Tend", "Correct the label", "Write it in"],
+  ["Make Room", "Clear Ash", "Clear it"],
+  ["The Ledger", "Put back Damson"],
+]
+
+type Upheaval = sample_opened | copy_opened | blocks_spoiled | flushes_begun
+
+// Saves what another tab did, without this one hearing of it.
+fn miss(tab: BrowserTab, upheaval: Upheaval) {
+  var book = tended_batches()
+  book.put_batch_back(3)
+  for id in 0..4 {
+    match upheaval {
+      :sample_opened => {}
+      :copy_opened => book.relabel(id, Label { ..book.batches[id].label, name: "Other {id}" })
+      :blocks_spoiled => book.throw_out_block(id, days_ago(0))
+      :flushes_begun => {
+        book.add_tray(id, 100, days_ago(0))
+        book.begin_flush(id)
+        book.add_tray(id, 100, days_ago(0))
+      }
+    }
+  }
+
+  book.clear_batch(3, days_ago(1))
+  sample = if upheaval == :sample_opened { some(book) } else { none }
+  store_book(tab, book, sample: sample, is_heard: false)
+}
+
+test "a tap changes the batch that the page showed, or else says that it changed nothing" {
+  set_time_limit(120s)
+  taps = batch_chores[each(0..batch_chores.size)]
+  tab = open_with(tended_batches())
+  for tap in taps[..taps.size - 1] { tab.click(tap) }
+  miss(tab, Upheaval.all[each(0..Upheaval.all.size)])
+  saved = stored_text(tab)
+  tab.click(taps[taps.size - 1])
+  expect stored_text(tab) == saved
+  expect tab.is_visible("The book was changed in another tab, so nothing was written.")
 }
