@@ -7,7 +7,7 @@ import ./rules/batch { Label }
 import ./rules/book { BatchId, Book, Grams, PlaceCount, Refusal, Tray }
 import ./rules/clearing { plan_for, weakest_first }
 import ./rules/sample { sample_book }
-import ./rules/survey { survey_of }
+import ./rules/survey { Report, survey_of }
 import ./words
 
 // While there's a sample, it's the open book, and her own is left alone.
@@ -39,9 +39,12 @@ pub live plan = plan_for(@ranked, @open_book.arriving - @open_book.empty_places(
 pub fn is_to_be_cleared(id: BatchId) -> Bool { @plan.to_clear.any(candidate => candidate.id == id) }
 pub fn name_of(id: BatchId) -> Text { @open_book.batches[id].label.name }
 
-// Changes the newest saved copy of the book. If its rules refuse, this says why and returns false.
+// Changes the newest saved copy of the open book. If that's refused, this says why and returns
+// false.
 fn write(change: pure fn(edit Book) fails Refusal) -> ignorable Bool {
+  was_sample = @is_sample
   @store.change(saved => {
+    if (saved.sample is not none) != was_sample { fail Refusal.out_of_date }
     if edit saved.sample is some(sample) { change(edit sample) } else { change(edit saved.own) }
   }) catch refusal {
     toasts.show(words.explain(refusal), kind: :error)
@@ -51,32 +54,47 @@ fn write(change: pure fn(edit Book) fails Refusal) -> ignorable Bool {
   true
 }
 
-pub fn add_tray(id: BatchId, grams: Grams) -> Bool {
+// An id is only a position, and another tab may have changed that batch or opened another book. So
+// the batch has to be as it was when she saw it.
+fn write_about(seen: Report, change: pure fn(edit Book) fails Refusal) -> ignorable Bool {
+  write(book => {
+    if book.batches.get(seen.id) != seen.batch { fail Refusal.out_of_date }
+    change(edit book)
+  })
+}
+
+pub fn add_tray(seen: Report, grams: Grams, begins_flush: Bool) -> Bool {
   today = calendar.look_at_clock()
-  write(book => book.add_tray(id, grams, today))
+  write_about(seen, book => {
+    if begins_flush { book.begin_flush(seen.id) }
+    book.add_tray(seen.id, grams, today)
+  })
 }
 
 pub fn undo(named: Tray) -> Bool { write(book => book.undo_named(named)) }
-pub fn begin_flush(id: BatchId) { write(book => book.begin_flush(id)) }
-pub fn unmark_flush(id: BatchId) { write(book => book.unmark_flush(id)) }
-pub fn put_block_back(id: BatchId) { write(book => book.put_block_back(id)) }
-pub fn put_batch_back(id: BatchId) { write(book => book.put_batch_back(id)) }
+pub fn begin_flush(seen: Report) { write_about(seen, book => book.begin_flush(seen.id)) }
+pub fn unmark_flush(seen: Report) { write_about(seen, book => book.unmark_flush(seen.id)) }
+pub fn put_block_back(seen: Report) { write_about(seen, book => book.put_block_back(seen.id)) }
+pub fn put_batch_back(seen: Report) { write_about(seen, book => book.put_batch_back(seen.id)) }
 pub fn set_arriving(count: PlaceCount) { write(book => book.set_arriving(count)) }
 pub fn set_empty_places(count: PlaceCount) { write(book => book.set_empty_places(count)) }
-pub fn relabel(id: BatchId, label: Label) -> Bool { write(book => book.relabel(id, label)) }
+
+pub fn relabel(seen: Report, label: Label) -> Bool {
+  write_about(seen, book => book.relabel(seen.id, label))
+}
 
 pub fn shelve(label: Label) -> Bool {
   write(book => { _ = book.shelve(label) })
 }
 
-pub fn throw_out_block(id: BatchId) -> Bool {
+pub fn throw_out_block(seen: Report) -> Bool {
   today = calendar.look_at_clock()
-  write(book => book.throw_out_block(id, today))
+  write_about(seen, book => book.throw_out_block(seen.id, today))
 }
 
-pub fn clear_batch(id: BatchId) -> Bool {
+pub fn clear_batch(seen: Report) -> Bool {
   today = calendar.look_at_clock()
-  write(book => book.clear_batch(id, today))
+  write_about(seen, book => book.clear_batch(seen.id, today))
 }
 
 pub fn open_sample() {

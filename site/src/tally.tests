@@ -140,3 +140,23 @@ test "a tap changes the batch that the page showed, or else says that it changed
   expect stored_text(tab) == saved
   expect tab.is_visible("The book was changed in another tab, so nothing was written.")
 }
+
+test "a tray that's turned down keeps its weight, and goes in at the next tap" {
+  tab = open_with(tended_batches())
+  for step in ["Weigh Cedar", "7"] { tab.click(step) }
+  miss(tab, :blocks_spoiled)
+  tab.click("Add tray")
+  expect day_total(tab) == "400 g picked today in 1 tray"
+  tab.click("Add tray")
+  expect day_total(tab) == "407 g picked today in 2 trays"
+}
+
+test "a label's form that was left open doesn't write over another tab's correction" {
+  var book = three_batches()
+  tab = open_with(book)
+  for step in ["Weigh Ash", "Tend", "Correct the label"] { tab.click(step) }
+  book.relabel(0, Label { ..book.batches[0].label, blocks: 11 })
+  store_book(tab, book)
+  tab.click("Write it in")
+  expect tab.texts(css(".about"))[0] == "Blue oyster · 11 blocks · day 30"
+}

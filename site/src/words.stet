@@ -26,4 +26,5 @@ pub table explain(refusal: Refusal) -> Str {
   :too_few_blocks   => "It has to have more blocks than you have thrown out."
   :shelved_too_late => "It was already picked, or had lost a block, before that day."
   :not_last_tray    => "The last tray has changed, so nothing was removed."
+  :out_of_date      => "The book was changed in another tab, so nothing was written."
 }

@@ -22,6 +22,7 @@ pub type Refusal =
   | too_few_blocks
   | shelved_too_late
   | not_last_tray
+  | out_of_date
 
 pub type Book {
   pub readonly batches: List<Batch> = [],

@@ -95,7 +95,7 @@ view Cleared() {
             <b>{name}</b>
             " gave {words.grams(report.grams())}, and was cleared on {words.date(day)}."
           </p>
-          <button aria-label="Put back {name}" on.click={tally.put_batch_back(report.id)}>
+          <button aria-label="Put back {name}" on.click={tally.put_batch_back(report)}>
             "Put back"
           </button>
         </li>

@@ -12,7 +12,7 @@ pub view TendMenu(report: Report, on.relabel) {
     view label() { "Tend" <Icon name={icons.chevron_down}/> }
     <menus.MenuItem on.click={throw_out_block(report)}>"Throw out a spoiled block"</menus.MenuItem>
     if report.batch.spoiled.last() is some(day) {
-      <menus.MenuItem on.click={tally.put_block_back(report.id)}>
+      <menus.MenuItem on.click={tally.put_block_back(report)}>
         "Put back the block from {words.date(day)}"
       </menus.MenuItem>
     }
@@ -25,7 +25,7 @@ fn throw_out_block(report: Report) {
   left = report.batch.blocks_left() - 1
   if left == 0 {
     ask_to_clear(report)
-  } else if tally.throw_out_block(report.id) {
+  } else if tally.throw_out_block(report) {
     toasts.show("{words.blocks(left)} left. The spoiled one's harvest and days still count.")
   }
 }
@@ -40,5 +40,5 @@ pub action ask_to_clear(report: Report) {
     accept: "Clear it",
     decline: "Keep it",
   )
-  if is_sure and tally.clear_batch(report.id) { toasts.show("{name} is cleared.") }
+  if is_sure and tally.clear_batch(report) { toasts.show("{name} is cleared.") }
 }

@@ -19,7 +19,7 @@ pub view Weighing(report: Report, on.close) {
   var weight: Entry = 0
   var is_too_heavy = false
   var is_asking = false
-  var is_relabeling = false
+  var relabeling: Report? = none  // The batch as it was when its form was opened.
 
   fn press(key: Key) {
     @is_too_heavy = false
@@ -40,15 +40,10 @@ pub view Weighing(report: Report, on.close) {
     tally.reports[report.id].current_flush()?.is_finished == true
   }
 
-  fn add_tray() {
-    grams = Grams.of(@weight) else return
-    if tally.add_tray(report.id, grams) { @weight = 0 }
-  }
-
-  fn answer(is_new_flush: Bool) {
+  fn add_tray(begins_flush: Bool = false) {
     @is_asking = false
-    if is_new_flush { tally.begin_flush(report.id) }
-    add_tray()
+    grams = Grams.of(@weight) else return
+    if tally.add_tray(report, grams, begins_flush) { @weight = 0 }
   }
 
   fn close() {
@@ -74,7 +69,7 @@ pub view Weighing(report: Report, on.close) {
     <div class="weighing">
       <header>
         <h2>{report.batch.label.name}</h2>
-        <TendMenu report={report} on.relabel={@is_relabeling = true}/>
+        <TendMenu report={report} on.relabel={@relabeling = report}/>
         <button class="ghost icon" aria-label="Close" on.click={close()}>
           <Icon name={icons.x}/>
         </button>
@@ -99,16 +94,20 @@ pub view Weighing(report: Report, on.close) {
       <Keypad entry={@weight} on.press={press(value)}/>
     </div>
   </dialog.Sheet>
-  if @is_relabeling {
+  if @relabeling is some(seen) {
     <LabelForm
       title="Correct the label"
-      label={report.batch.label}
-      on.save={if tally.relabel(report.id, value) { @is_relabeling = false }}
-      on.close={@is_relabeling = false}
+      label={seen.batch.label}
+      on.save={if tally.relabel(seen, value) { @relabeling = none }}
+      on.close={@relabeling = none}
     />
   }
   if @is_asking and report.current_flush() is some(rested) {
-    <FlushQuestion rested={rested} on.answer={answer(value)} on.close={@is_asking = false}/>
+    <FlushQuestion
+      rested={rested}
+      on.answer={add_tray(begins_flush: value)}
+      on.close={@is_asking = false}
+    />
   }
 }
 
@@ -116,11 +115,11 @@ pub view Weighing(report: Report, on.close) {
 view FlushButtons(report: Report) {
   live is_unpicked = report.current_flush() is none
 
-  <button disabled={@is_unpicked} on.click={tally.begin_flush(report.id)}>
+  <button disabled={@is_unpicked} on.click={tally.begin_flush(report)}>
     <Icon name={icons.sprout}/>"New flush"
   </button>
   if @is_unpicked and report.batch.flush > 1 {
-    <button class="ghost" on.click={tally.unmark_flush(report.id)}>
+    <button class="ghost" on.click={tally.unmark_flush(report)}>
       "Back to flush {words.roman(report.batch.flush - 1)}"
     </button>
   }
