@@ -76,6 +76,17 @@ test "a straggler can still join the old flush" {
   expect tab.texts(css("dialog .score")) == ["20.0"]  // That's 7,200 g, 20 blocks and 18 days.
 }
 
+test "a tired batch that gives a little more is still tired" {
+  tab = open_with(three_batches())
+  expect tab.texts(css(".stamp"))[0] == "Tired 30% of fresh"
+  tab.click("Weigh Ash")
+  thumb_in(tab, "10")
+  for step in ["Add tray", "No, still flush II", "Close"] { tab.click(step) }
+
+  // That's 1,810 g, 10 blocks and 20 days, which scores 9.1.
+  expect tab.texts(css(".stamp"))[0] == "Tired 23% of fresh"
+}
+
 test "marking a flush finishes the last one, counts once if it's tapped twice, and can be taken back" {
   tab = open_with(three_batches())
   tab.click("Weigh Cedar")
