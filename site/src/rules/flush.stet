@@ -170,6 +170,24 @@ pub proof fn spoiling_keeps_the_past(batch: Batch, trays: [Tray], number: Int, t
     == flush_of(batch, trays, number, today)
 }
 
+// A batch can't escape its last score by giving a little more. Neither the passing days nor the
+// trays that they bring ever reopen a finished flush.
+pub proof fn finished_stays_finished(
+  batch: Batch,
+  trays: [Tray],
+  more: [Tray],
+  number: Int,
+  today: Day,
+  later: Day,
+) {
+  require today <= later
+  require every tray in trays { more.has(tray) }
+  require every tray in more { trays.has(tray) or tray.day >= today }
+  claim if flush_of(batch, trays, number, today)?.is_finished == true {
+    flush_of(batch, more, number, later)?.is_finished == true
+  }
+}
+
 pub spec fn Flush.is_finished_first(self) -> Bool { @number == 1 and @is_finished }
 
 // It's all their grams over all their block-days, and none if there are no flushes to average.
