@@ -40,6 +40,9 @@ pub fn Flush.score(self) -> Score {
 pub fn Flush.days(self) -> Int { @last_pick - @first_day + 1 }
 pub fn Flush.idle_days(self) -> Int { max(0, @first_pick - @first_day) }
 
+// A straggler ends the rest, though the flush stays finished.
+pub fn Flush.is_resting(self, today: Day) -> Bool { today - @last_pick >= rest_days }
+
 // Its first and last picks are the days of its earliest and latest trays, in whatever order.
 spec fn spans_its_trays(flush: Flush, trays: [Tray]) -> Bool {
   opaque
@@ -62,6 +65,15 @@ spec fn begins_with_the_wait(flush: Flush, batch: Batch, trays: [Tray]) -> Bool 
     and earlier.all(tray => flush.first_day >= min(tray.day + 1, flush.last_pick))
 }
 
+// Whether the days of a rest have ever gone by after one of the flush's trays, without another.
+fn has_ever_rested(trays: [Tray], number: Int, today: Day) -> Bool {
+  own = trays.filter(tray => tray.flush == number)
+  own.any(tray => {
+    rested_on = tray.day + rest_days
+    rested_on <= today and not own.any(next => tray.day < next.day < rested_on)
+  })
+}
+
 // Works out one flush from all of its batch's trays. It's none if it has no trays of its own.
 pub fn flush_of(batch: Batch, trays: [Tray], number: Int, today: Day) -> Flush? {
   claim (result?.grams else 0) == trays.filter(tray => tray.flush == number).sum(tray => tray.grams)
@@ -76,10 +88,16 @@ pub fn flush_of(batch: Batch, trays: [Tray], number: Int, today: Day) -> Flush? 
     flush.block_days == batch.block_days(flush.first_day, flush.last_pick)
   }
 
-  // It stays open only while it's the latest flush of a batch on the shelf, and has a recent tray.
+  // It stays open only while it's the latest flush of a batch on the shelf, and each of its trays
+  // is recent or was soon followed by another.
   claim if result is some(flush) {
-    has_rested = every tray in trays { tray.flush != number or tray.day + rest_days <= today }
-    flush.is_finished == (number < batch.flush or batch.cleared is not none or has_rested)
+    is_unbroken = every tray in trays {
+      tray.flush != number or today < tray.day + rest_days or any next in trays {
+        next.flush == number and tray.day < next.day < tray.day + rest_days
+      }
+    }
+
+    flush.is_finished != (number >= batch.flush and batch.cleared is none and is_unbroken)
   }
 
   // Whatever the dates are, there's something to divide, and something to divide it by.
@@ -108,7 +126,9 @@ pub fn flush_of(batch: Batch, trays: [Tray], number: Int, today: Day) -> Flush? 
     first_pick,
     last_pick,
     block_days: batch.block_days(first_day, last_pick),
-    is_finished: number < batch.flush or not batch.is_on_shelf() or today - last_pick >= rest_days,
+    is_finished: number < batch.flush
+      or not batch.is_on_shelf()
+      or has_ever_rested(trays, number, today),
   }
 }
 

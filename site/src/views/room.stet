@@ -1,4 +1,5 @@
 // The leaf for deciding what to clear.
+import ../calendar
 import ../rules/book { PlaceCount }
 import ../rules/clearing { Candidate }
 import ../rules/outlook { Basis, verdict_for }
@@ -77,7 +78,7 @@ view Ranking(candidate: Candidate) {
     </div>
     <p class="reason">
       if @report.outlook is some(outlook) { {reason(outlook.basis)} }
-      if @report.current_flush()?.is_finished == false { " Pick it clean before clearing." }
+      if @report.current_flush()?.is_resting(calendar.today) == false { " Pick it clean before clearing." }
     </p>
     <button
       class.primary={tally.is_to_be_cleared(candidate.id)}

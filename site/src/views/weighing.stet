@@ -36,8 +36,7 @@ pub view Weighing(report: Report, on.close) {
 
   // The rest may have ended overnight, since this report was drawn.
   fn has_rested() -> Bool {
-    calendar.look_at_clock()
-    tally.reports[report.id].current_flush()?.is_finished == true
+    report.current_flush()?.is_resting(calendar.look_at_clock()) == true
   }
 
   fn add_tray(begins_flush: Bool = false) {

@@ -74,6 +74,11 @@ test "a straggler can still join the old flush" {
   tab.click("Add tray")
   tab.click("No, still flush I")
   expect tab.texts(css("dialog .score")) == ["20.0"]  // That's 7,200 g, 20 blocks and 18 days.
+
+  // She's asked only once, and the batch is still ranked.
+  for step in ["9", "Add tray", "Close", "Make Room"] { tab.click(step) }
+  expect tab.texts(css(".reason"))[1]
+    == "The score of flush I, the last it finished. Pick it clean before clearing."
 }
 
 test "a tired batch that gives a little more is still tired" {
