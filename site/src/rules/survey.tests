@@ -11,3 +11,12 @@ test "the fresh average takes in cleared batches and every variety, but no batch
   expect survey_of(book, 13).fresh == 70.0
   expect survey_of(book, 14).fresh == 40.0
 }
+
+test "a first harvest counts as fresh, even if undo has left flush I empty" {
+  var book = book_of([10])
+  book.add_tray(0, 400, 10)
+  book.begin_flush(0)
+  _ = book.undo()
+  book.add_tray(0, 4000, 10)
+  expect survey_of(book, 14).fresh == 40.0
+}
