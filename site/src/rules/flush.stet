@@ -28,6 +28,7 @@ pub data Flush {
   first_pick: Day,
   last_pick: Day,
   block_days: Int,
+  is_first: Bool,  // That needn't be number 1, which undo may have emptied.
   is_finished: Bool,
 }
 
@@ -82,6 +83,7 @@ pub fn flush_of(batch: Batch, trays: [Tray], number: Int, today: Day) -> Flush? 
   claim (result is none) == every tray in trays { tray.flush != number }
   claim if result is some(flush) { flush.number == number and spans_its_trays(flush, trays) }
   claim if result is some(flush) { begins_with_the_wait(flush, batch, trays) }
+  claim if result is some(flush) { flush.is_first == trays.all(tray => tray.flush >= number) }
 
   // It's charged for each of its days, whether or not anything was picked on it.
   claim if result is some(flush) {
@@ -126,6 +128,7 @@ pub fn flush_of(batch: Batch, trays: [Tray], number: Int, today: Day) -> Flush? 
     first_pick,
     last_pick,
     block_days: batch.block_days(first_day, last_pick),
+    is_first: earlier_picks.is_empty(),
     is_finished: number < batch.flush
       or not batch.is_on_shelf()
       or has_ever_rested(trays, number, today),
@@ -208,7 +211,7 @@ pub proof fn finished_stays_finished(
   }
 }
 
-pub spec fn Flush.is_finished_first(self) -> Bool { @number == 1 and @is_finished }
+pub spec fn Flush.is_finished_first(self) -> Bool { @is_first and @is_finished }
 
 // It's all their grams over all their block-days, and none if there are no flushes to average.
 pub spec fn is_average_of(average: Score?, flushes: [Flush]) -> Bool {
@@ -226,7 +229,7 @@ pub spec fn is_average_of(average: Score?, flushes: [Flush]) -> Bool {
 pub fn fresh_average(flushes: [Flush]) -> Score? {
   claim is_average_of(result, flushes.filter(flush => flush.is_finished_first()))
 
-  firsts = flushes.filter(flush => flush.number == 1 and flush.is_finished)
+  firsts = flushes.filter(flush => flush.is_first and flush.is_finished)
   if firsts.is_empty() { return none }
   score_of(firsts.sum(flush => flush.grams), firsts.sum(flush => flush.block_days))
 }
