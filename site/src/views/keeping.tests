@@ -1,4 +1,4 @@
-import test_tabs { css, open_tab }
+import test_tabs { BrowserTab, css, open_tab }
 import ../fixtures { day_total, days_ago, open_with, store_book, three_batches, weigh }
 
 with test_tabs
@@ -89,4 +89,17 @@ test "a damaged book is reported" {
   tab.store(:unsent, "flush-tally", "smudged")
   tab.reload()
   expect tab.has_text(css(".alert"), "Your saved book can't be read.")
+}
+
+fn choose_copy(tab: BrowserTab, text: Str) {
+  tab.click("The Ledger")
+  tab.add_file("copy.json", "application/json", text.bytes)
+  tab.type(css("input[type=file]"), "copy.json")
+}
+
+test "a copy with a flush number in the millions doesn't stall the page" {
+  tab = open_tab("/")
+  choose_copy(tab, write_backup(three_batches()).replace(`"flush":2`, `"flush":3000000`))
+  for step in ["Replace it", "The Pick"] { tab.click(step) }
+  expect tab.texts(css(".score")) == ["50.0", "12.0", "35.0", "20.0"]
 }
