@@ -103,3 +103,38 @@ test "a copy with a flush number in the millions doesn't stall the page" {
   for step in ["Replace it", "The Pick"] { tab.click(step) }
   expect tab.texts(css(".score")) == ["50.0", "12.0", "35.0", "20.0"]
 }
+
+const number_labels: List<Text> = [
+  `"places":`, `"arriving":`, `"blocks":`, `"shelved":`, `"spoiled":[`, `"cleared":`, `"batch":`,
+  `"day":`, `"grams":`, `"flush":`,
+]
+
+// These are the ends of the integers and of the calendar.
+const extremes: List<Int> = [Int.min_value(), -719_528, 2_932_896, Int.max_value()]
+
+const digits = ascii_set("0123456789")
+
+fn with_each_number(text: Str, label: Str, number: Int) -> Text {
+  parts = text.split_text(label).list().map(part => {
+    end = part.bytes.skip(0, digits)
+    if end == 0 { "{part}" } else { "{number}{part[end..]}" }
+  })
+
+  parts.join(label)
+}
+
+test "whatever a copy's numbers are, it's refused or else every leaf can be used" {
+  set_time_limit(120s)
+  var book = three_batches()
+  book.throw_out_block(0, days_ago(9))
+  book.clear_batch(1, days_ago(1))
+  text = write_backup(book)
+  label = number_labels[each(0..number_labels.size)]
+  damaged = with_each_number(text, label, extremes[each(0..extremes.size)])
+  expect damaged != text
+  if read_backup(damaged) is none { return }
+  tab = open_with(book)
+  choose_copy(tab, damaged)
+  for step in ["Replace it", "Make Room", "The Pick", "Weigh Ash"] { tab.click(step) }
+  expect tab.texts(css(".batch h3")) == ["Ash", "Cedar"]
+}
