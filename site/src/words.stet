@@ -13,10 +13,12 @@ pub fn date(day: Day) -> Text { locale.date(time.Date.from_day_number(day), :mon
 
 const roman_units = ["", "I", "II", "III", "IV", "V", "VI", "VII", "VIII", "IX"]
 
-// No block gives anything like forty flushes, so X is the largest numeral that's needed.
-pub fn roman(number: Int) -> Text { "X".repeat(number / 10) + roman_units[number % 10] }
+// No block gives anything like forty flushes, so from there on it's plain figures.
+pub fn roman(number: Int) -> Text {
+  if number < 40 { "X".repeat(number / 10) + roman_units[number % 10] } else { "{number}" }
+}
 
-expect [1, 4, 10, 19].map(roman) == ["I", "IV", "X", "XIX"]
+expect [1, 4, 10, 19, 40].map(roman) == ["I", "IV", "X", "XIX", "40"]
 
 pub table explain(refusal: Refusal) -> Str {
   :not_on_shelf     => "That batch is no longer on the shelves."

@@ -137,8 +137,6 @@ pub fn flush_of(batch: Batch, trays: [Tray], number: Int, today: Day) -> Flush? 
 
 // The batch's flushes that have trays, oldest first.
 pub fn flushes_of(batch: Batch, trays: [Tray], today: Day) -> List<Flush> {
-  proved require every tray in trays { tray.flush <= batch.flush }
-
   // No tray is left out, and none is counted twice.
   claim result.sum(flush => flush.tray_count) == trays.size
   claim result.sum(flush => flush.grams) == trays.sum(tray => tray.grams)
@@ -154,19 +152,38 @@ pub fn flushes_of(batch: Batch, trays: [Tray], today: Day) -> List<Flush> {
 
   claim every flush in result { flush_of(batch, trays, flush.number, today) == flush }
 
-  var flushes = List<Flush>()
-  for number in 1..=batch.flush {
-    invariant flushes.sum(flush => flush.tray_count) == trays.count(tray => tray.flush < number)
+  // This steps over the numbers that have no trays, since a damaged copy may have millions.
+  var flushes = List<Flush>(), done = 0
+  while next_picked(trays, done) is some(number) {
+    invariant flushes.sum(flush => flush.tray_count) == trays.count(tray => tray.flush <= done)
     invariant flushes.sum(flush => flush.grams)
-      == trays.filter(tray => tray.flush < number).sum(tray => tray.grams)
+      == trays.filter(tray => tray.flush <= done).sum(tray => tray.grams)
     invariant every tray in trays {
-      tray.flush >= number or any flush in flushes { flush.number == tray.flush }
+      tray.flush > done or any flush in flushes { flush.number == tray.flush }
     }
 
-    if flush_of(batch, trays, number, today) is some(flush) { flushes.push(flush) }
+    invariant every flush in flushes { flush.number <= done }
+    invariant every later in 0..flushes.size {
+      every earlier in 0..later { flushes[earlier].number < flushes[later].number }
+    }
+
+    proof no_grams_are_stepped_over(trays, done, number)
+    flushes.push(flush_of(batch, trays, number, today) else panic("the flush has a tray"))
+    done = number
   }
 
   flushes
+}
+
+fn next_picked(trays: [Tray], after: Int) -> Int? {
+  trays.filter(tray => tray.flush > after).map(tray => tray.flush).min()
+}
+
+proof fn no_grams_are_stepped_over(trays: [Tray], done: Int, next: Int) {
+  require done < next and every tray in trays { tray.flush <= done or tray.flush >= next }
+  claim trays.filter(tray => tray.flush <= next).sum(tray => tray.grams)
+    == trays.filter(tray => tray.flush <= done).sum(tray => tray.grams)
+      + trays.filter(tray => tray.flush == next).sum(tray => tray.grams)
 }
 
 // From the trays to the score: its grams are spread over every block that stood on any of its days.

@@ -21,12 +21,11 @@ pub view BatchCard(report: Report, on.open) {
       </div>
       <Stamp report={report} is_next={tally.is_to_be_cleared(report.id)}/>
     </header>
-    for number in 1..=report.batch.flush {
-      <FlushRow
-        number={number}
-        flush={report.flushes.first_where(flush => flush.number == number)}
-        variety={@label.variety}
-      />
+    for flush in report.flushes {
+      <FlushRow number={flush.number} flush={flush} variety={@label.variety}/>
+    }
+    if report.current_flush() is none {
+      <FlushRow number={report.batch.flush} flush={none} variety={@label.variety}/>
     }
     if @label.has_fruited_before {
       <p class="older">"Its earlier flushes are not in this book"</p>

@@ -40,3 +40,11 @@ test "as the days pass, a quiet flush is finished and an idle batch slips" {
   expect tab.texts(css(".stamp"))[1] == "Slowing 67% of fresh"
   expect tab.texts(css(".overdue")) == ["The long wait brings it down to 25.0"]
 }
+
+test "a card has a row for each flush with trays, and one for the flush that's awaited" {
+  var book = three_batches()
+  book.begin_flush(0)
+  tab = open_with(book)
+  expect tab.texts(css(".batch:first-child .numeral")) == ["Flush I", "Flush II", "Flush III"]
+  expect tab.texts(css(".working"))[2] == "No trays"
+}

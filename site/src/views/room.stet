@@ -78,7 +78,9 @@ view Ranking(candidate: Candidate) {
     </div>
     <p class="reason">
       if @report.outlook is some(outlook) { {reason(outlook.basis)} }
-      if @report.current_flush()?.is_resting(calendar.today) == false { " Pick it clean before clearing." }
+      if @report.current_flush()?.is_resting(calendar.today) == false {
+        " Pick it clean before clearing."
+      }
     </p>
     <button
       class.primary={tally.is_to_be_cleared(candidate.id)}
