@@ -91,6 +91,14 @@ test "a damaged book is reported" {
   expect tab.has_text(css(".alert"), "Your saved book can't be read.")
 }
 
+test "a damaged book is still reported after she has tried to weigh a tray" {
+  tab = open_tab("/")
+  tab.store(:unsent, "flush-tally", "smudged")
+  weigh(tab, "Top Shelf", "900")
+  tab.reload()
+  expect tab.count(css(".alert"), showing: "Your saved book can't be read.") == 1
+}
+
 fn choose_copy(tab: BrowserTab, text: Str) {
   tab.click("The Ledger")
   tab.add_file("copy.json", "application/json", text.bytes)
