@@ -160,3 +160,21 @@ test "a label's form that was left open doesn't write over another tab's correct
   tab.click("Write it in")
   expect tab.texts(css(".about"))[0] == "Blue oyster · 11 blocks · day 30"
 }
+
+// These are the other taps that save, apart from a yes to replacing her book.
+const book_chores: List<List<Text>> = [
+  ["Undo 400 g from Cedar"],
+  ["The Ledger", "Look at the sample"],
+  ["The Ledger", "Look at the sample", "Open my own book", "Put it away"],
+]
+
+test "no tap writes over a book that can't be read" {
+  chores = batch_chores + book_chores
+  taps = chores[each(0..chores.size)]
+  tab = open_with(tended_batches())
+  for tap in taps[..taps.size - 1] { tab.click(tap) }
+  tab.store(:unsent, "flush-tally", "smudged", is_heard: false)
+  tab.click(taps[taps.size - 1])
+  expect stored_text(tab) == "smudged"
+  expect tab.is_visible("Nothing can be written while your saved book can't be read.")
+}
