@@ -14,11 +14,10 @@ import ./words
 data Saved { own: Book, sample: Book? }
 Saved is Json
 
-live store = storage.slot(
-  "flush-tally",
-  Saved { own: Book(), sample: sample_book(calendar.today) },
-  area: :unsent,
-)
+const store_key = "flush-tally"
+
+live store =
+  storage.slot(store_key, Saved { own: Book(), sample: sample_book(calendar.today) }, area: :unsent)
 
 pub live is_unreadable = @store.is_unreadable
 pub live has_save_failed = @store.has_failed
@@ -39,19 +38,27 @@ pub live plan = plan_for(@ranked, @open_book.arriving - @open_book.empty_places(
 pub fn is_to_be_cleared(id: BatchId) -> Bool { @plan.to_clear.any(candidate => candidate.id == id) }
 pub fn name_of(id: BatchId) -> Text { @open_book.batches[id].label.name }
 
-// Changes the newest saved copy of the open book. If that's refused, this says why and returns
-// false.
-fn write(change: pure fn(edit Book) fails Refusal) -> ignorable Bool {
-  was_sample = @is_sample
-  @store.change(saved => {
-    if (saved.sample is not none) != was_sample { fail Refusal.out_of_date }
-    if edit saved.sample is some(sample) { change(edit sample) } else { change(edit saved.own) }
-  }) catch refusal {
+// Changes the newest copy of what's saved. If that's refused, this says why and returns false.
+fn change_saved(change: pure fn(edit Saved) fails Refusal) -> ignorable Bool {
+  {
+    // The slot would save its default over it.
+    if unreadable_text() is not none { fail Refusal.unreadable }
+    @store.change(change)
+  } catch refusal {
     toasts.show(words.explain(refusal), kind: :error)
     return false
   }
 
   true
+}
+
+// Changes the book that the page has open.
+fn write(change: pure fn(edit Book) fails Refusal) -> ignorable Bool {
+  was_sample = @is_sample
+  change_saved(saved => {
+    if (saved.sample is not none) != was_sample { fail Refusal.out_of_date }
+    if edit saved.sample is some(sample) { change(edit sample) } else { change(edit saved.own) }
+  })
 }
 
 // An id is only a position, and another tab may have changed that batch or opened another book. So
@@ -99,15 +106,20 @@ pub fn clear_batch(seen: Report) -> Bool {
 
 pub fn open_sample() {
   today = calendar.look_at_clock()
-  @store.change(saved => saved.sample = sample_book(today))
+  change_saved(saved => saved.sample = sample_book(today))
 }
 
-pub fn close_sample() { @store.change(saved => saved.sample = none) }
+pub fn close_sample() { change_saved(saved => saved.sample = none) }
 
 // This has whatever another tab has saved, even if the page hasn't heard of it.
 pub fn newest_own_book() -> Book {
   @store.read_again()
   @store.value.own
+}
+
+pub fn unreadable_text() -> Text? {
+  @store.read_again()
+  if @is_unreadable { Storage.get(:unsent, store_key) } else { none }
 }
 
 pub fn replace_own_book(book: Book) { @store.set(Saved { own: book, sample: none }) }

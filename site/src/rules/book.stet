@@ -23,6 +23,7 @@ pub type Refusal =
   | shelved_too_late
   | not_last_tray
   | out_of_date
+  | unreadable
 
 pub type Book {
   pub readonly batches: List<Batch> = [],

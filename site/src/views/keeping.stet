@@ -6,6 +6,7 @@ import widgets/dialog
 import widgets/toasts
 import ../calendar
 import ../rules/backup { read_backup, write_backup }
+import ../rules/book { Book }
 import ../tally
 import ../words
 
@@ -23,7 +24,11 @@ pub view BookNotices() {
   if tally.is_sample {
     <p class="note">
       "These harvests are invented. "
-      <button class="link" on.click={leave_sample()}>"Open my own book"</button>
+      if tally.is_unreadable {
+        <button class="link" on.click={begin_again()}>"Begin a new book"</button>
+      } else {
+        <button class="link" on.click={leave_sample()}>"Open my own book"</button>
+      }
     </p>
   }
 }
@@ -83,12 +88,41 @@ action open_copy(file: File) {
     return
   }
 
+  hers = if tally.is_unreadable {
+    "can't be read"
+  } else {
+    "has {words.trays(tally.own_tray_count)}"
+  }
+
   is_sure = await dialog.confirm(
     "Replace your book with this copy?",
-    detail: "Yours has {words.trays(tally.own_tray_count)}, and the copy has {book.trays.size}.",
+    detail: "Yours {hers}, and the copy has {book.trays.size}.",
     accept: "Replace it",
     decline: "Keep mine",
     is_destructive: true,
   )
-  if is_sure { tally.replace_own_book(book) }
+  if is_sure { replace_with(book) }
+}
+
+action begin_again() {
+  skip if running
+
+  is_sure = await dialog.confirm(
+    "Begin a new book?",
+    detail: "The old one is saved to a file first, in case it can be mended.",
+    accept: "Begin it",
+    decline: "Not yet",
+    is_destructive: true,
+  )
+
+  // Another tab may have opened a copy meanwhile.
+  if is_sure and tally.unreadable_text() is not none { replace_with(Book()) }
+}
+
+fn replace_with(book: Book) {
+  if tally.unreadable_text() is some(text) {
+    Files.download(File([text], "flush-tally-unreadable.txt"))
+  }
+
+  tally.replace_own_book(book)
 }

@@ -105,6 +105,24 @@ fn choose_copy(tab: BrowserTab, text: Str) {
   tab.type(css("input[type=file]"), "copy.json")
 }
 
+test "a damaged book is saved to a file before a new one takes its place" {
+  tab = open_tab("/")
+  tab.store(:unsent, "flush-tally", "smudged")
+  for step in ["Begin a new book", "Not yet", "Begin a new book", "Begin it"] { tab.click(step) }
+  expect tab.downloads().map(file => file.text()) == ["smudged"]
+  expect tab.count(css(".alert")) == 0 and tab.is_disabled("Nothing to undo")
+}
+
+test "a damaged book is saved to a file before a copy takes its place" {
+  tab = open_tab("/")
+  tab.store(:unsent, "flush-tally", "smudged")
+  choose_copy(tab, write_backup(three_batches()))
+  expect tab.is_visible("Yours can't be read, and the copy has 6.")
+  tab.click("Replace it")
+  expect tab.downloads().map(file => file.text()) == ["smudged"]
+  expect tab.texts(css(".turner h3")) == ["Mar 1: 400 g"]
+}
+
 test "a copy with a flush number in the millions doesn't stall the page" {
   tab = open_tab("/")
   choose_copy(tab, write_backup(three_batches()).replace(`"flush":2`, `"flush":3000000`))
