@@ -63,3 +63,15 @@ test "a cleared batch stays in the record, and can be put back" {
   tab.click("The Pick")
   expect tab.texts(css(".batch h3")) == ["Ash", "Birch", "Cedar"]
 }
+
+test "a batch isn't put back beside another of the same name" {
+  tab = open_with(three_batches())
+  for step in ["Make Room", "Clear Ash", "Clear it", "The Pick", "Shelve a batch"] {
+    tab.click(step)
+  }
+
+  tab.type("Name", "Ash")
+  for step in ["Write it in", "The Ledger", "Put back Ash", "The Pick"] { tab.click(step) }
+  expect tab.texts(css(".batch h3")) == ["Birch", "Cedar", "Ash"]
+  expect tab.is_visible("Another batch on the shelves has that name.")
+}
