@@ -29,5 +29,5 @@ pub table explain(refusal: Refusal) -> Str {
   :shelved_too_late => "It was already picked, or had lost a block, before that day."
   :not_last_tray    => "The last tray has changed, so nothing was removed."
   :out_of_date      => "The book was changed in another tab, so nothing was written."
-  :unreadable => "Nothing can be written while your saved book can't be read."
+  :unreadable       => "Nothing can be written while your saved book can't be read."
 }

@@ -40,6 +40,9 @@ pub type Book {
   claim every method except [add_tray, undo, undo_named] { @trays == old @trays }
   claim every method except [put_block_back] { keeps_spoiled_days(old @batches, @batches) }
   claim every method except [relabel] { keeps_labels(old @batches, @batches) }
+  claim every method {
+    if are_told_apart(old @batches) { are_told_apart(@batches) }
+  }
 
 pub Book is Json
 
@@ -49,6 +52,18 @@ spec fn keeps_spoiled_days(was: [Batch], now: [Batch]) -> Bool {
 
 spec fn keeps_labels(was: [Batch], now: [Batch]) -> Bool {
   was.size <= now.size and every id in 0..was.size { now[id].label == was[id].label }
+}
+
+// The advice and Undo only give a batch's name. A book that was saved with two of a name still has
+// to open, so this is claimed of each change and not of every book.
+spec fn are_told_apart(batches: [Batch]) -> Bool {
+  every later in 0..batches.size {
+    every earlier in 0..later {
+      if batches[earlier].cleared is none and batches[later].cleared is none {
+        batches[earlier].label.name != batches[later].label.name
+      }
+    }
+  }
 }
 
 // The trays, the other batches and the blocks arriving are all as they were.
