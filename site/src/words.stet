@@ -27,6 +27,7 @@ pub table explain(refusal: Refusal) -> Str {
   :last_block       => "That is the last block, so clear the batch instead."
   :too_few_blocks   => "It has to have more blocks than you have thrown out."
   :shelved_too_late => "It was already picked, or had lost a block, before that day."
+  :name_is_taken    => "Another batch on the shelves has that name."
   :not_last_tray    => "The last tray has changed, so nothing was removed."
   :out_of_date      => "The book was changed in another tab, so nothing was written."
   :unreadable       => "Nothing can be written while your saved book can't be read."

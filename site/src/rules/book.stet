@@ -21,6 +21,7 @@ pub type Refusal =
   | last_block
   | too_few_blocks
   | shelved_too_late
+  | name_is_taken
   | not_last_tray
   | out_of_date
   | unreadable
@@ -94,11 +95,23 @@ fn Book.has_picked_current_flush(self, id: BatchId) -> Bool {
   id < @batches.size and @trays.any(tray => tray.batch == id and tray.flush == @batches[id].flush)
 }
 
-pub fn Book.shelve(edit self, label: Label) -> ignorable BatchId {
-  claim @batches == old @batches + [Batch { label }] and result == old @batches.size
-  claim @arriving == max(0, old @arriving - label.blocks)
-  claim @empty_places() == max(0, old @empty_places() - label.blocks)
+pub fn Book.is_name_taken(self, name: Str) -> Bool {
+  @batches.any(batch => batch.is_on_shelf() and batch.label.name == name)
+}
 
+pub fn Book.shelve(edit self, label: Label) -> ignorable BatchId {
+  claim fails == old @is_name_taken(label.name)
+  claim if fails { identical(self, old self) }
+  claim if succeeds {
+    @batches == old @batches + [Batch { label }] and result == old @batches.size
+  }
+
+  claim if succeeds { @arriving == max(0, old @arriving - label.blocks) }
+  claim if succeeds {
+    @empty_places() == max(0, old @empty_places() - label.blocks)
+  }
+
+  if @is_name_taken(label.name) { fail Refusal.name_is_taken }
   @batches.push(Batch { label })
   @arriving = max(0, @arriving - label.blocks)
   @grow_to_fit()
@@ -258,7 +271,7 @@ pub fn Book.clear_batch(edit self, id: BatchId, today: Day) {
 }
 
 pub fn Book.put_batch_back(edit self, id: BatchId) {
-  claim succeeds == (id < old @batches.size)
+  claim succeeds == old (id < @batches.size and not @is_name_taken(@batches[id].label.name))
   claim if fails {
     identical(self, old self)
   } else {
@@ -272,6 +285,7 @@ pub fn Book.put_batch_back(edit self, id: BatchId) {
   claim changes_only_batch(old self, self, id)
 
   if id >= @batches.size { fail Refusal.not_on_shelf }
+  if @is_name_taken(@batches[id].label.name) { fail Refusal.name_is_taken }
   @batches[id].cleared = none
   @grow_to_fit()
 }
@@ -283,14 +297,20 @@ spec fn Book.fits_history(self, id: BatchId, label: Label) -> Bool {
     and @trays.all(tray => tray.batch != id or tray.day >= label.shelved)
 }
 
+fn Book.may_be_named(self, id: BatchId, name: Str) -> Bool {
+  name == @batches[id].label.name or not @is_name_taken(name)
+}
+
 // Corrects a label, unless it would contradict what has happened to the batch since.
 pub fn Book.relabel(edit self, id: BatchId, label: Label) {
-  claim succeeds == old (@is_on_shelf(id) and @fits_history(id, label))
+  claim succeeds
+    == old (@is_on_shelf(id) and @fits_history(id, label) and @may_be_named(id, label.name))
   claim if fails { identical(self, old self) }
   claim if succeeds { @batches[id] == Batch { ..(old self).batches[id], label } }
   claim changes_only_batch(old self, self, id) and @empty_places() == old @empty_places()
 
   if not @is_on_shelf(id) { fail Refusal.not_on_shelf }
+  if not @may_be_named(id, label.name) { fail Refusal.name_is_taken }
   if label.blocks <= @batches[id].spoiled.size { fail Refusal.too_few_blocks }
   was_picked_earlier = @trays.any(tray => tray.batch == id and tray.day < label.shelved)
   had_spoiled_earlier = @batches[id].spoiled.any(day => day < label.shelved)

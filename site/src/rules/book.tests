@@ -119,3 +119,15 @@ test "places come free as blocks leave, and arrivals fill them" {
   book.set_empty_places(3)
   expect book.empty_places() == 3
 }
+
+test "a name is taken only while its batch is on the shelves" {
+  var book = book_of([10, 8])
+  first = book.batches[0].label
+  expect book.shelve(first) fails Refusal.name_is_taken
+  expect book.relabel(1, first) fails Refusal.name_is_taken
+  book.clear_batch(0, 4)
+  book.relabel(1, first)
+  expect book.put_batch_back(0) fails Refusal.name_is_taken
+  book.relabel(1, label(8))
+  expect book.put_batch_back(0) succeeds
+}

@@ -6,6 +6,7 @@ import widgets/dialog
 import ../calendar
 import ../rules/batch { BlockCount, Label, Variety, max_blocks }
 import ../tally
+import ../words
 
 const max_name_length = 30
 
@@ -37,10 +38,6 @@ fn suggested_label() -> Label {
   Label { name: "", variety: :pearl, blocks, shelved: calendar.today }
 }
 
-fn is_name_taken(name: Str) -> Bool {
-  tally.on_shelf.any(report => report.batch.label.name == name)
-}
-
 pub view LabelForm(title: Str, label: Label, on.save: Label, on.close) {
   var name = label.name
   var variety = label.variety
@@ -54,8 +51,8 @@ pub view LabelForm(title: Str, label: Label, on.save: Label, on.close) {
   fn save() {
     trimmed = unicode.trim(@name)
     if trimmed.is_empty() { return refuse("Give the batch a name.") }
-    if trimmed != label.name and is_name_taken(trimmed) {
-      return refuse("Another batch on the shelves has that name.")
+    if trimmed != label.name and tally.open_book.is_name_taken(trimmed) {
+      return refuse(words.explain(:name_is_taken))
     }
 
     count =
