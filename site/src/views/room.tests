@@ -113,3 +113,18 @@ test "with only batches that are older than the book, it says why none is ranked
   expect advice(tab) == "No batch can be judged yet."
   expect tab.is_visible("Nothing is ranked until a fresh batch has finished its first flush.")
 }
+
+test "with no fresh average, she's still told which batch earns least" {
+  var book = three_batches()
+  for id in 0..2 {
+    book.relabel(id, Label { ..book.batches[id].label, has_fruited_before: true })
+  }
+
+  book.shelve(Label { ..book.batches[0].label, name: "Elder", shelved: days_ago(25) })
+  book.set_arriving(10)
+  tab = open_with(book)
+  expect advice(tab)
+    == "You are 10 places short for the 10 blocks arriving. There is no fresh average to go by, but Ash earns least, at 12.0."
+  expect tab.texts(css(".stamp")) == ["Unranked", "Unranked", "New", "Unranked"]
+  expect tab.texts(css(".lately"))[3] == "Last picked 25 days ago"
+}
