@@ -128,3 +128,14 @@ test "with no fresh average, she's still told which batch earns least" {
   expect tab.texts(css(".stamp")) == ["Unranked", "Unranked", "New", "Unranked"]
   expect tab.texts(css(".lately"))[3] == "Last picked 25 days ago"
 }
+
+test "the aisle names the tired batch, whichever batches are older than the book" {
+  var book = three_batches()
+  for id in 0..3 {
+    book.relabel(id, Label { ..book.batches[id].label, has_fruited_before: each(false, true) })
+  }
+
+  book.set_arriving(each(1, 99))
+  tab = open_with(book)
+  expect advice(tab).contains("Ash") and tab.texts(css(".stamp b"))[0] != "New"
+}
