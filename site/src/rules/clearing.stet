@@ -65,6 +65,21 @@ fn candidate_from(report: Report, fresh: Score?) -> Candidate? {
   }
 }
 
+// Without a fresh average nothing is ranked, but the batches can still be set beside each other.
+pub fn lowest_scoring(reports: [Report]) -> Report? {
+  claim (result is none)
+    == every report in reports { report.batch.cleared is not none or report.outlook is none }
+  claim if result is some(lowest) { reports.has(lowest) and lowest.batch.cleared is none }
+  claim every report in reports {
+    if report.batch.cleared is none and report.outlook is some(outlook) {
+      result?.outlook is some(lowest) and lowest.score <= outlook.score
+    }
+  }
+
+  scored = reports.filter(report => report.batch.is_on_shelf() and report.outlook is not none)
+  scored.min_by(report => report.outlook?.score.units else panic("it has an outlook"))
+}
+
 pub data Plan { to_clear: List<Candidate>, still_short: Int }
 
 pub fn plan_for(ranked: [Candidate], places_needed: Int) -> Plan {

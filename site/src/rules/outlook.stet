@@ -118,7 +118,7 @@ pub const slowing_below = 70
 pub const tired_below = 40
 
 pub table Verdict | title: Str {
-  unjudged        | "New"
+  unjudged        | "Unranked"
   earning         | "Earning"
   slowing         | "Slowing"
   tired           | "Tired"

@@ -1,5 +1,6 @@
 // The answer to her question, in a sentence: which batch should go?
 import locale
+import ../rules/clearing { lowest_scoring }
 import ../tally
 import ../words
 
@@ -21,9 +22,19 @@ fn advice() -> Text {
   match (tally.plan.to_clear.size, tally.plan.still_short) {
     (0, 0) => "There is room for {arrivals}."
     (_, 0) => "Clear {names} to make room for {arrivals}."
-    (0, short) =>
-      "You are {words.places(short)} short for {arrivals}, but no batch is worth clearing yet."
+    (0, short) => with_none_to_clear("You are {words.places(short)} short for {arrivals}")
     (_, short) => "Clear {names}. You will still be {words.places(short)} short for {arrivals}."
+  }
+}
+
+fn with_none_to_clear(shortage: Str) -> Text {
+  if not tally.ranked.is_empty() {
+    "{shortage}, but no batch is worth clearing yet."
+  } else if lowest_scoring(tally.reports) is some(lowest) and lowest.outlook is some(outlook) {
+    name = lowest.batch.label.name
+    "{shortage}. There is no fresh average to go by, but {name} earns least, at {outlook.score}."
+  } else {
+    "{shortage}, and no batch can be judged yet."
   }
 }
 

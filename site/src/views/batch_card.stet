@@ -45,16 +45,22 @@ pub view BatchCard(report: Report, on.open) {
 
 fn lately(report: Report) -> Text {
   if report.grams_today > 0 { return "{words.grams(report.grams_today)} today" }
-  last = report.flushes.last() else return "Waiting for its first flush"
-  "Last picked {words.days(max(0, calendar.today - last.last_pick))} ago"
+  label = report.batch.label
+  if report.flushes.is_empty() and not label.has_fruited_before {
+    return "Waiting for its first flush"
+  }
+
+  last_pick = report.flushes.last()?.last_pick else label.shelved
+  "Last picked {words.days(max(0, calendar.today - last_pick))} ago"
 }
 
 view Stamp(report: Report, is_next: Bool) {
   live verdict = report.verdict(tally.fresh)
+  live is_new = report.outlook is none and not report.batch.label.has_fruited_before
 
   <p class="stamp verdict-{@verdict.name}" class.next={is_next}>
     <b>
-      if is_next { "To clear" } else { {@verdict.title} }
+      if is_next { "To clear" } else if @is_new { "New" } else { {@verdict.title} }
     </b>
     if report.percent(tally.fresh) is some(percent) { <small>" {percent}% of fresh"</small> }
   </p>

@@ -139,3 +139,11 @@ test "the aisle names the tired batch, whichever batches are older than the book
   tab = open_with(book)
   expect advice(tab).contains("Ash") and tab.texts(css(".stamp b"))[0] != "New"
 }
+
+test "with only a new batch, she isn't told that it has been judged" {
+  var book = three_batches()
+  for id in 0..2 { book.clear_batch(id, days_ago(0)) }
+  book.set_arriving(31)
+  expect advice(open_with(book))
+    == "You are 1 place short for the 31 blocks arriving, and no batch can be judged yet."
+}
