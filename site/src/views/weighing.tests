@@ -115,6 +115,12 @@ test "a half-typed weight isn't carried to the next batch, and she's told" {
   expect tab.texts(css("#weight")) == ["0 g"]
 }
 
+test "she's told of a weight that wasn't added before she cleared the batch" {
+  tab = open_with(three_batches())
+  for step in ["Weigh Cedar", "4", "Tend", "Clear the whole batch", "Clear it"] { tab.click(step) }
+  expect tab.is_visible("4 g was not added.")
+}
+
 test "a fifth digit is turned down in words" {
   tab = open_with(three_batches())
   tab.click("Weigh Cedar")
