@@ -1,5 +1,6 @@
 import test_tabs { BrowserTab, css, open_tab, wait }
 import ../fixtures { day_total, days_ago, open_with, store_book, three_batches, thumb_in, weigh }
+import ../rules/book { Book }
 
 with test_tabs
 
@@ -119,6 +120,29 @@ test "she's told of a weight that wasn't added before she cleared the batch" {
   tab = open_with(three_batches())
   for step in ["Weigh Cedar", "4", "Tend", "Clear the whole batch", "Clear it"] { tab.click(step) }
   expect tab.is_visible("4 g was not added.")
+}
+
+type Exit = close | escape | cleared_elsewhere | book_replaced | sample_opened
+
+test "however the sheet goes away, she's told once of a weight that's left in it" {
+  var book = three_batches()
+  tab = open_with(book)
+  tab.click("Weigh Cedar")
+  typed = each("", "4")
+  thumb_in(tab, typed)
+  match Exit.all[each(0..Exit.all.size)] {
+    :close => tab.click("Close")
+    :escape => tab.press("escape")
+    :cleared_elsewhere => {
+      book.clear_batch(2, days_ago(0))
+      store_book(tab, book)
+    }
+    :book_replaced => store_book(tab, Book())
+    :sample_opened => store_book(tab, book, sample: book)
+  }
+
+  expect tab.count(css(".keys")) == 0
+  expect tab.count(css(".toast"), showing: "g was not added.") == typed.size
 }
 
 test "a fifth digit is turned down in words" {
