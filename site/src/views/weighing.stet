@@ -45,19 +45,20 @@ pub view Weighing(report: Report, on.close) {
     if tally.add_tray(report, grams, begins_flush) { @weight = 0 }
   }
 
-  fn close() {
-    if @weight > 0 {
+  // The sheet also goes when its batch is cleared or the other book is opened.
+  task warn_of_unadded_weight {
+    on_exit(() => if @weight > 0 {
       toasts.show("{words.grams(@weight)} was not added.", kind: :warning)
-    }
+    })
 
-    on.close()
+    await until false
   }
 
   <dialog.Sheet
     side={:bottom}
     class="slip"
     aria-label="Weighing {report.batch.label.name}"
-    on.close={close()}
+    on.close={on.close()}
     on.keydown={
       press(key_named(event.key) else return)
 
@@ -69,7 +70,7 @@ pub view Weighing(report: Report, on.close) {
       <header>
         <h2>{report.batch.label.name}</h2>
         <TendMenu report={report} on.relabel={@relabeling = report}/>
-        <button class="ghost icon" aria-label="Close" on.click={close()}>
+        <button class="ghost icon" aria-label="Close" on.click={on.close()}>
           <Icon name={icons.x}/>
         </button>
       </header>
