@@ -163,6 +163,13 @@ test "a keyboard works the keys, even after a button was pressed" {
   expect tab.texts(css(".here")) == ["Trays here: 61 + 9 70 g"]
 }
 
+test "a browser's shortcut doesn't change the weight" {
+  tab = open_with(three_batches())
+  tab.click("Weigh Cedar")
+  for key in ["4", "5", each("ctrl+0", "meta+1", "alt+2")] { tab.press(key) }
+  expect tab.texts(css("#weight")) == ["45 g"]
+}
+
 test "the total starts again at midnight" {
   tab = open_with(three_batches())
   wait(15h + 1m)
