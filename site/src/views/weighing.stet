@@ -60,6 +60,7 @@ pub view Weighing(report: Report, on.close) {
     aria-label="Weighing {report.batch.label.name}"
     on.close={on.close()}
     on.keydown={
+      if event.ctrl or event.meta or event.alt { return }
       press(key_named(event.key) else return)
 
       // Enter should now add the tray, and not press whichever button was used last.
