@@ -1,5 +1,5 @@
 import test_tabs { css, open_tab, wait }
-import ./fixtures { open_with, three_batches }
+import ./fixtures { days_ago, open_with, three_batches }
 
 with test_tabs
 
@@ -16,6 +16,17 @@ test "every leaf fits a narrow phone, and the keys are large and in sight" {
   keys = tab.bounding_boxes(css(".keys button"))
   expect keys.size == 12
   expect keys.all(key => key.width >= 90.0 and key.height >= 55.0 and key.y + key.height <= 620.0)
+}
+
+test "Add tray is still in sight after a dozen trays" {
+  var book = three_batches()
+  for _ in 0..12 { book.add_tray(2, 1234, days_ago(0)) }
+  tab = open_with(book)
+  tab.resize(340, 620)
+  tab.click("Weigh Cedar")
+  wait(1s)
+  key = tab.bounding_box("Add tray")
+  expect key.y + key.height <= 620.0
 }
 
 test "a press anywhere on a card opens its batch" {
