@@ -1,5 +1,6 @@
 import test_tabs { css, open_tab, wait }
-import ./fixtures { days_ago, open_with, three_batches }
+import ./fixtures { days_ago, open_with, store_book, three_batches }
+import ./rules/batch { Label }
 
 with test_tabs
 
@@ -27,6 +28,34 @@ test "Add tray is still in sight after a dozen trays" {
   wait(1s)
   key = tab.bounding_box("Add tray")
   expect key.y + key.height <= 620.0
+}
+
+test "the keys keep their places and every leaf fits, whatever the name and however many trays" {
+  set_time_limit(120s)
+  tab = open_tab("/")
+  tab.resize(340, 620)
+  tab.click("Weigh Top Shelf")
+  wait(1s)
+  keys = tab.bounding_boxes(css(".keys button"))
+  tab.click("Close")
+  for name in ["Cedar", "W".repeat(30)] {
+    for count in [0, 60] {
+      var book = three_batches()
+      book.relabel(2, Label { ..book.batches[2].label, name })
+      for _ in 0..count { book.add_tray(2, 9999, days_ago(0)) }
+      book.begin_flush(2)
+      store_book(tab, book)
+      for leaf in ["Make Room", "The Ledger", "The Pick"] {
+        tab.click(leaf)
+        expect not tab.overflows_horizontally(css("html"))
+      }
+
+      tab.click("Weigh {name}")
+      wait(1s)
+      expect tab.bounding_boxes(css(".keys button")) == keys
+      tab.click("Close")
+    }
+  }
 }
 
 test "a press anywhere on a card opens its batch" {
