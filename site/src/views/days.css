@@ -10,6 +10,6 @@ figcaption { display: flex; justify-content: space-between; color: var(--faded-i
 .turner { display: flex; justify-content: space-between; align-items: center; }
 h3 { font-size: 1.35rem; }
 
-li { display: flex; align-items: baseline; gap: 0.4rem; }
+li { display: flex; align-items: baseline; gap: 0.4rem; overflow-wrap: anywhere; }
 li::after { content: ""; flex: 1; border-bottom: 2px dotted var(--rule); }
 li b { order: 1; white-space: nowrap; }

@@ -1,4 +1,13 @@
-.weighing { display: grid; grid-template-columns: minmax(0, 1fr); gap: clamp(0.3rem, 1.1dvh, 0.6rem); }
+.weighing, .record { display: grid; grid-template-columns: minmax(0, 1fr); gap: clamp(0.3rem, 1.1dvh, 0.6rem); }
+
+/* The record gives way to the keys, and keeps its newest trays in sight. A phone on its side has
+   no room for that, so there the whole sheet scrolls. */
+@media (min-height: 520px) {
+  .weighing { grid-template-rows: auto minmax(2.7rem, 1fr); max-height: calc(100dvh - 1rem - max(0.6rem, env(safe-area-inset-bottom))); }
+}
+
+.scroller { display: flex; flex-direction: column-reverse; margin-inline: -4px; padding-inline: 4px; overflow-y: auto; }
+
 header { display: flex; align-items: center; gap: 0.3rem; }
 header h2 { flex: 1; font-size: 1.5rem; line-height: 1.1; overflow-wrap: anywhere; }
 button { min-width: 44px; min-height: 44px; }

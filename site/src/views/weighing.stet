@@ -75,20 +75,24 @@ pub view Weighing(report: Report, on.close) {
           <Icon name={icons.x}/>
         </button>
       </header>
-      <FlushRow
-        number={report.batch.flush}
-        flush={report.current_flush()}
-        variety={report.batch.label.variety}
-      />
-      <div class="actions"><FlushButtons report={report}/></div>
-      <div class="tally" role="status">
-        if @is_too_heavy {
-          <p class="danger">
-            "A tray holds up to {words.grams(max_grams)}. Weigh more in two parts."
-          </p>
-        } else {
-          <TraysToday report={report}/>
-        }
+      <div class="scroller">
+        <div class="record">
+          <FlushRow
+            number={report.batch.flush}
+            flush={report.current_flush()}
+            variety={report.batch.label.variety}
+          />
+          <div class="actions"><FlushButtons report={report}/></div>
+          <div class="tally" role="status">
+            if @is_too_heavy {
+              <p class="danger">
+                "A tray holds up to {words.grams(max_grams)}. Weigh more in two parts."
+              </p>
+            } else {
+              <TraysToday report={report}/>
+            }
+          </div>
+        </div>
       </div>
       // The display lies between Undo and the keys, so a stray thumb can't remove a tray.
       <UndoButton/>
