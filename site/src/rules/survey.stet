@@ -24,7 +24,17 @@ pub fn Report.percent(self, fresh: Score?) -> Int? {
   percent_of_fresh(try @outlook?.score, fresh)
 }
 
-pub fn Report.verdict(self, fresh: Score?) -> Verdict { verdict_for(@percent(fresh)) }
+pub fn Report.verdict(self, fresh: Score?) -> Verdict {
+  claim if @outlook is some(outlook) and percent_of_fresh(outlook.score, fresh) is some(share) {
+    result != :unjudged
+      and (result == :tired) == (share < 40)
+      and (result == :earning) == (share >= 70)
+  } else {
+    result == :unjudged
+  }
+
+  verdict_for(@percent(fresh))
+}
 
 // The flush that the next tray would join, if it has any trays yet.
 pub fn Report.current_flush(self) -> Flush? {
