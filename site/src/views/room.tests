@@ -1,5 +1,5 @@
 import test_tabs { BrowserTab, css, wait }
-import ../fixtures { days_ago, open_with, three_batches }
+import ../fixtures { days_ago, open_with, three_batches, weigh }
 import ../rules/batch { Label }
 
 with test_tabs
@@ -146,4 +146,24 @@ test "with only a new batch, she isn't told that it has been judged" {
   book.set_arriving(31)
   expect advice(open_with(book))
     == "You are 1 place short for the 31 blocks arriving, and no batch can be judged yet."
+}
+
+test "a slow batch has a week from its first tray before it's judged" {
+  var book = three_batches()
+  book.shelve(Label { name: "Elm", variety: :king, blocks: 10, shelved: days_ago(29) })
+  book.set_arriving(10)
+  tab = open_with(book)
+  for (nights, grams) in [(0, "1500"), (3, "100"), (3, "200")] {
+    wait(24h * nights)
+    weigh(tab, "Elm", grams)
+    expect tab.texts(css(".stamp"))[3] == "New"
+    expect advice(tab) == "Clear Ash to make room for the 10 blocks arriving."
+  }
+
+  wait(24h)
+  expect tab.texts(css("#legend b")) == ["37.1"]
+  expect tab.texts(css(".stamp"))[3] == "To clear 13% of fresh"
+  expect advice(tab) == "Clear Elm to make room for the 10 blocks arriving."
+  tab.click("Make Room")
+  expect tab.texts(css(".pace"))[0] == "5.0"  // That's 1,800 g, 10 blocks and 36 days.
 }
