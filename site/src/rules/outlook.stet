@@ -1,7 +1,8 @@
 // How a batch stands today. Its last finished flush is the best guide, but that alone would let a
 // batch that never fruits again keep a good score for ever.
 import ./batch { Batch, Day }
-import ./flush { Flush, Score, is_quotient, score_of }
+import ./book { Tray }
+import ./flush { Flush, Score, flushes_of, is_quotient, score_of }
 
 // A new batch has this long to finish a flush before it's judged without one.
 pub const grace_days = 28
@@ -23,8 +24,10 @@ spec fn is_last_finished(flushes: [Flush], at: Int) -> Bool {
 // It's none for a batch that's too new to judge.
 pub fn outlook_of(batch: Batch, flushes: [Flush], today: Day) -> Outlook? {
   spec has_finished = flushes.any(flush => flush.is_finished)
-  claim (result is none) == (not has_finished and today <= batch.label.shelved + grace_days)
-  claim if not has_finished { result == slow_start(batch, flushes, today) }
+  spec is_cropping = flushes.any(flush => not flush.is_finished and today < flush.first_pick + 7)
+  claim (result is none)
+    == (not has_finished and (is_cropping or today <= batch.label.shelved + grace_days))
+  claim if not has_finished and not is_cropping { result == slow_start(batch, flushes, today) }
 
   // A flush that's being picked takes over from the last finished one just when it's better.
   claim every at in 0..flushes.size {
@@ -49,6 +52,13 @@ pub fn outlook_of(batch: Batch, flushes: [Flush], today: Day) -> Outlook? {
   }
 
   outlook
+}
+
+// However long a batch has kept her waiting, it isn't condemned on its first mornings' trays.
+pub proof fn a_first_crop_is_spared(batch: Batch, trays: [Tray], today: Day) {
+  require batch.cleared is none and not trays.is_empty()
+  require every tray in trays { tray.flush == batch.flush and tray.day >= today - 3 }
+  claim outlook_of(batch, flushes_of(batch, trays, today), today) is none
 }
 
 fn after_flush(last: Flush, today: Day) -> Outlook {
