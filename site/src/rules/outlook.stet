@@ -7,6 +7,9 @@ import ./flush { Flush, Score, flushes_of, is_quotient, score_of }
 // A new batch has this long to finish a flush before it's judged without one.
 pub const grace_days = 28
 
+// Even then, a flush that's under way has this long from its first tray.
+pub const cropping_days = 7
+
 pub type Basis =
   | last_flush(number: Int)
   | overdue(number: Int, days_since: Int)  // The next flush is taking longer than this one did.
@@ -42,8 +45,11 @@ pub fn outlook_of(batch: Batch, flushes: [Flush], today: Day) -> Outlook? {
     }
   }
 
-  last =
-    flushes.last_where(flush => flush.is_finished) else return slow_start(batch, flushes, today)
+  last = flushes.last_where(flush => flush.is_finished) else {
+    if flushes.any(flush => has_just_begun(flush, today)) { return none }
+    return slow_start(batch, flushes, today)
+  }
+
   outlook = after_flush(last, today)
   if flushes.last() is some(current)
       and not current.is_finished
@@ -54,11 +60,17 @@ pub fn outlook_of(batch: Batch, flushes: [Flush], today: Day) -> Outlook? {
   outlook
 }
 
+fn has_just_begun(flush: Flush, today: Day) -> Bool {
+  not flush.is_finished and today - flush.first_pick < cropping_days
+}
+
 // However long a batch has kept her waiting, it isn't condemned on its first mornings' trays.
 pub proof fn a_first_crop_is_spared(batch: Batch, trays: [Tray], today: Day) {
   require batch.cleared is none and not trays.is_empty()
   require every tray in trays { tray.flush == batch.flush and tray.day >= today - 3 }
-  claim outlook_of(batch, flushes_of(batch, trays, today), today) is none
+  claim if flushes_of(batch, trays, today) returns flushes {
+    if outlook_of(batch, flushes, today) returns outlook { outlook is none }
+  }
 }
 
 fn after_flush(last: Flush, today: Day) -> Outlook {

@@ -43,8 +43,26 @@ test "a batch that finishes no flush is judged after four weeks" {
   var book = book_of([10])
   expect outlook_on(book, 28) is none
   expect outlook_on(book, 29) == Outlook { score: 0.0, basis: :slow_start(29) }
+  for day in [30, 33, 36] {
+    book.add_tray(0, 370, day)
+    expect outlook_on(book, day) is none
+  }
+
+  expect outlook_on(book, 37) == Outlook { score: 3.0, basis: :slow_start(37) }
+}
+
+test "a late first flush is judged as soon as it's finished, even within its week" {
+  var book = book_of([10])
   book.add_tray(0, 600, 30)
-  expect outlook_on(book, 30) == Outlook { score: 2.0, basis: :slow_start(30) }
+  expect outlook_on(book, 33) is none
+  expect outlook_on(book, 34) == Outlook { score: 2.0, basis: :last_flush(1) }
+}
+
+test "a first flush that trickles for over a week still has the four weeks" {
+  var book = book_of([10])
+  for day in 10..=28 by 3 { book.add_tray(0, 290, day) }
+  expect outlook_on(book, 28) is none
+  expect outlook_on(book, 29) == Outlook { score: 7.0, basis: :slow_start(29) }
 }
 
 expect percent_of_fresh(20.0, 30.0) == 67

@@ -3,7 +3,7 @@ import fields
 import time { Date }
 import extra/data_table
 import ../rules/flush { Score, rest_days }
-import ../rules/outlook { slowing_below, tired_below }
+import ../rules/outlook { cropping_days, grace_days, slowing_below, tired_below }
 import ../rules/survey { Report }
 import ../tally
 import ../words
@@ -120,6 +120,11 @@ view Reckoning() {
       "A batch stands at the score of its last finished flush, and sinks once it has kept you "
       "waiting longer than that flush took. Under {slowing_below}% of fresh it is slowing, and "
       "under {tired_below}% it is tired."
+    </p>
+    <p>
+      "With no finished flush to go by, a batch is not judged for {grace_days} days, nor while it has "
+      "a flush under way whose first tray is under {cropping_days} days old. After that, all it has "
+      "given is spread over all its days."
     </p>
   </section>
 }
