@@ -82,6 +82,46 @@ test "a straggler can still join the old flush" {
     == "The score of flush I, the last it finished. Pick it clean before clearing."
 }
 
+fn add_straggler_to_birch(digits: Str) -> BrowserTab {
+  tab = open_with(three_batches())
+  tab.click("Weigh Birch")
+  thumb_in(tab, digits)
+  for step in ["Add tray", "No, still flush I", "Close"] { tab.click(step) }
+  tab
+}
+
+test "a straggler counts in its flush's grams, and its days go to the next flush" {
+  tab = add_straggler_to_birch("10")
+  expect tab.texts(css(".working"))[2] == "7,010 g in 10 days, 9 of them idle"
+  expect tab.texts(css(".score"))[2] == "35.1"
+  expect tab.texts(css("#legend b")) == ["40.0"]
+  expect day_total(tab) == "410 g picked today in 2 trays"
+  tab.click("The Ledger")
+  expect tab.texts(css("tr:nth-child(2) td")) == ["Birch I", "Feb 21", "7,010", "200", "35.1"]
+  tab.click("The Pick")
+  wait(48h)
+
+  // These go by the last tray, so she isn't asked about a rest either.
+  expect tab.texts(css(".lately"))[1] == "Last picked 2 days ago"
+  for step in ["Weigh Birch", "5", "Add tray"] { tab.click(step) }
+  tab.click(css("dialog .undo", text: "Undo 5 g from Birch"))
+
+  tab.click("New flush")
+  thumb_in(tab, "4000")
+  tab.click("Add tray")
+  expect tab.texts(css("dialog .working")) == ["4,000 g in 10 days, 9 of them idle"]
+  expect tab.texts(css("dialog .score")) == ["20.0"]
+}
+
+test "a late tray stretches its flush only if it's over a tenth of it, and Undo takes that back" {
+  (grams, days, score) = each((777, 10, "38.9"), (778, 18, "21.6"))
+  tab = add_straggler_to_birch("{grams}")
+  expect tab.texts(css(".working"))[2] == "7,{grams} g in {days} days, 9 of them idle"
+  expect tab.texts(css(".score"))[2] == score
+  tab.click("Undo {grams} g from Birch")
+  expect tab.texts(css(".score"))[2] == "35.0"
+}
+
 test "a tired batch that gives a little more is still tired" {
   tab = open_with(three_batches())
   expect tab.texts(css(".stamp"))[0] == "Tired 30% of fresh"
