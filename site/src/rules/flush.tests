@@ -84,18 +84,46 @@ test "the fresh average pools the finished first flushes" {
   expect fresh_average([0, 1, 2].flat_map(id => flushes(book, 20, id: id))) == 40.0
 }
 
-type Step = pick(Grams) | next_day | spoil | new_flush
+type Straggler = Int where 1 <= it <= 100
+type Stragglers = List<(u8, Straggler)> where it.size <= 10
 
-// The model keeps running counts as the days go by, as someone with a slate might.
+test "late trays that come to no more than a tenth cost a flush nothing" (late: Stragglers) {
+  var book = book_of([10]), today = 14
+  book.add_tray(0, 9000, 10)
+  for (nights, grams) in late {
+    today += nights
+    book.add_tray(0, grams, today)
+    expect flushes(book, today).map(flush => flush.block_days) == [100]
+    expect fresh_average(flushes(book, today)) is some(average) and average >= 90.0
+  }
+}
+
+type Nights = Int where 1 <= it <= 5
+type Step = pick(Grams) | sleep(Nights) | spoil | new_flush
+
+// Goes through a flush's days and weights in order, until it's nearly all in and there's a gap.
+fn end_on_slate(picks: [(Int, Int)]) -> Int {
+  total = picks.sum(pick => pick.1)
+  var left = total
+  for at, (day, grams) in picks {
+    left -= grams
+    (next_day, _) = picks.get(at + 1) else return day
+    if 10 * left <= total and next_day - day >= 4 { return day }
+  }
+
+  panic("a flush on the slate has a tray")
+}
+
+// The model chalks up each day's blocks and each flush's picks, as someone with a slate might.
 test "the flushes agree with a count that's kept day by day" (steps: List<Step>) {
   var book = book_of([4]), today = 1
-  var standing = 4, uncharged = 4
-  var expected = List<(Int, Int)>(), is_new = true
+  var standing = 4, stood: List<Int> = [0, 4]
+  var slate = List<List<(Int, Int)>>(), is_new = true
   for step in steps {
     match step {
-      :next_day => {
-        today += 1
-        uncharged += standing
+      :sleep(nights) => {
+        today += nights
+        stood.grow_by(nights, standing)
       }
       :spoil => if standing > 1 {
         book.throw_out_block(0, today)
@@ -106,13 +134,24 @@ test "the flushes agree with a count that's kept day by day" (steps: List<Step>)
         is_new = true
       }
       :pick(grams) => {
-        // Two flushes in one day have a test of their own.
-        if is_new and uncharged == 0 { continue }
         book.add_tray(0, grams, today)
-        (so_far, charged) = if is_new { (0, 0) } else { expected.pop() else panic("one is open") }
-        expected.push((so_far + grams, charged + uncharged))
-        (uncharged, is_new) = (0, false)
+        if is_new { slate.push([]) }
+        slate[slate.size - 1].push((today, grams))
+        is_new = false
       }
+    }
+
+    var expected = List<(Int, Int)>(), charged_through = 0
+    for picks in slate {
+      end = end_on_slate(picks)
+      room = if end == charged_through {
+        stood[end]
+      } else {
+        stood[charged_through + 1..=end].sum()
+      }
+
+      expected.push((picks.sum(pick => pick.1), room))
+      charged_through = end
     }
 
     expect flushes(book, today).map(flush => (flush.grams, flush.block_days)) == expected
