@@ -26,6 +26,7 @@ pub data Flush {
   grams: Int,
   first_day: Day,  // The first day of the wait for it.
   first_pick: Day,
+  ended: Day,  // The last day that it's charged for. A straggler may be picked after that.
   last_pick: Day,
   block_days: Int,
   is_first: Bool,  // That needn't be number 1, which undo may have emptied.
@@ -38,7 +39,7 @@ pub fn Flush.score(self) -> Score {
   score_of(@grams, @block_days)
 }
 
-pub fn Flush.days(self) -> Int { @last_pick - @first_day + 1 }
+pub fn Flush.days(self) -> Int { @ended - @first_day + 1 }
 pub fn Flush.idle_days(self) -> Int { max(0, @first_pick - @first_day) }
 
 // A straggler ends the rest, though the flush stays finished.
@@ -53,17 +54,40 @@ spec fn spans_its_trays(flush: Flush, trays: [Tray]) -> Bool {
     and own.all(tray => flush.first_pick <= tray.day <= flush.last_pick)
 }
 
-// It begins the day after the last tray of any earlier flush, or else the day after shelving, but
-// never so late that it would have no days.
-spec fn begins_with_the_wait(flush: Flush, batch: Batch, trays: [Tray]) -> Bool {
-  opaque
-  earlier = trays.filter(tray => tray.flush < flush.number)
-  if earlier.is_empty() {
-    return flush.first_day == min(batch.label.shelved + 1, flush.last_pick)
-  }
+// By this day, the flush had given nine-tenths of its grams, and any next tray came four or more
+// days later. That's always so of the day of its last tray.
+spec fn could_end_on(day: Int, own: [Tray]) -> Bool {
+  given = own.filter(tray => tray.day <= day).sum(tray => tray.grams)
+  10 * given >= 9 * own.sum(tray => tray.grams)
+    and every tray in own { tray.day <= day or tray.day >= day + 4 }
+}
 
-  earlier.any(tray => flush.first_day == min(tray.day + 1, flush.last_pick))
-    and earlier.all(tray => flush.first_day >= min(tray.day + 1, flush.last_pick))
+spec fn is_end_of(day: Int, own: [Tray]) -> Bool {
+  opaque
+  own.any(tray => tray.day == day)
+    and could_end_on(day, own)
+    and every tray in own { tray.day >= day or not could_end_on(tray.day, own) }
+}
+
+// The day that a flush with these trays ended. Any trays after that are stragglers.
+fn end_of(own: [Tray]) -> Day? {
+  claim (result is none) == own.is_empty()
+  claim if result is some(day) { is_end_of(day, own) and own.any(tray => tray.day == day) }
+
+  picks = own.map(tray => tray.day)
+  last_pick = try picks.max()
+  prove could_end_on(last_pick, own)
+  days = Set.of(picks).keys()
+  prove every tray in own { days.has(tray.day) }
+  days.filter(day => day < last_pick and is_spent_by(day, own)).min() else last_pick
+}
+
+fn is_spent_by(day: Day, own: [Tray]) -> Bool {
+  claim result == could_end_on(day, own)
+
+  if own.any(next => day < next.day < day + rest_days) { return false }
+  to_come = own.filter(tray => tray.day > day).sum(tray => tray.grams)
+  10 * to_come <= own.sum(tray => tray.grams)
 }
 
 // Whether the days of a rest have ever gone by after one of the flush's trays, without another.
@@ -76,18 +100,29 @@ fn has_ever_rested(trays: [Tray], number: Int, today: Day) -> Bool {
 }
 
 // Works out one flush from all of its batch's trays. It's none if it has no trays of its own.
-pub fn flush_of(batch: Batch, trays: [Tray], number: Int, today: Day) -> Flush? {
+pub fn flush_of(
+  batch: Batch,
+  trays: [Tray],
+  number: Int,
+  waiting_since: Day,
+  today: Day,
+) -> Flush? {
   claim (result?.grams else 0) == trays.filter(tray => tray.flush == number).sum(tray => tray.grams)
   claim (result?.tray_count else 0) == trays.count(tray => tray.flush == number)
 
   claim (result is none) == every tray in trays { tray.flush != number }
   claim if result is some(flush) { flush.number == number and spans_its_trays(flush, trays) }
-  claim if result is some(flush) { begins_with_the_wait(flush, batch, trays) }
+  claim if result is some(flush) {
+    is_end_of(flush.ended, trays.filter(tray => tray.flush == number))
+      and flush.first_pick <= flush.ended <= flush.last_pick
+  }
+
+  claim if result is some(flush) { flush.first_day == min(waiting_since + 1, flush.ended) }
   claim if result is some(flush) { flush.is_first == trays.all(tray => tray.flush >= number) }
 
   // It's charged for each of its days, whether or not anything was picked on it.
   claim if result is some(flush) {
-    flush.block_days == batch.block_days(flush.first_day, flush.last_pick)
+    flush.block_days == batch.block_days(flush.first_day, flush.ended)
   }
 
   // It stays open only while it's the latest flush of a batch on the shelf, and each of its trays
@@ -105,20 +140,13 @@ pub fn flush_of(batch: Batch, trays: [Tray], number: Int, today: Day) -> Flush? 
   // Whatever the dates are, there's something to divide, and something to divide it by.
   claim if result is some(flush) { flush.grams > 0 and flush.block_days > 0 }
 
-  // No idle day goes uncharged, whether it follows the shelving or an earlier flush.
-  claim if result is some(flush) {
-    flush.first_day <= batch.label.shelved + 1
-      or any tray in trays { tray.flush < number and flush.first_day <= tray.day + 1 }
-  }
-
   own = trays.filter(tray => tray.flush == number)
   picks = own.map(tray => tray.day)
   (first_pick, last_pick) = (try picks.min(), try picks.max())
-  earlier_picks = trays.filter(tray => tray.flush < number).map(tray => tray.day)
-  waiting_since = earlier_picks.max() else batch.label.shelved
+  ended = try end_of(own)
 
   // A flush that ends on the same day as the one before it is still charged for that day.
-  first_day = min(waiting_since + 1, last_pick)
+  first_day = min(waiting_since + 1, ended)
 
   Flush {
     number,
@@ -126,9 +154,10 @@ pub fn flush_of(batch: Batch, trays: [Tray], number: Int, today: Day) -> Flush? 
     grams: own.sum(tray => tray.grams),
     first_day,
     first_pick,
+    ended,
     last_pick,
-    block_days: batch.block_days(first_day, last_pick),
-    is_first: earlier_picks.is_empty(),
+    block_days: batch.block_days(first_day, ended),
+    is_first: not trays.any(tray => tray.flush < number),
     is_finished: number < batch.flush
       or not batch.is_on_shelf()
       or has_ever_rested(trays, number, today),
@@ -150,7 +179,24 @@ pub fn flushes_of(batch: Batch, trays: [Tray], today: Day) -> List<Flush> {
     every earlier in 0..later { result[earlier].number < result[later].number }
   }
 
-  claim every flush in result { flush_of(batch, trays, flush.number, today) == flush }
+  claim every at, flush in result {
+    flush_of(batch, trays, flush.number, charged_through(batch, result[..at]), today) == flush
+  }
+
+  // Every day after shelving is charged, through the end of the latest flush.
+  claim every latest in result {
+    every day in batch.label.shelved + 1..=latest.ended {
+      any flush in result { flush.first_day <= day <= flush.ended }
+    }
+  }
+
+  // None is charged twice, except to a flush that would otherwise have no days.
+  claim every later in 0..result.size {
+    every earlier in 0..later {
+      result[earlier].ended < result[later].first_day
+        or result[later].first_day == result[later].ended
+    }
+  }
 
   // This steps over the numbers that have no trays, since a damaged copy may have millions.
   var flushes = List<Flush>(), done = 0
@@ -168,11 +214,25 @@ pub fn flushes_of(batch: Batch, trays: [Tray], today: Day) -> List<Flush> {
     }
 
     proof no_grams_are_stepped_over(trays, done, number)
-    flushes.push(flush_of(batch, trays, number, today) else panic("the flush has a tray"))
+    waiting_since = charged_through(batch, flushes)
+    flushes.push(
+      flush_of(batch, trays, number, waiting_since, today) else panic("the flush has a tray")
+    )
     done = number
   }
 
   flushes
+}
+
+// The wait for a flush runs from the latest end of those before it, or else from shelving.
+fn charged_through(batch: Batch, earlier: [Flush]) -> Day {
+  claim if earlier.is_empty() {
+    result == batch.label.shelved
+  } else {
+    earlier.any(flush => flush.ended == result) and earlier.all(flush => flush.ended <= result)
+  }
+
+  earlier.map(flush => flush.ended).max() else batch.label.shelved
 }
 
 fn next_picked(trays: [Tray], after: Int) -> Int? {
@@ -187,10 +247,10 @@ proof fn no_grams_are_stepped_over(trays: [Tray], done: Int, next: Int) {
 }
 
 // From the trays to the score: its grams are spread over every block that stood on any of its days.
-pub proof fn idle_days_count(batch: Batch, trays: [Tray], today: Day, flush: Flush) {
-  require flush_of(batch, trays, flush.number, today) == flush
+pub proof fn idle_days_count(batch: Batch, trays: [Tray], since: Day, today: Day, flush: Flush) {
+  require flush_of(batch, trays, flush.number, since, today) == flush
 
-  spec days = range_list(flush.first_day, flush.last_pick + 1)
+  spec days = range_list(flush.first_day, flush.ended + 1)
   spec grams = trays.filter(tray => tray.flush == flush.number).sum(tray => tray.grams)
   claim if flush.score() returns score {
     is_quotient(score, grams, days.sum(day => batch.blocks_on(day)))
@@ -199,15 +259,21 @@ pub proof fn idle_days_count(batch: Batch, trays: [Tray], today: Day, flush: Flu
   claim flush.days() == days.size
   claim flush.idle_days() == range_list(flush.first_day, flush.first_pick).size
 
-  block_days_add_up(batch, flush.first_day, flush.last_pick)
+  block_days_add_up(batch, flush.first_day, flush.ended)
 }
 
 // Throwing out a block changes nothing about a flush that has been picked so far.
-pub proof fn spoiling_keeps_the_past(batch: Batch, trays: [Tray], number: Int, today: Day) {
+pub proof fn spoiling_keeps_the_past(
+  batch: Batch,
+  trays: [Tray],
+  number: Int,
+  since: Day,
+  today: Day,
+) {
   require batch.blocks_left() > 1
   require every tray in trays { tray.day <= today }
-  claim flush_of(Batch { ..batch, spoiled: batch.spoiled + [today] }, trays, number, today)
-    == flush_of(batch, trays, number, today)
+  claim flush_of(Batch { ..batch, spoiled: batch.spoiled + [today] }, trays, number, since, today)
+    == flush_of(batch, trays, number, since, today)
 }
 
 // A batch can't escape its last score by giving a little more. Neither the passing days nor the
@@ -217,14 +283,16 @@ pub proof fn finished_stays_finished(
   trays: [Tray],
   more: [Tray],
   number: Int,
+  since: Day,
+  later_since: Day,
   today: Day,
   later: Day,
 ) {
   require today <= later
   require every tray in trays { more.has(tray) }
   require every tray in more { trays.has(tray) or tray.day >= today }
-  claim if flush_of(batch, trays, number, today)?.is_finished == true {
-    flush_of(batch, more, number, later)?.is_finished == true
+  claim if flush_of(batch, trays, number, since, today)?.is_finished == true {
+    flush_of(batch, more, number, later_since, later)?.is_finished == true
   }
 }
 

@@ -84,6 +84,16 @@ test "the fresh average pools the finished first flushes" {
   expect fresh_average([0, 1, 2].flat_map(id => flushes(book, 20, id: id))) == 40.0
 }
 
+test "a flush ends at its first gap of four days that comes after nine-tenths of it" {
+  var book = book_of([10])
+  for (grams, day, ended) in [
+    (900, 10, 10), (90, 13, 13), (55, 17, 13), (55, 21, 13), (1, 25, 17),
+  ] {
+    book.add_tray(0, grams, day)
+    expect flushes(book, day).map(flush => (flush.ended, flush.last_pick)) == [(ended, day)]
+  }
+}
+
 type Straggler = Int where 1 <= it <= 100
 type Stragglers = List<(u8, Straggler)> where it.size <= 10
 

@@ -74,8 +74,8 @@ pub proof fn a_first_crop_is_spared(batch: Batch, trays: [Tray], today: Day) {
 }
 
 fn after_flush(last: Flush, today: Day) -> Outlook {
-  spec took = last.last_pick - last.first_day + 1
-  spec waited = today - last.last_pick
+  spec took = last.ended - last.first_day + 1
+  spec waited = today - last.ended
   claim if waited <= took {
     is_quotient(result.score, last.grams, last.block_days)
       and result.basis == :last_flush(last.number)
@@ -86,7 +86,7 @@ fn after_flush(last: Flush, today: Day) -> Outlook {
       and days == waited
   }
 
-  days_since = today - last.last_pick
+  days_since = today - last.ended
   if days_since <= last.days() {
     return Outlook { score: last.score(), basis: :last_flush(last.number) }
   }
@@ -98,7 +98,7 @@ fn after_flush(last: Flush, today: Day) -> Outlook {
 
 // A tired batch can't climb out of the way by giving nothing.
 pub proof fn waiting_never_helps(last: Flush, today: Day, later: Day) {
-  require last.grams > 0 and last.block_days > 0 and last.first_day <= last.last_pick
+  require last.grams > 0 and last.block_days > 0 and last.first_day <= last.ended
   require today <= later
   claim if after_flush(last, today) returns now {
     if after_flush(last, later) returns then { then.score <= now.score }

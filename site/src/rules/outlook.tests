@@ -12,6 +12,13 @@ test "a batch keeps its last score until the wait outlasts that flush, and then 
   expect outlook_on(book, 50) == Outlook { score: 11.0, basis: :overdue(1, 40) }
 }
 
+test "a straggler doesn't restart the wait" {
+  var book = book_of([10])
+  book.add_tray(0, 4390, 10)
+  book.add_tray(0, 10, 21)
+  expect outlook_on(book, 21) == Outlook { score: 40.0, basis: :overdue(1, 11) }
+}
+
 test "a flush that's half picked can raise a batch's standing, but doesn't lower it" {
   var book = book_of([10])
   book.add_tray(0, 2000, 10)

@@ -36,7 +36,7 @@ fn lines_for(report: Report) -> List<FlushLine> {
     id: "{report.id}-{flush.number}",
     batch: report.batch.label.name,
     number: flush.number,
-    ended: Date.from_day_number(flush.last_pick),
+    ended: Date.from_day_number(flush.ended),
     grams: flush.grams,
     block_days: flush.block_days,
     score: flush.score(),
@@ -109,8 +109,13 @@ view Reckoning() {
     <h2>"How It Is Reckoned"</h2>
     <p>
       "One block on the shelf for one day is a block-day. A flush's score is its grams divided by "
-      "its block-days, counted from the end of the flush before, or from shelving, to its own last "
-      "tray. A spoiled block counts through the day it is thrown out."
+      "its block-days, counted from the end of the flush before, or from shelving, to its own end. "
+      "A spoiled block counts through the day it is thrown out."
+    </p>
+    <p>
+      "A flush ends on the first picking day by which it had given nine-tenths of its grams, and "
+      "after which its next tray was {rest_days} or more days in coming. With no such day, it ends "
+      "on its last tray. Later trays count in its grams, but their days go to the wait for the next."
     </p>
     <p>
       "A flush is finished when you mark the next or clear the batch, or after {rest_days} days "

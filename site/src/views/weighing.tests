@@ -74,7 +74,7 @@ test "a straggler can still join the old flush" {
   thumb_in(tab, "200")
   tab.click("Add tray")
   tab.click("No, still flush I")
-  expect tab.texts(css("dialog .score")) == ["20.0"]  // That's 7,200 g, 20 blocks and 18 days.
+  expect tab.texts(css("dialog .score")) == ["36.0"]  // That's 7,200 g, 20 blocks and 10 days.
 
   // She's asked only once, and the batch is still ranked.
   for step in ["9", "Add tray", "Close", "Make Room"] { tab.click(step) }
@@ -129,8 +129,8 @@ test "a tired batch that gives a little more is still tired" {
   thumb_in(tab, "10")
   for step in ["Add tray", "No, still flush II", "Close"] { tab.click(step) }
 
-  // That's 1,810 g, 10 blocks and 20 days, which scores 9.1.
-  expect tab.texts(css(".stamp"))[0] == "Tired 23% of fresh"
+  // That's 1,810 g, 10 blocks and 15 days, which scores 12.1.
+  expect tab.texts(css(".stamp"))[0] == "Tired 30% of fresh"
 }
 
 test "marking a flush finishes the last one, counts once if it's tapped twice, and can be taken back" {
