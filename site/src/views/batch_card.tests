@@ -1,5 +1,6 @@
-import test_tabs { css, wait }
-import ../fixtures { open_with, three_batches }
+import test_tabs { BrowserTab, css, wait }
+import ../fixtures { days_ago, open_with, three_batches }
+import ../rules/batch { Label }
 
 with test_tabs
 
@@ -47,4 +48,42 @@ test "a card has a row for each flush with trays, and one for the flush that's a
   tab = open_with(book)
   expect tab.texts(css(".batch:first-child .numeral")) == ["Flush I", "Flush II", "Flush III"]
   expect tab.texts(css(".working"))[2] == "No trays"
+}
+
+fn open_with_oak() -> BrowserTab {
+  var book = three_batches()
+  oak = book.shelve(Label {
+    name: "Oak",
+    variety: :king,
+    blocks: 10,
+    shelved: days_ago(5),
+    has_fruited_before: true,
+  })
+
+  book.add_tray(oak, 1500, days_ago(4))
+  open_with(book)
+}
+
+fn on_oaks_card(tab: BrowserTab) -> List<Text> {
+  [".score", ".working", ".stamp"].flat_map(part => tab.texts(css(".batch:last-child {part}")))
+}
+
+fn correct_oaks_date(tab: BrowserTab, date: Str) {
+  for step in ["Weigh Oak", "Tend", "Correct the label"] { tab.click(step) }
+  tab.type("Last picked on", date)
+  for step in ["Write it in", "Close"] { tab.click(step) }
+}
+
+test "an old batch that's entered in mid-flush isn't judged by that part of a flush" {
+  tab = open_with_oak()
+  expect on_oaks_card(tab)
+    == ["150.0", "Part of a flush: 1,500 g in 1 day, 0 of them idle", "Unranked"]
+  tab.click("The Ledger")
+  expect tab.texts(css("tr:first-child td")) == ["Oak I (part)", "Feb 25", "1,500", "10", "150.0"]
+  tab.click("The Pick")
+  correct_oaks_date(tab, "2027-02-22")
+  expect on_oaks_card(tab)
+    == ["50.0", "Part of a flush: 1,500 g in 3 days, 2 of them idle", "Unranked"]
+  correct_oaks_date(tab, "2027-02-21")
+  expect on_oaks_card(tab) == ["37.5", "1,500 g in 4 days, 3 of them idle", "Earning 94% of fresh"]
 }
