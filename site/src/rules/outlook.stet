@@ -73,6 +73,19 @@ pub proof fn a_first_crop_is_spared(batch: Batch, trays: [Tray], today: Day) {
   }
 }
 
+// The wait for a flush that was already under way isn't in the book. So whatever that flush scores,
+// it can't make its batch look fresh, since its grams are spread over more than four weeks first.
+pub proof fn a_part_is_no_guide(batch: Batch, trays: [Tray], number: Int, today: Day) {
+  require batch.label.has_fruited_before
+  require every tray in trays { tray.flush == number }
+  require any tray in trays { tray.day < batch.label.shelved + 4 }
+  claim if flushes_of(batch, trays, today) returns flushes {
+    if outlook_of(batch, flushes, today) returns some(outlook) {
+      outlook.basis is :slow_start(days) and days > 28
+    }
+  }
+}
+
 fn after_flush(last: Flush, today: Day) -> Outlook {
   spec took = last.ended - last.first_day + 1
   spec waited = today - last.ended
