@@ -30,6 +30,7 @@ pub data Flush {
   last_pick: Day,
   block_days: Int,
   is_first: Bool,  // That needn't be number 1, which undo may have emptied.
+  is_part: Bool,   // It was already under way on the day that its batch is charged from.
   is_finished: Bool,
 }
 
@@ -119,6 +120,12 @@ pub fn flush_of(
 
   claim if result is some(flush) { flush.first_day == min(waiting_since + 1, flush.ended) }
   claim if result is some(flush) { flush.is_first == trays.all(tray => tray.flush >= number) }
+  claim if result is some(flush) {
+    flush.is_part
+      == (batch.label.has_fruited_before
+        and flush.is_first
+        and flush.first_pick < batch.label.shelved + 4)
+  }
 
   // It's charged for each of its days, whether or not anything was picked on it.
   claim if result is some(flush) {
@@ -144,6 +151,8 @@ pub fn flush_of(
   picks = own.map(tray => tray.day)
   (first_pick, last_pick) = (try picks.min(), try picks.max())
   ended = try end_of(own)
+  is_first = not trays.any(tray => tray.flush < number)
+  had_rested = first_pick - batch.label.shelved >= rest_days
 
   // A flush that ends on the same day as the one before it is still charged for that day.
   first_day = min(waiting_since + 1, ended)
@@ -157,7 +166,8 @@ pub fn flush_of(
     ended,
     last_pick,
     block_days: batch.block_days(first_day, ended),
-    is_first: not trays.any(tray => tray.flush < number),
+    is_first,
+    is_part: is_first and batch.label.has_fruited_before and not had_rested,
     is_finished: number < batch.flush
       or not batch.is_on_shelf()
       or has_ever_rested(trays, number, today),

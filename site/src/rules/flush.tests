@@ -1,5 +1,6 @@
+import ./batch { Label }
 import ./book { BatchId, Book, Grams }
-import ./helpers { book_of }
+import ./helpers { book_of, label }
 
 fn flushes(book: Book, today: Day, id: BatchId = 0) -> List<Flush> {
   flushes_of(book.batches[id], book.trays_of(id), today)
@@ -92,6 +93,20 @@ test "a flush ends at its first gap of four days that comes after nine-tenths of
     book.add_tray(0, grams, day)
     expect flushes(book, day).map(flush => (flush.ended, flush.last_pick)) == [(ended, day)]
   }
+}
+
+test "only an older batch's first flush with trays can be a part" {
+  has_fruited_before = each(false, true)
+  var book = Book()
+  book.shelve(Label { ..label(10), has_fruited_before })
+  for day in 1..=3 {
+    book.add_tray(0, 500, day)
+    book.begin_flush(0)
+    if day == 1 { _ = book.undo() }
+  }
+
+  expect flushes(book, 3).map(it => (it.number, it.is_part))
+    == [(2, has_fruited_before), (3, false)]
 }
 
 type Straggler = Int where 1 <= it <= 100

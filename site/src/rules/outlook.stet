@@ -18,23 +18,26 @@ pub type Basis =
 
 pub data Outlook { score: Score, basis: Basis }
 
-spec fn is_last_finished(flushes: [Flush], at: Int) -> Bool {
+// Part of a flush is nothing to go by, even when it's finished.
+spec fn is_guide(flush: Flush) -> Bool { flush.is_finished and not flush.is_part }
+
+spec fn is_last_guide(flushes: [Flush], at: Int) -> Bool {
   0 <= at < flushes.size
-    and flushes[at].is_finished
-    and every later in at + 1..flushes.size { not flushes[later].is_finished }
+    and is_guide(flushes[at])
+    and every later in at + 1..flushes.size { not is_guide(flushes[later]) }
 }
 
 // It's none for a batch that's too new to judge.
 pub fn outlook_of(batch: Batch, flushes: [Flush], today: Day) -> Outlook? {
-  spec has_finished = flushes.any(flush => flush.is_finished)
+  spec has_guide = flushes.any(flush => is_guide(flush))
   spec is_cropping = flushes.any(flush => not flush.is_finished and today < flush.first_pick + 7)
   claim (result is none)
-    == (not has_finished and (is_cropping or today <= batch.label.shelved + grace_days))
-  claim if not has_finished and not is_cropping { result == slow_start(batch, flushes, today) }
+    == (not has_guide and (is_cropping or today <= batch.label.shelved + grace_days))
+  claim if not has_guide and not is_cropping { result == slow_start(batch, flushes, today) }
 
   // A flush that's being picked takes over from the last finished one just when it's better.
   claim every at in 0..flushes.size {
-    if is_last_finished(flushes, at) {
+    if is_last_guide(flushes, at) {
       resting = after_flush(flushes[at], today)
       newest = flushes[flushes.size - 1]
       if not newest.is_finished and newest.score() > resting.score {
@@ -45,7 +48,7 @@ pub fn outlook_of(batch: Batch, flushes: [Flush], today: Day) -> Outlook? {
     }
   }
 
-  last = flushes.last_where(flush => flush.is_finished) else {
+  last = flushes.last_where(flush => flush.is_finished and not flush.is_part) else {
     if flushes.any(flush => has_just_begun(flush, today)) { return none }
     return slow_start(batch, flushes, today)
   }

@@ -1,5 +1,6 @@
+import ./batch { Label }
 import ./book { Book }
-import ./helpers { book_of }
+import ./helpers { book_of, label }
 import ./survey { survey_of }
 
 fn outlook_on(book: Book, today: Day) -> Outlook? { survey_of(book, today).reports[0].outlook }
@@ -70,6 +71,18 @@ test "a first flush that trickles for over a week still has the four weeks" {
   for day in 10..=28 by 3 { book.add_tray(0, 290, day) }
   expect outlook_on(book, 28) is none
   expect outlook_on(book, 29) == Outlook { score: 7.0, basis: :slow_start(29) }
+}
+
+test "a batch with only part of a flush stands as one with none, until it finishes another" {
+  var book = Book()
+  book.shelve(Label { ..label(10), has_fruited_before: true })
+  book.add_tray(0, 1450, 1)
+  expect outlook_on(book, 28) is none
+  expect outlook_on(book, 29) == Outlook { score: 5.0, basis: :slow_start(29) }
+  book.begin_flush(0)
+  book.add_tray(0, 600, 31)
+  expect outlook_on(book, 34) is none
+  expect outlook_on(book, 35) == Outlook { score: 2.0, basis: :last_flush(2) }
 }
 
 expect percent_of_fresh(20.0, 30.0) == 67

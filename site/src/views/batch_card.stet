@@ -73,6 +73,7 @@ pub view FlushRow(number: Int, flush: Flush?, variety: Variety) {
     if flush is some(picked) {
       <span class="score" class.unfinished={not picked.is_finished}>"{picked.score()}"</span>
       <small class="working">
+        if picked.is_part { "Part of a flush: " }
         "{words.grams(picked.grams)} in {words.days(picked.days())}, {picked.idle_days()} of them idle"
       </small>
       <small class="beside">

@@ -23,6 +23,7 @@ data FlushLine {
   id: Text,
   batch: Text,
   number: Int,
+  is_part: Bool,
   ended: Date,
   grams: Int,
   block_days: Int,
@@ -36,6 +37,7 @@ fn lines_for(report: Report) -> List<FlushLine> {
     id: "{report.id}-{flush.number}",
     batch: report.batch.label.name,
     number: flush.number,
+    is_part: flush.is_part,
     ended: Date.from_day_number(flush.ended),
     grams: flush.grams,
     block_days: flush.block_days,
@@ -66,7 +68,10 @@ view FinishedFlushes() {
     >
       view cell(line, field) {
         match field {
-          "batch" => "{line.batch} {words.roman(line.number)}"
+          "batch" => {
+            "{line.batch} {words.roman(line.number)}"
+            if line.is_part { " (part)" }
+          }
           "ended" => "{words.date(line.ended.day_number())}"
           "grams" => "{line.grams.with_commas()}"
           "score" => <b>"{line.score}"</b>
@@ -130,6 +135,11 @@ view Reckoning() {
       "With no finished flush to go by, a batch is not judged for {grace_days} days, nor while it has "
       "a flush under way whose first tray is under {cropping_days} days old. After that, all it has "
       "given is spread over all its days."
+    </p>
+    <p>
+      "If a batch had fruited before this book, and its first flush here begins under {rest_days} days "
+      "after it was last picked, that is only part of a flush. It keeps its score, but the batch has "
+      "no finished flush to go by until it finishes another."
     </p>
   </section>
 }

@@ -2,6 +2,7 @@
 import ../calendar
 import ../rules/book { PlaceCount }
 import ../rules/clearing { Candidate }
+import ../rules/flush { Flush }
 import ../rules/outlook { Basis, verdict_for }
 import ../tally
 import ../words
@@ -77,7 +78,7 @@ view Ranking(candidate: Candidate) {
       <div class="fresh" style.left="{100 * 100 / track_percent}%"></div>
     </div>
     <p class="reason">
-      if @report.outlook is some(outlook) { {reason(outlook.basis)} }
+      if @report.outlook is some(outlook) { {reason(outlook.basis, @report.flushes)} }
       if @report.current_flush()?.is_resting(calendar.today) == false {
         " Pick it clean before clearing."
       }
@@ -92,12 +93,14 @@ view Ranking(candidate: Candidate) {
   </li>
 }
 
-fn reason(basis: Basis) -> Text {
+fn reason(basis: Basis, flushes: [Flush]) -> Text {
   match basis {
     :last_flush(number) => "The score of flush {words.roman(number)}, the last it finished."
     :overdue(number, days) =>
       "What a repeat of flush {words.roman(number)} would score today, {words.days(days)} after it."
     :rallying(number) => "The score of flush {words.roman(number)} so far."
+    :slow_start(days) if flushes.any(flush => flush.is_part) =>
+      "It has finished no whole flush in {words.days(days)}."
     :slow_start(days) => "It has finished no flush in {words.days(days)}."
   }
 }

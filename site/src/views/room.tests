@@ -167,3 +167,13 @@ test "a slow batch has a week from its first tray before it's judged" {
   tab.click("Make Room")
   expect tab.texts(css(".pace"))[0] == "5.0"  // That's 1,800 g, 10 blocks and 36 days.
 }
+
+test "after four weeks, a batch with only part of a flush is ranked, and it says why" {
+  var book = three_batches()
+  oak = book.shelve(Label { ..book.batches[0].label, name: "Oak", has_fruited_before: true })
+  book.add_tray(oak, 1500, days_ago(29))
+  tab = open_with(book)
+  tab.click("Make Room")
+  expect tab.texts(css(".pace")) == ["5.0", "12.0", "35.0"]
+  expect tab.texts(css(".reason"))[0] == "It has finished no whole flush in 30 days."
+}
