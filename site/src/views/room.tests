@@ -1,4 +1,4 @@
-import test_tabs { BrowserTab, css, wait }
+import test_tabs { BrowserTab, css, open_tab, wait }
 import ../fixtures { days_ago, open_with, three_batches, weigh }
 import ../rules/batch { Label }
 
@@ -176,4 +176,56 @@ test "after four weeks, a batch with only part of a flush is ranked, and it says
   tab.click("Make Room")
   expect tab.texts(css(".pace")) == ["5.0", "12.0", "35.0"]
   expect tab.texts(css(".reason"))[0] == "It has finished no whole flush in 30 days."
+}
+
+fn open_room_of(size: Str) -> BrowserTab {
+  tab = open_room("")
+  tab.type("Places on the shelves", size)
+  tab
+}
+
+fn shelve_fir(tab: BrowserTab) {
+  for step in ["The Pick", "Shelve a batch"] { tab.click(step) }
+  tab.type("Name", "Fir")
+  tab.type("Blocks shelved", "10")
+  for step in ["Write it in", "Make Room"] { tab.click(step) }
+}
+
+fn recount_cedar(tab: BrowserTab) {
+  for step in ["The Pick", "Weigh Cedar", "Tend", "Correct the label"] { tab.click(step) }
+  tab.type("Blocks shelved", "8")
+  for step in ["Write it in", "Close", "Make Room"] { tab.click(step) }
+}
+
+test "shelving before clearing leaves her over, and invents no room" {
+  tab = open_room_of("35")
+  shelve_fir(tab)
+  expect tab.texts(css(".over")) == ["You are 10 over, with 45 blocks in 35 places."]
+  expect advice(tab) == "Clear Ash to make room for the 10 blocks without a place."
+  tab.type("Blocks arriving", "5")
+  expect advice(tab)
+    == "Clear Ash. You will still be 5 places short for the 5 blocks arriving and the 10 without a place."
+  tab.type("Blocks arriving", "")
+  for step in ["Clear Ash", "Clear it"] { tab.click(step) }
+  expect tab.value("Places empty now") == "" and drawn(tab) == [0, 0, 35]
+  expect tab.count(css(".over")) == 0
+
+  tab.reload()
+  tab.click("Make Room")
+  expect tab.value("Places on the shelves") == "35"
+  for step in ["The Ledger", "Save a copy"] { tab.click(step) }
+  phone = open_tab("/", browser: "phone")
+  phone.click("The Ledger")
+  phone.add_file("copy.json", "application/json", tab.downloads()[0].body)
+  phone.type(css("input[type=file]"), "copy.json")
+  for step in ["Replace it", "Make Room"] { phone.click(step) }
+  expect phone.value("Places on the shelves") == "35"
+}
+
+test "a corrected count leaves the shelves' size alone, and typing the empty places sets it" {
+  tab = open_room_of("40")
+  recount_cedar(tab)
+  expect tab.value("Places empty now") == "2"
+  tab.type("Places empty now", "6")
+  expect tab.value("Places on the shelves") == "44"
 }
