@@ -1,3 +1,4 @@
+import random
 import test_tabs { BrowserTab, css, open_tab, wait }
 import ../fixtures { days_ago, open_with, three_batches, weigh }
 import ../rules/batch { Label }
@@ -228,4 +229,53 @@ test "a corrected count leaves the shelves' size alone, and typing the empty pla
   expect tab.value("Places empty now") == "2"
   tab.type("Places empty now", "6")
   expect tab.value("Places on the shelves") == "44"
+}
+
+type Chore = shelve | recount | clear | spoil
+
+test "in whatever order the blocks come and go, the room is the shelves' size less the blocks" {
+  set_time_limit(120s)
+  size = each(30, 40)
+  tab = open_room_of("{size}")
+
+  // The second time that a chore comes up, it's taken back.
+  var chores: List<Chore> = [:shelve, :recount, :clear, :clear, :spoil, :spoil]
+  var dice = random.new(each(1, 2, 3)), standing = 35
+  dice.shuffle(edit chores)
+  for at, chore in chores {
+    is_again = chores[..at].has(chore)
+    match chore {
+      :shelve => {
+        shelve_fir(tab)
+        standing += 10
+      }
+      :recount => {
+        recount_cedar(tab)
+        standing += 3
+      }
+      :clear if is_again => {
+        for step in ["The Ledger", "Put back Ash", "Make Room"] { tab.click(step) }
+        standing += 10
+      }
+      :clear => {
+        for step in ["Clear Ash", "Clear it"] { tab.click(step) }
+        standing -= 10
+      }
+      :spoil => {
+        tap = if is_again { "Put back the block from Mar 1" } else { "Throw out a spoiled block" }
+        for step in ["The Pick", "Weigh Birch", "Tend", tap, "Close", "Make Room"] {
+          tab.click(step)
+        }
+
+        standing += if is_again { 1 } else { -1 }
+      }
+    }
+
+    expect tab.value("Places on the shelves") == "{size}"
+    expect drawn(tab)[0] == max(0, size - standing)
+    expect tab.count(css(".over")) == if standing > size { 1 } else { 0 }
+    if standing > size {
+      expect tab.has_text(css(".over"), "You are {standing - size} over")
+    }
+  }
 }
