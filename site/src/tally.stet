@@ -33,7 +33,7 @@ pub live on_shelf = @reports.filter(report => report.batch.is_on_shelf())
 pub live trays_today = @open_book.trays.filter(tray => tray.day == calendar.today)
 pub live total_today = @open_book.total_on(calendar.today)
 pub live ranked = weakest_first(@findings)
-pub live plan = plan_for(@ranked, @open_book.arriving - @open_book.empty_places())
+pub live plan = plan_for(@ranked, @open_book.places_needed())
 
 pub fn is_to_be_cleared(id: BatchId) -> Bool { @plan.to_clear.any(candidate => candidate.id == id) }
 pub fn name_of(id: BatchId) -> Text { @open_book.batches[id].label.name }
@@ -85,6 +85,7 @@ pub fn put_block_back(seen: Report) { write_about(seen, book => book.put_block_b
 pub fn put_batch_back(seen: Report) { write_about(seen, book => book.put_batch_back(seen.id)) }
 pub fn set_arriving(count: PlaceCount) { write(book => book.set_arriving(count)) }
 pub fn set_empty_places(count: PlaceCount) { write(book => book.set_empty_places(count)) }
+pub fn set_shelf_size(count: PlaceCount) { write(book => book.set_shelf_size(count)) }
 
 pub fn relabel(seen: Report, label: Label) -> Bool {
   write_about(seen, book => book.relabel(seen.id, label))

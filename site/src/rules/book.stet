@@ -9,6 +9,10 @@ pub type Grams = Int where 1 <= it <= max_grams
 
 pub type PlaceCount = Int where 0 <= it <= 99_999
 
+// It's 0 until she gives it. It may be more than she could type, since it takes in the blocks
+// standing.
+type ShelfSize = Int where it >= 0
+
 // A batch's position in the book. No batch is ever taken out of it, so this never changes.
 pub type BatchId = Size
 
@@ -29,8 +33,11 @@ pub type Refusal =
 pub type Book {
   pub readonly batches: List<Batch> = [],
   pub readonly trays: List<Tray> = [],  // In the order that they were entered, whatever the batch.
-  places: Int = 0,                      // How many blocks the shelves can hold.
+  places: Int = 0,                      // How many blocks the shelves seem to hold.
   pub readonly arriving: PlaceCount = 0,
+
+  // This overrules `places`, which is still kept up in case she rubs this out.
+  pub readonly shelf_size: ShelfSize = 0,
 }
   // A tray names one flush of one batch, and that flush exists.
   claim every tray in @trays {
@@ -41,6 +48,7 @@ pub type Book {
   claim every method except [add_tray, undo, undo_named] { @trays == old @trays }
   claim every method except [put_block_back] { keeps_spoiled_days(old @batches, @batches) }
   claim every method except [relabel] { keeps_labels(old @batches, @batches) }
+  claim every method except [set_shelf_size, set_empty_places] { @shelf_size == old @shelf_size }
   claim every method {
     if are_told_apart(old @batches) { are_told_apart(@batches) }
   }
@@ -107,7 +115,7 @@ pub fn Book.shelve(edit self, label: Label) -> ignorable BatchId {
   }
 
   claim if succeeds { @arriving == max(0, old @arriving - label.blocks) }
-  claim if succeeds {
+  claim if succeeds and @shelf_size == 0 {
     @empty_places() == max(0, old @empty_places() - label.blocks)
   }
 
@@ -307,7 +315,8 @@ pub fn Book.relabel(edit self, id: BatchId, label: Label) {
     == old (@is_on_shelf(id) and @fits_history(id, label) and @may_be_named(id, label.name))
   claim if fails { identical(self, old self) }
   claim if succeeds { @batches[id] == Batch { ..(old self).batches[id], label } }
-  claim changes_only_batch(old self, self, id) and @empty_places() == old @empty_places()
+  claim changes_only_batch(old self, self, id)
+  claim if @shelf_size == 0 { @empty_places() == old @empty_places() }
 
   if not @is_on_shelf(id) { fail Refusal.not_on_shelf }
   if not @may_be_named(id, label.name) { fail Refusal.name_is_taken }
@@ -316,7 +325,7 @@ pub fn Book.relabel(edit self, id: BatchId, label: Label) {
   had_spoiled_earlier = @batches[id].spoiled.any(day => day < label.shelved)
   if was_picked_earlier or had_spoiled_earlier { fail Refusal.shelved_too_late }
 
-  // Correcting a miscount moves no blocks, so the same places are empty afterward.
+  // Correcting a miscount moves no blocks, so the same places seem empty afterward.
   @places += label.blocks - @batches[id].label.blocks
   @batches[id].label = label
 }
@@ -325,16 +334,47 @@ pub fn Book.blocks_standing(self) -> Int { @batches.sum(batch => batch.blocks_le
 
 // A copy can hold any number of places, so this compares before it subtracts.
 pub fn Book.empty_places(self) -> Int {
-  claim result == max(0, @places - @batches.sum(batch => batch.blocks_left()))
+  spec blocks = @batches.sum(batch => batch.blocks_left())
+  claim if @shelf_size == 0 { result == max(0, @places - blocks) }
+  claim if @shelf_size > 0 { result == max(0, @shelf_size - blocks) }
 
   standing = @blocks_standing()
-  max(@places, standing) - standing
+  room = if @shelf_size > 0 { @shelf_size } else { @places }
+  max(room, standing) - standing
+}
+
+pub fn Book.blocks_over(self) -> Int {
+  spec blocks = @batches.sum(batch => batch.blocks_left())
+  claim if 0 < @shelf_size < blocks { @shelf_size + result == blocks } else { result == 0 }
+
+  if @shelf_size == 0 { 0 } else { max(0, @blocks_standing() - @shelf_size) }
+}
+
+// How many blocks have to go. It's below 0 if there's room to spare.
+pub fn Book.places_needed(self) -> Int {
+  claim if @shelf_size == 0 { result == @arriving - @empty_places() }
+
+  // With that many gone and the arrivals in, the shelves are just full.
+  claim if @shelf_size > 0 {
+    @batches.sum(batch => batch.blocks_left()) - result + @arriving == @shelf_size
+  }
+
+  @arriving + @blocks_over() - @empty_places()
+}
+
+pub fn Book.set_shelf_size(edit self, count: PlaceCount) {
+  claim identical(self, Book { ..old self, shelf_size: count })
+
+  @shelf_size = count
 }
 
 pub fn Book.set_empty_places(edit self, count: PlaceCount) {
-  claim @empty_places() == count and identical(self, Book { ..old self, places: @places })
+  claim @empty_places() == count and @blocks_over() == 0
+  claim @shelf_size == if old @shelf_size == 0 { 0 } else { @blocks_standing() + count }
+  claim identical(self, Book { ..old self, places: @places, shelf_size: @shelf_size })
 
   @places = @blocks_standing() + count
+  if @shelf_size > 0 { @shelf_size = @places }
 }
 
 pub fn Book.set_arriving(edit self, count: PlaceCount) {

@@ -131,3 +131,10 @@ test "a name is taken only while its batch is on the shelves" {
   book.relabel(1, label(8))
   expect book.put_batch_back(0) succeeds
 }
+
+test "the most empty places that she can type are added to the blocks standing" {
+  var book = book_of([10])
+  book.set_shelf_size(4)
+  book.set_empty_places(99_999)
+  expect (book.shelf_size, book.empty_places(), book.blocks_over()) == (100_009, 99_999, 0)
+}

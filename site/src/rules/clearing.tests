@@ -58,6 +58,8 @@ test "any history can be ranked, and clearing what's advised makes the room that
   arriving: u8,
 ) {
   var book = book_of([2, 7, 999]), today = 0
+  book.set_shelf_size(each(0, 1000))
+  book.set_arriving(arriving)
   for (nights, id, chore) in history {
     today += nights
     {
@@ -76,9 +78,9 @@ test "any history can be ranked, and clearing what's advised makes the room that
       continue
     }
 
-    plan = plan_for(weakest_first(survey_of(book, today)), arriving - book.empty_places())
+    plan = plan_for(weakest_first(survey_of(book, today)), book.places_needed())
     var cleared = copy book
     for going in plan.to_clear { cleared.clear_batch(going.id, today) }
-    expect max(0, arriving - cleared.empty_places()) == plan.still_short
+    expect max(0, arriving + cleared.blocks_over() - cleared.empty_places()) == plan.still_short
   }
 }

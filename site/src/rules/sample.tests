@@ -8,6 +8,6 @@ test "the sample has a pick under way, every verdict, and one batch to clear" {
   survey = survey_of(book, today)
   expect book.total_on(today) > 0
   expect Verdict.all.all(verdict => survey.reports.any(it => it.verdict(survey.fresh) == verdict))
-  plan = plan_for(weakest_first(survey), book.arriving - book.empty_places())
+  plan = plan_for(weakest_first(survey), book.places_needed())
   expect plan.to_clear.map(candidate => candidate.name) == ["Cellar Door"]
 }

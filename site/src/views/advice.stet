@@ -12,18 +12,24 @@ pub view Advice() {
 }
 
 fn advice() -> Text {
-  if tally.open_book.arriving == 0 {
+  (arriving, over) = (tally.open_book.arriving, tally.open_book.blocks_over())
+  if arriving == 0 and over == 0 {
     weakest = tally.ranked.first() else return "No batch can be judged yet."
     return "No blocks are due. {weakest.name} earns least, at {weakest.percent}% of fresh."
   }
 
-  arrivals = "the {words.blocks(tally.open_book.arriving)} arriving"
+  unplaced = match (arriving, over) {
+    (_, 0) => "the {words.blocks(arriving)} arriving"
+    (0, _) => "the {words.blocks(over)} without a place"
+    (_, _) => "the {words.blocks(arriving)} arriving and the {over.with_commas()} without a place"
+  }
+
   names = locale.list(tally.plan.to_clear.map(candidate => candidate.name))
   match (tally.plan.to_clear.size, tally.plan.still_short) {
-    (0, 0) => "There is room for {arrivals}."
-    (_, 0) => "Clear {names} to make room for {arrivals}."
-    (0, short) => with_none_to_clear("You are {words.places(short)} short for {arrivals}")
-    (_, short) => "Clear {names}. You will still be {words.places(short)} short for {arrivals}."
+    (0, 0) => "There is room for {unplaced}."
+    (_, 0) => "Clear {names} to make room for {unplaced}."
+    (0, short) => with_none_to_clear("You are {words.places(short)} short for {unplaced}")
+    (_, short) => "Clear {names}. You will still be {words.places(short)} short for {unplaced}."
   }
 }
 

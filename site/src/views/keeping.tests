@@ -131,8 +131,17 @@ test "a copy with a flush number in the millions doesn't stall the page" {
 }
 
 const number_labels: List<Text> = [
-  `"places":`, `"arriving":`, `"blocks":`, `"shelved":`, `"spoiled":[`, `"cleared":`, `"batch":`,
-  `"day":`, `"grams":`, `"flush":`,
+  `"places":`,
+  `"shelf_size":`,
+  `"arriving":`,
+  `"blocks":`,
+  `"shelved":`,
+  `"spoiled":[`,
+  `"cleared":`,
+  `"batch":`,
+  `"day":`,
+  `"grams":`,
+  `"flush":`,
 ]
 
 // These are the ends of the integers and of the calendar.

@@ -1,6 +1,7 @@
-.counts { display: grid; grid-template-columns: 1fr 1fr; gap: 0.8rem; }
+.counts { display: grid; grid-template-columns: repeat(3, 1fr); align-items: end; gap: 0.5rem; }
+.overfull { color: var(--red); }
 label { font-variant: small-caps; text-align: center; }
-input { width: 100%; height: 3rem; background: var(--paper-light); font-size: 1.7rem; font-weight: bold; text-align: center; }
+input { width: 100%; height: 3rem; padding-inline: 0.2rem; background: var(--paper-light); font-size: 1.7rem; font-weight: bold; text-align: center; }
 
 li { display: grid; grid-template-columns: 1fr auto; gap: 0.3rem 0.9rem; padding-block: 0.7rem; border-top: 1px solid var(--rule); }
 button { grid-area: 1 / 2 / 4; align-self: center; }

@@ -20,12 +20,20 @@ pub view Room() {
           count={tally.open_book.arriving}
           on.count={tally.set_arriving(value)}
         />
+        <EmptyPlacesField/>
         <CountField
-          label="Places empty now"
-          count={tally.open_book.empty_places()}
-          on.count={tally.set_empty_places(value)}
+          label="Places on the shelves"
+          count={tally.open_book.shelf_size}
+          on.count={tally.set_shelf_size(value)}
         />
       </div>
+      if tally.open_book.blocks_over() > 0 {
+        <p class="note overfull">
+          "You are {tally.open_book.blocks_over().with_commas()} over, with "
+          "{words.blocks(tally.open_book.blocks_standing())} in "
+          "{words.places(tally.open_book.shelf_size)}."
+        </p>
+      }
       <Advice/>
       <Shelves/>
     </section>
@@ -47,8 +55,28 @@ pub view Room() {
   </div>
 }
 
+view EmptyPlacesField() {
+  // On bare shelves, rubbing out the old number takes their size to 0, as if she had never given
+  // it. So the number that she goes on to type has to give it again.
+  var is_typing_size = false
+
+  fn enter(count: PlaceCount) {
+    is_bare = tally.open_book.blocks_standing() == 0
+    @is_typing_size = is_bare and (@is_typing_size or tally.open_book.shelf_size > 0)
+    tally.set_empty_places(count)
+    if @is_typing_size and tally.open_book.shelf_size == 0 { tally.set_shelf_size(count) }
+  }
+
+  <CountField
+    label="Places empty now"
+    count={tally.open_book.empty_places()}
+    on.count={enter(value)}
+    on.blur={@is_typing_size = false}
+  />
+}
+
 // The advice follows each key. A blank field counts as 0, and anything but a count is turned down.
-view CountField(label: Str, count: Int, on.count: PlaceCount) {
+view CountField(label: Str, count: Int, on.count: PlaceCount, ...input) {
   live shown = if count == 0 { "" } else { "{count}" }
 
   fn enter(typed: Str) {
@@ -58,7 +86,7 @@ view CountField(label: Str, count: Int, on.count: PlaceCount) {
 
   <label>
     {label}
-    <input inputmode="numeric" placeholder="0" value={@shown} on.input={enter(value)}/>
+    <input inputmode="numeric" placeholder="0" value={@shown} on.input={enter(value)} .../>
   </label>
 }
 

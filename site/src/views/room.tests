@@ -2,6 +2,7 @@ import random
 import test_tabs { BrowserTab, css, open_tab, wait }
 import ../fixtures { days_ago, open_with, three_batches, weigh }
 import ../rules/batch { Label }
+import ../rules/book { Book }
 
 with test_tabs
 
@@ -201,7 +202,7 @@ fn recount_cedar(tab: BrowserTab) {
 test "shelving before clearing leaves her over, and invents no room" {
   tab = open_room_of("35")
   shelve_fir(tab)
-  expect tab.texts(css(".over")) == ["You are 10 over, with 45 blocks in 35 places."]
+  expect tab.texts(css(".overfull")) == ["You are 10 over, with 45 blocks in 35 places."]
   expect advice(tab) == "Clear Ash to make room for the 10 blocks without a place."
   tab.type("Blocks arriving", "5")
   expect advice(tab)
@@ -209,7 +210,7 @@ test "shelving before clearing leaves her over, and invents no room" {
   tab.type("Blocks arriving", "")
   for step in ["Clear Ash", "Clear it"] { tab.click(step) }
   expect tab.value("Places empty now") == "" and drawn(tab) == [0, 0, 35]
-  expect tab.count(css(".over")) == 0
+  expect tab.count(css(".overfull")) == 0
 
   tab.reload()
   tab.click("Make Room")
@@ -273,9 +274,38 @@ test "in whatever order the blocks come and go, the room is the shelves' size le
 
     expect tab.value("Places on the shelves") == "{size}"
     expect drawn(tab)[0] == max(0, size - standing)
-    expect tab.count(css(".over")) == if standing > size { 1 } else { 0 }
+    expect tab.count(css(".overfull")) == if standing > size { 1 } else { 0 }
     if standing > size {
-      expect tab.has_text(css(".over"), "You are {standing - size} over")
+      expect tab.has_text(css(".overfull"), "You are {standing - size} over")
     }
   }
+}
+
+test "being over marks no batch that's earning" {
+  tab = open_room_of("20")
+  for step in ["Clear Ash", "Clear it", "The Pick"] { tab.click(step) }
+  expect advice(tab)
+    == "You are 5 places short for the 5 blocks without a place, but no batch is worth clearing yet."
+  expect tab.texts(css(".stamp b")) == ["Earning", "New"]
+}
+
+test "the size stays blank until she gives it, and rubbing it out leaves no trace of it" {
+  tab = open_room("")
+  tab.type("Places empty now", "3")
+  expect tab.value("Places on the shelves") == ""
+  tab.type("Places on the shelves", "400")
+  expect tab.value("Places empty now") == "365"
+  tab.type("Places on the shelves", each("", "0"))
+  expect tab.value("Places empty now") == "3" and tab.count(css(".overfull")) == 0
+}
+
+test "on bare shelves, retyping the empty places doesn't lose their size" {
+  tab = open_with(Book())
+  tab.click("Make Room")
+  tab.type("Places on the shelves", "40")
+  for typed in ["", "36"] { tab.type("Places empty now", typed) }
+  expect tab.value("Places on the shelves") == "36"
+  tab.type("Places on the shelves", "")
+  tab.type("Places empty now", "12")
+  expect tab.value("Places on the shelves") == ""
 }
