@@ -1,5 +1,5 @@
 import test_tabs { BrowserTab, css, wait }
-import ../fixtures { day_total, open_with, three_batches, thumb_in }
+import ../fixtures { day_total, days_ago, open_with, stored_text, three_batches, thumb_in }
 
 with test_tabs
 
@@ -23,6 +23,32 @@ test "throwing out a block changes no score so far, and it's not charged for lat
   expect tab.texts(css("dialog .score")) == ["30.0"]  // That's 1,740 g over 5 × 10 + 4 × 2.
   tend(tab, "Put back the block from Mar 1")
   expect tab.texts(css("dialog .score")) == ["29.0"]
+}
+
+test "putting back a block from an earlier day asks first" {
+  var book = three_batches()
+  book.throw_out_block(0, days_ago(20))
+  tab = open_with(book)
+  saved = stored_text(tab)
+  tab.click("Weigh Ash")
+  tend(tab, "Put back the block from Feb 9")
+  expect tab.texts(css("dialog .score")) == ["13.3"]
+  expect tab.is_visible("Put back the block from Feb 9?")
+  expect tab.is_visible("It will count as if it had never left, so scores since then will change.")
+  tab.click("Leave it out")
+  expect stored_text(tab) == saved
+  tend(tab, "Put back the block from Feb 9")
+  tab.click("Put it back")
+  expect tab.texts(css("dialog .score")) == ["12.0"]
+}
+
+test "a block that was thrown out today comes back at once" {
+  tab = open_with(three_batches())
+  tab.click("Weigh Ash")
+  tend(tab, "Throw out a spoiled block")
+  tend(tab, "Put back the block from Mar 1")
+  tab.click("Close")
+  expect tab.texts(css(".about"))[0] == "Blue oyster · 10 blocks · day 30"
 }
 
 test "clearing a batch asks first, and keeps its trays in the day's total" {
