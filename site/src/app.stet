@@ -46,6 +46,13 @@ claim before Book.add_tray(_, _, _, day) { is_from_the_clock(day) }
 claim before Book.throw_out_block(_, _, day) { is_from_the_clock(day) }
 claim before Book.clear_batch(_, _, day) { is_from_the_clock(day) }
 
+// A block that was thrown out before today is never put back unless she has said yes.
+claim before Book.put_block_back(book, id) {
+  if book.batches.get(id) is some(batch) and batch.spoiled.last() is some(day) {
+    dialog.confirm returned true or any calendar.look_at_clock() returned today { day >= today }
+  }
+}
+
 table Leaf | title: Str {
   pick     | "The Pick"
   room     | "Make Room"
