@@ -47,6 +47,15 @@ test "a block that's thrown out first thing counts through that morning" {
   expect tab.is_visible("Put back the block from Mar 2")
 }
 
+test "putting back yesterday's block first thing asks" {
+  tab = open_before_midnight(1)
+  for step in ["Weigh Cedar", "Tend", "Throw out a spoiled block", "Tend"] { tab.click(step) }
+  wait(10s)
+  expect day_total(tab) == "400 g picked today in 1 tray"
+  tab.click("Put back the block from Mar 1")
+  expect tab.is_visible("Put back the block from Mar 1?")
+}
+
 test "a batch that's cleared first thing is dated that morning" {
   tab = wake_after(1)
   for step in ["Make Room", "Clear Ash", "Clear it", "The Ledger"] { tab.click(step) }

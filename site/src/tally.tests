@@ -99,7 +99,7 @@ const batch_chores: List<List<Text>> = [
   ["Weigh Cedar", "New flush"],
   ["Weigh Ash", "Back to flush II"],
   ["Weigh Ash", "Tend", "Throw out a spoiled block"],
-  ["Weigh Ash", "Tend", "Put back the block from Feb 28"],
+  ["Weigh Ash", "Tend", "Put back the block from Feb 28", "Put it back"],
   ["Weigh Ash", "Tend", "Correct the label", "Write it in"],
   ["Make Room", "Clear Ash", "Clear it"],
   ["The Ledger", "Put back Damson"],

@@ -3,6 +3,7 @@ import icons { Icon }
 import widgets/dialog
 import widgets/menus
 import widgets/toasts
+import ../calendar
 import ../rules/survey { Report }
 import ../tally
 import ../words
@@ -12,7 +13,7 @@ pub view TendMenu(report: Report, on.relabel) {
     view label() { "Tend" <Icon name={icons.chevron_down}/> }
     <menus.MenuItem on.click={throw_out_block(report)}>"Throw out a spoiled block"</menus.MenuItem>
     if report.batch.spoiled.last() is some(day) {
-      <menus.MenuItem on.click={tally.put_block_back(report)}>
+      <menus.MenuItem on.click={put_block_back(report)}>
         "Put back the block from {words.date(day)}"
       </menus.MenuItem>
     }
@@ -28,6 +29,24 @@ fn throw_out_block(report: Report) {
   } else if tally.throw_out_block(report) {
     toasts.show("{words.blocks(left)} left. The spoiled one's harvest and days still count.")
   }
+}
+
+action put_block_back(report: Report) {
+  skip if running
+
+  day = report.batch.spoiled.last() else return
+  if day < calendar.look_at_clock() {
+    is_sure = await dialog.confirm(
+      "Put back the block from {words.date(day)}?",
+      detail: "It will count as if it had never left, so scores since then will change.",
+      accept: "Put it back",
+      decline: "Leave it out",
+      is_destructive: true,
+    )
+    if not is_sure { return }
+  }
+
+  tally.put_block_back(report)
 }
 
 pub action ask_to_clear(report: Report) {

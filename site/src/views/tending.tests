@@ -22,6 +22,7 @@ test "throwing out a block changes no score so far, and it's not charged for lat
   tab.click("Add tray")
   expect tab.texts(css("dialog .score")) == ["30.0"]  // That's 1,740 g over 5 × 10 + 4 × 2.
   tend(tab, "Put back the block from Mar 1")
+  tab.click("Put it back")
   expect tab.texts(css("dialog .score")) == ["29.0"]
 }
 
