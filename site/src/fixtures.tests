@@ -43,6 +43,13 @@ pub fn store_book(tab: BrowserTab, book: Book, sample: Book? = none, is_heard: B
 
 pub fn stored_text(tab: BrowserTab) -> Text? { tab.stored(:unsent, "flush-tally") }
 
+data Stored { own: Book }
+Stored is json.Json
+
+pub fn stored_book(tab: BrowserTab) -> Book {
+  json.decode<Stored>(stored_text(tab) else panic("nothing is saved")).own
+}
+
 pub fn thumb_in(tab: BrowserTab, digits: Str) {
   for digit in digits.chars { tab.click(css(".keys button", text: "{digit}")) }
 }

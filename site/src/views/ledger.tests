@@ -1,5 +1,5 @@
 import test_tabs { BrowserTab, css, wait }
-import ../fixtures { open_with, three_batches, weigh }
+import ../fixtures { day_total, open_with, stored_book, three_batches, weigh }
 
 with test_tabs
 
@@ -62,6 +62,16 @@ test "a cleared batch stays in the record, and can be put back" {
   tab.click("Put back Ash")
   tab.click("The Pick")
   expect tab.texts(css(".batch h3")) == ["Ash", "Birch", "Cedar"]
+}
+
+test "clearing a batch and putting it back leaves the trays and the day's total alone" {
+  tab = open_with(three_batches())
+  for step in ["Make Room", "Clear Ash", "Clear it", "The Ledger", "Put back Ash", "The Pick"] {
+    tab.click(step)
+  }
+
+  expect stored_book(tab) == three_batches() and stored_book(tab).trays.size == 6
+  expect day_total(tab) == "400 g picked today in 1 tray"
 }
 
 test "a batch isn't put back beside another of the same name" {
