@@ -7,12 +7,15 @@ import ./calendar
 import ./rules/backup { write_backup }
 import ./rules/batch { Day }
 import ./rules/book { Book }
+import ./rules/sample { sample_book }
 import ./tally
+import ./views/day_total
 import ./views/keeping { BookNotices }
 import ./views/ledger { Ledger }
 import ./views/masthead { Masthead, Tailpiece }
 import ./views/pick { Pick }
 import ./views/room { Room }
+import ./views/weighing
 
 // A fruiting room seldom has a signal, so the page opens without one.
 const config = site.Config {
@@ -31,6 +34,32 @@ claim before tally.replace_own_book(_) { dialog.confirm returned true }
 
 // Every copy is of her own book, as it's saved at that moment.
 claim before write_backup(book) { tally.newest_own_book returned book }
+
+// Only weighing, undo and replacing the book change her trays. Whatever else a tap does to her
+// book, what's saved has the trays that it had, but for one that was weighed or undone.
+claim before tally.overwrite(saved, changed) {
+  (was, now) = (saved.own.trays, changed.own.trays)
+  now == was
+    or (Book.add_tray returned _ and was.is_prefix_of(now) and now.size == was.size + 1)
+    or any Book.undo_named(_, tray) returned _ { now + [tray] == was }
+}
+
+// No other tap can borrow one of those three.
+claim never uses Book.add_tray except [tally.add_tray, sample_book]
+claim never uses tally.add_tray except [weighing.Weighing]
+claim never uses Book.undo_named except [day_total.undo_last_tray]
+claim never uses tally.replace_own_book except [keeping.open_copy, keeping.begin_again]
+claim never uses Storage.set except [tally.change_saved, tally.replace_own_book]
+
+// The shelves' size only changes when she types in Make Room, or replaces the book.
+claim before tally.overwrite(saved, changed) {
+  changed.own.shelf_size == saved.own.shelf_size
+    or Book.set_shelf_size returned _
+    or Book.set_empty_places returned _
+}
+
+claim never uses Book.set_shelf_size except [Room]
+claim never uses Book.set_empty_places except [Room, sample_book]
 
 // No tray is removed without being named.
 claim never uses Book.undo except [Book.undo_named]

@@ -43,7 +43,11 @@ fn change_saved(change: pure fn(edit Saved) fails Refusal) -> ignorable Bool {
   {
     // The slot would save its default over it.
     if unreadable_text() is not none { fail Refusal.unreadable }
-    @store.change(change)
+    @store.change(saved => {
+      var changed = copy saved
+      change(edit changed)
+      overwrite(edit saved, changed)
+    })
   } catch refusal {
     toasts.show(words.explain(refusal), kind: :error)
     return false
@@ -51,6 +55,9 @@ fn change_saved(change: pure fn(edit Saved) fails Refusal) -> ignorable Bool {
 
   true
 }
+
+// The claims in app.stet are made of this call, since it has what's saved both before and after.
+fn overwrite(edit saved: Saved, take changed: Saved) { saved = changed }
 
 // Changes the book that the page has open.
 fn write(change: pure fn(edit Book) fails Refusal) -> ignorable Bool {

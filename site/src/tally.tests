@@ -1,7 +1,7 @@
 import random
 import test_tabs { BrowserTab, css, open_tab, wait }
 import ./fixtures {
-  day_total, days_ago, open_with, store_book, stored_text, three_batches, thumb_in,
+  day_total, days_ago, open_with, store_book, stored_book, stored_text, three_batches, thumb_in,
 }
 
 with test_tabs
@@ -177,4 +177,23 @@ test "no tap writes over a book that can't be read" {
   tab.click(taps[taps.size - 1])
   expect stored_text(tab) == "smudged"
   expect tab.is_visible("Nothing can be written while your saved book can't be read.")
+}
+
+test "no tap changes the shelves' size, and only weighing and undo change her trays" {
+  set_time_limit(120s)
+  chores = batch_chores + book_chores
+  taps = chores[each(0..chores.size)]
+  var book = tended_batches()
+  book.set_shelf_size(30)
+  tab = open_with(book)
+  for tap in taps { tab.click(tap) }
+  now = stored_book(tab)
+  expect now.shelf_size == 30
+  if taps.has("Add tray") {
+    expect now.trays[..6] == book.trays and now.trays[6..].map(tray => tray.grams) == [7]
+  } else if taps.has("Undo 400 g from Cedar") {
+    expect now.trays == book.trays[..5]
+  } else {
+    expect now.trays == book.trays
+  }
 }

@@ -16,6 +16,9 @@ import ./label_form { LabelForm }
 import ./tending { TendMenu }
 
 pub view Weighing(report: Report, on.close) {
+  // The sheet holds the Tend menu and other buttons too, and none of those may add a tray.
+  claim never uses tally.add_tray except [add_tray]
+
   var weight: Entry = 0
   var is_too_heavy = false
   var is_asking = false
