@@ -141,5 +141,9 @@ view Reckoning() {
       "after it was last picked, that is only part of a flush. It keeps its score, but the batch has "
       "no finished flush to go by until it finishes another."
     </p>
+    <p>
+      "Only slowing and tired batches are marked to clear, weakest first, until there is room for the "
+      "blocks arriving and for any that are over the shelves' size."
+    </p>
   </section>
 }

@@ -85,3 +85,18 @@ test "a batch isn't put back beside another of the same name" {
   expect tab.texts(css(".batch h3")) == ["Birch", "Cedar", "Ash"]
   expect tab.is_visible("Another batch on the shelves has that name.")
 }
+
+test "the reckoning gives the rules' own figures" {
+  tab = open_with(three_batches())
+  tab.click("The Ledger")
+  for phrase in [
+    "nine-tenths of its grams",
+    "4 or more days",
+    "not judged for 28 days",
+    "under 7 days old",
+    "begins under 4 days after",
+    "over the shelves' size",
+  ] {
+    expect tab.has_text(css(".reckoning"), phrase)
+  }
+}
