@@ -63,3 +63,4 @@ pub fn weigh(tab: BrowserTab, batch: Str, digits: Str) {
 }
 
 pub fn day_total(tab: BrowserTab) -> Text { tab.texts(css(".day-total")).join("") }
+pub fn advice(tab: BrowserTab) -> Text { tab.texts(css(".advice")).join("") }

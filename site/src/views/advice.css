@@ -11,7 +11,9 @@
   overflow-wrap: anywhere;
 }
 
-.urgent { color: var(--red); font-weight: bold; }
+.urgent { color: var(--red); }
+.urgent .headline { font-weight: bold; }
+small { display: block; color: var(--ink); font-size: 0.9rem; line-height: 1.2; }
 svg { flex: none; width: 2.8rem; }
 path { fill: var(--paper-light); stroke: currentColor; stroke-width: 1.2; stroke-linejoin: round; }
 .cuff { fill: currentColor; }

@@ -1,22 +1,27 @@
-// The answer to her question, in a sentence: which batch should go?
+// The answer to her question: which batch should go?
 import locale
 import ../rules/clearing { lowest_scoring }
 import ../tally
 import ../words
 
+// The headline is read at a glance, and the other sentences follow it in smaller type.
+data Wording { headline: Text, rest: List<Text> = [] }
+
 pub view Advice() {
+  live wording = advice()
+
   <p class="advice" class.urgent={not tally.plan.to_clear.is_empty()}>
     <PointingHand/>
-    <span>{advice()}</span>
+    <span>
+      <span class="headline">{@wording.headline}</span>
+      if not @wording.rest.is_empty() { <small>" {@wording.rest.join(" ")}"</small> }
+    </span>
   </p>
 }
 
-fn advice() -> Text {
+fn advice() -> Wording {
   (arriving, over) = (tally.open_book.arriving, tally.open_book.blocks_over())
-  if arriving == 0 and over == 0 {
-    weakest = tally.ranked.first() else return "No batch can be judged yet."
-    return "No blocks are due. {weakest.name} earns least, at {weakest.percent}% of fresh."
-  }
+  if arriving == 0 and over == 0 { return with_none_due() }
 
   unplaced = match (arriving, over) {
     (_, 0) => "the {words.blocks(arriving)} arriving"
@@ -25,22 +30,32 @@ fn advice() -> Text {
   }
 
   names = locale.list(tally.plan.to_clear.map(candidate => candidate.name))
-  match (tally.plan.to_clear.size, tally.plan.still_short) {
-    (0, 0) => "There is room for {unplaced}."
-    (_, 0) => "Clear {names} to make room for {unplaced}."
-    (0, short) => with_none_to_clear("You are {words.places(short)} short for {unplaced}")
-    (_, short) => "Clear {names}. You will still be {words.places(short)} short for {unplaced}."
+  (headline, outcome) = match (tally.plan.to_clear.size, tally.plan.still_short) {
+    (0, 0) => return Wording { headline: "There is room for {unplaced}." }
+    (_, 0) => ("Clear {names}.", "That makes room for {unplaced}.")
+    (0, short) => ("You are {words.places(short)} short.", with_none_to_clear(unplaced))
+    (_, short) =>
+      ("Clear {names}.", "You will still be {words.places(short)} short for {unplaced}.")
   }
+
+  Wording { headline, rest: [outcome] }
 }
 
-fn with_none_to_clear(shortage: Str) -> Text {
+fn with_none_due() -> Wording {
+  weakest = tally.ranked.first() else return Wording { headline: "No batch can be judged yet." }
+  least = "{weakest.name} earns least, at {weakest.percent}% of fresh."
+  Wording { headline: "No blocks are due.", rest: [least] }
+}
+
+fn with_none_to_clear(unplaced: Str) -> Text {
+  need = "You need room for {unplaced}"
   if not tally.ranked.is_empty() {
-    "{shortage}, but no batch is worth clearing yet."
+    "{need}, but no batch is worth clearing yet."
   } else if lowest_scoring(tally.reports) is some(lowest) and lowest.outlook is some(outlook) {
     name = lowest.batch.label.name
-    "{shortage}. There is no fresh average to go by, but {name} earns least, at {outlook.score}."
+    "{need}. There is no fresh average to go by, but {name} earns least, at {outlook.score}."
   } else {
-    "{shortage}, and no batch can be judged yet."
+    "{need}, and no batch can be judged yet."
   }
 }
 

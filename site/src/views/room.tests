@@ -1,6 +1,6 @@
 import random
 import test_tabs { BrowserTab, css, open_tab, wait }
-import ../fixtures { days_ago, open_with, three_batches, weigh }
+import ../fixtures { advice, days_ago, open_with, three_batches, weigh }
 import ../rules/batch { Label }
 import ../rules/book { Book }
 
@@ -13,15 +13,13 @@ fn open_room(arriving: Str) -> BrowserTab {
   tab
 }
 
-fn advice(tab: BrowserTab) -> Text { tab.texts(css(".advice")).join("") }
-
 fn drawn(tab: BrowserTab) -> List<Int> {
   [".vacant", ".leaving", ".staying"].map(kind => tab.count(css(kind)))
 }
 
 test "the advice follows the number arriving and the room that there is" {
   tab = open_room("10")
-  expect advice(tab) == "Clear Ash to make room for the 10 blocks arriving."
+  expect advice(tab) == "Clear Ash. That makes room for the 10 blocks arriving."
   tab.type("Blocks arriving", "13")
   expect advice(tab) == "Clear Ash. You will still be 3 places short for the 13 blocks arriving."
   tab.type("Places empty now", "13")
@@ -49,7 +47,7 @@ test "clearing a batch and shelving the arrivals settles the matter" {
   tab.click("Clear Ash")
   tab.click("Clear it")
   expect advice(tab)
-    == "You are 2 places short for the 12 blocks arriving, but no batch is worth clearing yet."
+    == "You are 2 places short. You need room for the 12 blocks arriving, but no batch is worth clearing yet."
   tab.click("The Pick")
   tab.click("Shelve a batch")
   expect tab.value("Blocks shelved") == "12"
@@ -97,11 +95,11 @@ test "two batches to clear are both named and stamped, and each button clears it
   book.shelve(Label { name: "Damson", variety: :king, blocks: 4, shelved: days_ago(29) })
   book.set_arriving(12)
   tab = open_with(book)
-  expect advice(tab) == "Clear Damson and Ash to make room for the 12 blocks arriving."
+  expect advice(tab) == "Clear Damson and Ash. That makes room for the 12 blocks arriving."
   expect tab.texts(css(".stamp b")) == ["To clear", "Earning", "New", "To clear"]
   for step in ["Make Room", "Clear Damson", "Clear it"] { tab.click(step) }
   expect tab.texts(css("ol h3")) == ["Ash 10 blocks", "Birch 20 blocks"]
-  expect advice(tab) == "Clear Ash to make room for the 12 blocks arriving."
+  expect advice(tab) == "Clear Ash. That makes room for the 12 blocks arriving."
 }
 
 test "with only batches that are older than the book, it says why none is ranked" {
@@ -126,7 +124,7 @@ test "with no fresh average, she's still told which batch earns least" {
   book.set_arriving(10)
   tab = open_with(book)
   expect advice(tab)
-    == "You are 10 places short for the 10 blocks arriving. There is no fresh average to go by, but Ash earns least, at 12.0."
+    == "You are 10 places short. You need room for the 10 blocks arriving. There is no fresh average to go by, but Ash earns least, at 12.0."
   expect tab.texts(css(".stamp")) == ["Unranked", "Unranked", "New", "Unranked"]
   expect tab.texts(css(".lately"))[3] == "Last picked 25 days ago"
 }
@@ -147,7 +145,7 @@ test "with only a new batch, she isn't told that it has been judged" {
   for id in 0..2 { book.clear_batch(id, days_ago(0)) }
   book.set_arriving(31)
   expect advice(open_with(book))
-    == "You are 1 place short for the 31 blocks arriving, and no batch can be judged yet."
+    == "You are 1 place short. You need room for the 31 blocks arriving, and no batch can be judged yet."
 }
 
 test "a slow batch has a week from its first tray before it's judged" {
@@ -159,13 +157,13 @@ test "a slow batch has a week from its first tray before it's judged" {
     wait(24h * nights)
     weigh(tab, "Elm", grams)
     expect tab.texts(css(".stamp"))[3] == "New"
-    expect advice(tab) == "Clear Ash to make room for the 10 blocks arriving."
+    expect advice(tab) == "Clear Ash. That makes room for the 10 blocks arriving."
   }
 
   wait(24h)
   expect tab.texts(css("#legend b")) == ["37.1"]
   expect tab.texts(css(".stamp"))[3] == "To clear 13% of fresh"
-  expect advice(tab) == "Clear Elm to make room for the 10 blocks arriving."
+  expect advice(tab) == "Clear Elm. That makes room for the 10 blocks arriving."
   tab.click("Make Room")
   expect tab.texts(css(".pace"))[0] == "5.0"  // That's 1,800 g, 10 blocks and 36 days.
 }
@@ -203,7 +201,7 @@ test "shelving before clearing leaves her over, and invents no room" {
   tab = open_room_of("35")
   shelve_fir(tab)
   expect tab.texts(css(".overfull")) == ["You are 10 over, with 45 blocks in 35 places."]
-  expect advice(tab) == "Clear Ash to make room for the 10 blocks without a place."
+  expect advice(tab) == "Clear Ash. That makes room for the 10 blocks without a place."
   tab.type("Blocks arriving", "5")
   expect advice(tab)
     == "Clear Ash. You will still be 5 places short for the 5 blocks arriving and the 10 without a place."
@@ -285,7 +283,7 @@ test "being over marks no batch that's earning" {
   tab = open_room_of("20")
   for step in ["Clear Ash", "Clear it", "The Pick"] { tab.click(step) }
   expect advice(tab)
-    == "You are 5 places short for the 5 blocks without a place, but no batch is worth clearing yet."
+    == "You are 5 places short. You need room for the 5 blocks without a place, but no batch is worth clearing yet."
   expect tab.texts(css(".stamp b")) == ["Earning", "New"]
 }
 
