@@ -27,6 +27,18 @@ pub fn three_batches() -> Book {
   book
 }
 
+// Dale has 10 blocks, and is older than the book. Its flush gave 2,000 g in 10 days (20.0).
+// No place is empty, 10 blocks are arriving, and Cedar's 400 g is still the last tray.
+pub fn four_batches() -> Book {
+  var book = three_batches()
+  last = book.undo() else panic("the book has trays")
+  dale = book.shelve(Label { name: "Dale", variety: :king, blocks: 10, shelved: days_ago(15), has_fruited_before: true })
+  book.add_tray(dale, 2000, days_ago(5))
+  book.add_tray(last.batch, last.grams, last.day)
+  book.set_arriving(10)
+  book
+}
+
 pub fn open_with(book: Book, zone: Str = "UTC") -> BrowserTab {
   tab = open_blank_tab()
   tab.set_time_zone(zone)
@@ -54,6 +66,10 @@ pub fn thumb_in(tab: BrowserTab, digits: Str) {
   for digit in digits.chars { tab.click(css(".keys button", text: "{digit}")) }
 }
 
+pub fn tap_through(tab: BrowserTab, steps: [Str]) {
+  for step in steps { tab.click(step) }
+}
+
 // Opens a batch, adds one tray and closes it again.
 pub fn weigh(tab: BrowserTab, batch: Str, digits: Str) {
   tab.click("Weigh {batch}")
@@ -62,5 +78,14 @@ pub fn weigh(tab: BrowserTab, batch: Str, digits: Str) {
   tab.click("Close")
 }
 
+// The same, for a tray that's asked about.
+pub fn weigh_and_answer(tab: BrowserTab, batch: Str, digits: Str, answer: Str) {
+  tab.click("Weigh {batch}")
+  thumb_in(tab, digits)
+  tap_through(tab, ["Add tray", answer, "Close"])
+}
+
 pub fn day_total(tab: BrowserTab) -> Text { tab.texts(css(".day-total")).join("") }
 pub fn advice(tab: BrowserTab) -> Text { tab.texts(css(".advice")).join("") }
+pub fn headline(tab: BrowserTab) -> Text { tab.texts(css(".headline")).join("") }
+pub fn spared(tab: BrowserTab) -> List<Text> { tab.texts(css(".spared")) }

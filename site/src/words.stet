@@ -3,6 +3,7 @@ import locale
 import time
 import ./rules/batch { Day }
 import ./rules/book { Refusal }
+import ./rules/sparing { Reason }
 
 pub fn grams(weight: Int) -> Text { "{weight.with_commas()} g" }
 pub fn blocks(count: Int) -> Text { count.with_noun("block", "blocks") }
@@ -19,6 +20,11 @@ pub fn roman(number: Int) -> Text {
 }
 
 expect [1, 4, 10, 19, 40].map(roman) == ["I", "IV", "X", "XIX", "40"]
+
+// This follows "It is".
+pub table spared(reason: Reason) -> Str {
+  :being_picked => "being picked"
+}
 
 pub table explain(refusal: Refusal) -> Str {
   :not_on_shelf     => "That batch is no longer on the shelves."

@@ -2,10 +2,18 @@
 import ./book { BatchId }
 import ./flush { Score }
 import ./outlook { percent_of_fresh, slowing_below }
+import ./sparing { Reason }
 import ./survey { Report, Survey }
 
 // A batch that's on the shelf, and old enough to judge.
-pub data Candidate { key id: BatchId, name: Text, blocks: Int, score: Score, percent: Int }
+pub data Candidate {
+  key id: BatchId,
+  name: Text,
+  blocks: Int,
+  score: Score,
+  percent: Int,
+  spared: Reason?,
+}
 
 spec fn can_be_ranked(report: Report, fresh: Score?) -> Bool {
   report.batch.cleared is none and report.outlook is not none and (fresh?.units else 0) > 0
@@ -18,6 +26,7 @@ spec fn stands_for(candidate: Candidate, report: Report, fresh: Score?) -> Bool 
     and candidate.blocks == report.batch.label.blocks - report.batch.spoiled.size
     and report.outlook?.score == candidate.score
     and percent_of_fresh(candidate.score, fresh) == candidate.percent
+    and candidate.spared == report.sparing.reason()
 }
 
 pub fn weakest_first(survey: Survey) -> List<Candidate> {
@@ -62,6 +71,7 @@ fn candidate_from(report: Report, fresh: Score?) -> Candidate? {
     blocks: report.batch.blocks_left(),
     score: try report.outlook?.score,
     percent: try report.percent(fresh),
+    spared: report.sparing.reason(),
   }
 }
 
@@ -80,27 +90,40 @@ pub fn lowest_scoring(reports: [Report]) -> Report? {
   scored.min_by(report => report.outlook?.score.units else panic("it has an outlook"))
 }
 
-pub data Plan { to_clear: List<Candidate>, still_short: Int }
+pub data Plan { to_clear: List<Candidate>, passed_over: List<Candidate>, still_short: Int }
 
 pub fn plan_for(ranked: [Candidate], places_needed: Int) -> Plan {
-  spec count = result.to_clear.size
-  claim count <= ranked.size and result.to_clear == ranked[..count]
+  // It goes so far from the weak end, and each batch on the way is marked unless it's spared.
+  spec count = result.to_clear.size + result.passed_over.size
+  claim count <= ranked.size
+    and result.to_clear == ranked[..count].filter(it => it.spared is none)
+    and result.passed_over == ranked[..count].filter(it => it.spared is not none)
   claim result.still_short == max(0, places_needed - result.to_clear.sum(it => it.blocks))
 
   // It never gives up a batch that's earning, or goes on once there's room.
-  claim every candidate in result.to_clear { candidate.percent < slowing_below }
-  claim count == 0 or ranked[..count - 1].sum(it => it.blocks) < places_needed
+  claim every candidate in ranked[..count] { candidate.percent < slowing_below }
+  claim count == 0
+    or ranked[..count - 1].filter(it => it.spared is none).sum(it => it.blocks) < places_needed
 
   // It falls short only if the next batch is earning, or there isn't one.
   claim result.still_short == 0 or count == ranked.size or ranked[count].percent >= slowing_below
 
-  var taken = 0, freed = 0
-  while freed < places_needed and taken < ranked.size and ranked[taken].percent < slowing_below {
-    freed += ranked[taken].blocks
-    taken += 1
+  // Otherwise it stops at the last batch that it marks.
+  claim result.still_short > 0 or count == 0 or ranked[count - 1].spared is none
+
+  var reached = 0, freed = 0
+  while freed < places_needed
+      and reached < ranked.size
+      and ranked[reached].percent < slowing_below {
+    if ranked[reached].spared is none { freed += ranked[reached].blocks }
+    reached += 1
   }
 
-  Plan { to_clear: ranked[..taken], still_short: max(0, places_needed - freed) }
+  Plan {
+    to_clear: ranked[..reached].filter(it => it.spared is none),
+    passed_over: ranked[..reached].filter(it => it.spared is not none),
+    still_short: max(0, places_needed - freed),
+  }
 }
 
 spec fn Plan.clears(self, id: BatchId) -> Bool { @to_clear.any(candidate => candidate.id == id) }
@@ -114,16 +137,18 @@ pub proof fn advice_does_no_harm(
 ) {
   require ranked == weakest_first(survey) and plan == plan_for(ranked, places_needed)
 
-  // She's never told to clear a batch that's gone already, too new to judge, or earning.
+  // She's never told to clear a batch that's gone already, too new to judge, earning or spared.
   claim every going in plan.to_clear {
     going.percent < slowing_below
+      and going.spared is none
       and any report in survey.reports { stands_for(going, report, survey.fresh) }
   }
 
-  // She's never told to clear a batch while a weaker one stays.
+  // She's never told to clear a batch while a weaker one that isn't spared stays.
   claim every going in plan.to_clear {
     every report in survey.reports {
       if report.batch.cleared is none
+          and report.sparing.reason() is none
           and report.outlook is some(outlook)
           and outlook.score < going.score {
         plan.clears(report.id)
@@ -131,10 +156,11 @@ pub proof fn advice_does_no_harm(
     }
   }
 
-  // She's never left short while a slowing or tired batch stays.
+  // She's never left short while a slowing or tired batch that isn't spared stays.
   claim every report in survey.reports {
     if plan.still_short > 0
         and report.batch.cleared is none
+        and report.sparing.reason() is none
         and report.percent(survey.fresh) is some(percent)
         and percent < slowing_below {
       plan.clears(report.id)

@@ -3,6 +3,7 @@ import ./batch { Batch, Day }
 import ./book { BatchId, Book }
 import ./flush { Flush, Score, flushes_of, fresh_average, is_average_of }
 import ./outlook { Outlook, Verdict, outlook_of, percent_of_fresh, verdict_for }
+import ./sparing { Sparing, sparing_of }
 
 pub data Report {
   key id: BatchId,
@@ -10,6 +11,7 @@ pub data Report {
   flushes: List<Flush>,
   grams_today: Int,
   outlook: Outlook?,
+  sparing: Sparing,
 }
 
 pub fn Report.grams(self) -> Int { @flushes.sum(flush => flush.grams) }
@@ -52,6 +54,7 @@ spec fn is_true_to(report: Report, book: Book, today: Day) -> Bool {
   book.batches.get(report.id) == report.batch
     and report.flushes == flushes_of(report.batch, own, today)
     and report.outlook == outlook_of(report.batch, report.flushes, today)
+    and report.sparing == sparing_of(book, report.id, report.flushes, today)
 }
 
 spec fn fresh_flushes(reports: [Report]) -> [Flush] {
@@ -101,5 +104,6 @@ fn report_on(book: Book, id: BatchId, today: Day) -> Report {
   trays = book.trays_of(id)
   flushes = flushes_of(batch, trays, today)
   grams_today = trays.filter(tray => tray.day == today).sum(tray => tray.grams)
-  Report { id, batch, outlook: outlook_of(batch, flushes, today), flushes, grams_today }
+  sparing = sparing_of(book, id, flushes, today)
+  Report { id, batch, outlook: outlook_of(batch, flushes, today), flushes, grams_today, sparing }
 }

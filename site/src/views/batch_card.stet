@@ -21,6 +21,7 @@ pub view BatchCard(report: Report, on.open) {
       </div>
       <Stamp report={report} is_next={tally.is_to_be_cleared(report.id)}/>
     </header>
+    <SparedNote report={report}/>
     for flush in report.flushes {
       <FlushRow number={flush.number} flush={flush} variety={@label.variety}/>
     }
@@ -52,6 +53,11 @@ fn lately(report: Report) -> Text {
 
   last_pick = report.flushes.last()?.last_pick else label.shelved
   "Last picked {words.days(max(0, calendar.today - last_pick))} ago"
+}
+
+pub view SparedNote(report: Report) {
+  reason = report.sparing.reason() else return
+  <p class="spared">"Spared: {words.spared(reason)}"</p>
 }
 
 view Stamp(report: Report, is_next: Bool) {

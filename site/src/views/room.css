@@ -4,7 +4,10 @@ label { font-variant: small-caps; text-align: center; }
 input { width: 100%; height: 3rem; padding-inline: 0.2rem; background: var(--paper-light); font-size: 1.7rem; font-weight: bold; text-align: center; }
 
 li { display: grid; grid-template-columns: 1fr auto; gap: 0.3rem 0.9rem; padding-block: 0.7rem; border-top: 1px solid var(--rule); }
-button { grid-area: 1 / 2 / 4; align-self: center; }
+.clear { grid-area: 1 / 2 / 4; align-self: center; }
+.sparing { display: grid; grid-column: 1 / -1; gap: 0.3rem; }
+.actions { display: flex; gap: 0.45rem; }
+.clean { margin-inline-start: auto; }
 .heading { display: flex; justify-content: space-between; align-items: baseline; gap: 0.5rem; }
 h3, .pace { font-size: 1.2rem; }
 h3 { overflow-wrap: anywhere; }

@@ -4,9 +4,11 @@ import ../rules/book { PlaceCount }
 import ../rules/clearing { Candidate }
 import ../rules/flush { Flush }
 import ../rules/outlook { Basis, verdict_for }
+import ../rules/survey { Report }
 import ../tally
 import ../words
 import ./advice { Advice }
+import ./batch_card { SparedNote }
 import ./shelves { Shelves }
 import ./tending
 
@@ -112,13 +114,38 @@ view Ranking(candidate: Candidate) {
       }
     </p>
     <button
+      class="clear"
       class.primary={tally.is_to_be_cleared(candidate.id)}
       aria-label="Clear {candidate.name}"
       on.click={tending.ask_to_clear(@report)}
     >
       "Clear"
     </button>
+    <div class="sparing">
+      <SparedNote report={@report}/>
+      <SparingButtons report={@report}/>
+    </div>
   </li>
+}
+
+view SparingButtons(report: Report) {
+  live name = report.batch.label.name
+
+  <div class="actions">
+    if report.sparing.is_being_picked {
+      <button class="clean" aria-label="Picked clean: {@name}" on.click={pick_clean(report)}>
+        "Picked clean"
+      </button>
+    }
+  </div>
+}
+
+// The batch may change rank, so a double tap's second half could land on another batch's button.
+action pick_clean(report: Report) {
+  skip if running
+
+  tally.begin_flush(report)
+  await sleep(400ms)
 }
 
 fn reason(basis: Basis, flushes: [Flush]) -> Text {

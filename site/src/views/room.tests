@@ -1,6 +1,9 @@
 import random
 import test_tabs { BrowserTab, css, open_tab, wait }
-import ../fixtures { advice, days_ago, open_with, three_batches, weigh }
+import ../fixtures {
+  advice, days_ago, four_batches, headline, open_with, spared, tap_through, three_batches, weigh,
+  weigh_and_answer,
+}
 import ../rules/batch { Label }
 import ../rules/book { Book }
 
@@ -162,10 +165,15 @@ test "a slow batch has a week from its first tray before it's judged" {
 
   wait(24h)
   expect tab.texts(css("#legend b")) == ["37.1"]
-  expect tab.texts(css(".stamp"))[3] == "To clear 13% of fresh"
-  expect advice(tab) == "Clear Elm. That makes room for the 10 blocks arriving."
+  expect tab.texts(css(".stamp"))[3] == "Tired 13% of fresh"
   tab.click("Make Room")
   expect tab.texts(css(".pace"))[0] == "5.0"  // That's 1,800 g, 10 blocks and 36 days.
+
+  // Yesterday's tray spares it for one more day.
+  wait(24h)
+  tab.click("The Pick")
+  expect tab.texts(css(".stamp"))[3] == "To clear 13% of fresh"
+  expect advice(tab) == "Clear Elm. That makes room for the 10 blocks arriving."
 }
 
 test "after four weeks, a batch with only part of a flush is ranked, and it says why" {
@@ -306,4 +314,51 @@ test "on bare shelves, retyping the empty places doesn't lose their size" {
   tab.type("Places on the shelves", "")
   tab.type("Places empty now", "12")
   expect tab.value("Places on the shelves") == ""
+}
+
+test "a batch that's being picked is spared today and tomorrow" {
+  tab = open_with(four_batches())
+  expect headline(tab) == "Clear Ash."
+  weigh_and_answer(tab, "Ash", "300", "Yes, flush III")
+  expect tab.texts(css(".batch:first-child .spared")) == ["Spared: being picked"]
+  expect tab.texts(css(".stamp b")) == ["Tired", "Earning", "New", "To clear"]
+  for expected in ["Clear Dale.", "Clear Dale.", "Clear Ash."] {
+    expect headline(tab) == expected
+    wait(24h)
+  }
+}
+
+test "Picked clean finishes the flush, and going back to that flush spares the batch again" {
+  tab = open_with(four_batches())
+  weigh_and_answer(tab, "Ash", "300", "Yes, flush III")
+  tab.click("Make Room")
+  expect spared(tab) == ["Spared: being picked"] and tab.count(css(".clean")) == 1
+  tab.click("Picked clean: Ash")
+  expect tab.texts(css(".pace")) == ["6.0", "20.0", "35.0"]
+  expect spared(tab).is_empty() and tab.count(css(".clean")) == 0
+  tab.click("The Pick")
+  expect tab.texts(css(".stamp"))[0] == "To clear 15% of fresh"
+  tap_through(tab, ["Weigh Ash", "Back to flush III", "Close"])
+  expect headline(tab) == "Clear Dale."
+}
+
+test "a straggler doesn't spare its batch" {
+  tab = open_with(four_batches())
+  weigh_and_answer(tab, "Ash", "50", "No, still flush II")
+  tab.click("Make Room")
+  expect headline(tab) == "Clear Ash." and spared(tab).is_empty()
+}
+
+test "a double tap on Picked clean finishes one flush, though the rows change places under it" {
+  var book = four_batches()
+  for id in [0, 3] {
+    book.begin_flush(id)
+    book.add_tray(id, 300, days_ago(0))
+  }
+
+  tab = open_with(book)
+  tab.click("Make Room")
+  for _ in 0..2 { tab.click(css("li:nth-child(2) .clean")) }
+  expect tab.texts(css("ol h3"))[..2] == ["Dale 10 blocks", "Ash 10 blocks"]
+  expect tab.texts(css(".pace")) == ["6.0", "12.0", "35.0"]
 }

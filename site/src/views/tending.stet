@@ -53,9 +53,13 @@ pub action ask_to_clear(report: Report) {
   skip if running
 
   name = report.batch.label.name
+  warning = report.sparing.reason()
+      .map(reason => "It is spared because it is {words.spared(reason)}. ")
+    else ""
+  places = words.places(report.batch.blocks_left())
   is_sure = await dialog.confirm(
     "Clear {name}?",
-    detail: "That frees {words.places(report.batch.blocks_left())}. Its harvests stay in the book.",
+    detail: "{warning}That frees {places}. Its harvests stay in the book.",
     accept: "Clear it",
     decline: "Keep it",
   )

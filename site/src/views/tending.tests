@@ -67,7 +67,9 @@ test "throwing out the last block offers to clear the batch" {
   tab = open_with(three_batches())
   tab.click("Weigh Cedar")
   for _ in 0..5 { tend(tab, "Throw out a spoiled block") }
-  expect tab.is_visible("That frees 1 place. Its harvests stay in the book.")
+  expect tab.is_visible(
+    "It is spared because it is being picked. That frees 1 place. Its harvests stay in the book."
+  )
 }
 
 test "a corrected label changes the scores, unless it contradicts the trays" {
