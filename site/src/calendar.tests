@@ -62,6 +62,12 @@ test "a batch that's cleared first thing is dated that morning" {
   expect tab.texts(css(".gone p")) == ["Ash gave 6,800 g, and was cleared on Mar 2."]
 }
 
+test "a batch that's kept first thing has its week from that morning" {
+  tab = wake_after(1)
+  for step in ["Make Room", "Keep Ash"] { tab.click(step) }
+  expect tab.texts(css(".spared")) == ["Spared: kept through Mar 8"]
+}
+
 test "a batch that's shelved first thing is dated that morning" {
   tab = wake_after(1)
   tab.click("Shelve a batch")

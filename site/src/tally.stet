@@ -90,6 +90,7 @@ pub fn begin_flush(seen: Report) { write_about(seen, book => book.begin_flush(se
 pub fn unmark_flush(seen: Report) { write_about(seen, book => book.unmark_flush(seen.id)) }
 pub fn put_block_back(seen: Report) { write_about(seen, book => book.put_block_back(seen.id)) }
 pub fn put_batch_back(seen: Report) { write_about(seen, book => book.put_batch_back(seen.id)) }
+pub fn let_go(seen: Report) { write_about(seen, book => book.let_go(seen.id)) }
 pub fn set_arriving(count: PlaceCount) { write(book => book.set_arriving(count)) }
 pub fn set_empty_places(count: PlaceCount) { write(book => book.set_empty_places(count)) }
 pub fn set_shelf_size(count: PlaceCount) { write(book => book.set_shelf_size(count)) }
@@ -110,6 +111,11 @@ pub fn throw_out_block(seen: Report) -> Bool {
 pub fn clear_batch(seen: Report) -> Bool {
   today = calendar.look_at_clock()
   write_about(seen, book => book.clear_batch(seen.id, today))
+}
+
+pub fn keep(seen: Report) {
+  today = calendar.look_at_clock()
+  write_about(seen, book => book.keep(seen.id, today))
 }
 
 pub fn open_sample() {

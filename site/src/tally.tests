@@ -81,11 +81,12 @@ test "a yes to clearing one of the sample's batches doesn't clear one of hers" {
   expect other.texts(css(".batch h3")) == ["Ash", "Birch", "Cedar"]
 }
 
-// Ash has lost a block and has a new flush marked, and Damson has been cleared.
+// Ash is kept, has lost a block and has a new flush marked, and Damson has been cleared.
 fn tended_batches() -> Book {
   var book = three_batches()
   book.throw_out_block(0, days_ago(1))
   book.begin_flush(0)
+  book.keep(0, days_ago(1))
   damson = book.shelve(Label { name: "Damson", variety: :king, blocks: 4, shelved: days_ago(3) })
   book.clear_batch(damson, days_ago(1))
   book
@@ -102,6 +103,8 @@ const batch_chores: List<List<Text>> = [
   ["Weigh Ash", "Tend", "Put back the block from Feb 28", "Put it back"],
   ["Weigh Ash", "Tend", "Correct the label", "Write it in"],
   ["Make Room", "Clear Ash", "Clear it"],
+  ["Make Room", "Keep Birch"],
+  ["Make Room", "Let go of Ash"],
   ["The Ledger", "Put back Damson"],
 ]
 

@@ -21,9 +21,17 @@ pub fn roman(number: Int) -> Text {
 
 expect [1, 4, 10, 19, 40].map(roman) == ["I", "IV", "X", "XIX", "40"]
 
-// This follows "It is".
+// These follow "It is".
 pub table spared(reason: Reason) -> Str {
+  :kept(_) => "kept"
   :being_picked => "being picked"
+}
+
+pub fn spared_through(reason: Reason) -> Text {
+  match reason {
+    :kept(day) => "{spared(reason)} through {date(day)}"
+    :being_picked => spared(reason)
+  }
 }
 
 pub table explain(refusal: Refusal) -> Str {

@@ -36,6 +36,7 @@ pub data Batch {
   flush: FlushNumber = 1,   // The flush that the next tray will join.
   spoiled: List<Day> = [],  // The day that each spoiled block was thrown out.
   cleared: Day? = none,
+  kept: Day? = none,  // The day that she last pressed Keep.
 } where spoiled.size < label.blocks
 
 pub Batch is Json

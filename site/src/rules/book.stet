@@ -298,6 +298,26 @@ pub fn Book.put_batch_back(edit self, id: BatchId) {
   @grow_to_fit()
 }
 
+pub fn Book.keep(edit self, id: BatchId, today: Day) {
+  claim succeeds == old @is_on_shelf(id)
+  claim if fails { identical(self, old self) }
+  claim if succeeds { @batches[id] == Batch { ..(old self).batches[id], kept: today } }
+  claim changes_only_batch(old self, self, id) and @places == old @places
+
+  if not @is_on_shelf(id) { fail Refusal.not_on_shelf }
+  @batches[id].kept = today
+}
+
+pub fn Book.let_go(edit self, id: BatchId) {
+  claim succeeds == old @is_on_shelf(id)
+  claim if fails { identical(self, old self) }
+  claim if succeeds { @batches[id] == Batch { ..(old self).batches[id], kept: none } }
+  claim changes_only_batch(old self, self, id) and @places == old @places
+
+  if not @is_on_shelf(id) { fail Refusal.not_on_shelf }
+  @batches[id].kept = none
+}
+
 spec fn Book.fits_history(self, id: BatchId, label: Label) -> Bool {
   id < @batches.size
     and label.blocks > @batches[id].spoiled.size

@@ -3,15 +3,32 @@ import ./batch { Day }
 import ./book { BatchId, Book, Tray }
 import ./flush { Flush }
 
-pub type Reason = | being_picked
+// A mark lasts this many days, counting the one that it's made on.
+pub const mark_days = 7
 
-pub data Sparing { is_being_picked: Bool }
+pub type Reason = kept(through: Day) | being_picked
 
+pub data Sparing { kept_through: Day?, is_being_picked: Bool }
+
+// The first reason that applies.
 pub fn Sparing.reason(self) -> Reason? {
+  claim (result is none) == (@kept_through is none and not @is_being_picked)
+
+  if @kept_through is some(day) { return :kept(day) }
   if @is_being_picked { :being_picked } else { none }
 }
 
+// A mark spares its batch on its own day and the next six, and `through` is then the last of them.
+spec fn is_week_from(marked: Day?, today: Day, through: Day?) -> Bool {
+  if marked is some(day) and day <= today <= day + 6 {
+    through is some(last) and last == day + 6
+  } else {
+    through is none
+  }
+}
+
 pub fn sparing_of(book: Book, id: BatchId, flushes: [Flush], today: Day) -> Sparing {
+  claim is_week_from(book.batches[id].kept, today, result.kept_through)
   claim result.is_being_picked == any flush in flushes {
     not flush.is_finished and any tray in book.trays {
       tray.batch == id and tray.flush == flush.number and (tray.day == today or tray.day == today - 1)
@@ -19,8 +36,15 @@ pub fn sparing_of(book: Book, id: BatchId, flushes: [Flush], today: Day) -> Spar
   }
 
   Sparing {
+    kept_through: last_day_of(book.batches[id].kept, today),
     is_being_picked: flushes.any(flush => not flush.is_finished and has_recent_tray(book.trays, id, flush.number, today)),
   }
+}
+
+// It's none unless the mark is in force today.
+fn last_day_of(marked: Day?, today: Day) -> Day? {
+  day = try marked
+  if 0 <= today - day < mark_days { day + mark_days - 1 } else { none }
 }
 
 // The flush's last pick won't do, since that's in the future if the clock has been set back.

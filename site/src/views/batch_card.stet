@@ -57,7 +57,7 @@ fn lately(report: Report) -> Text {
 
 pub view SparedNote(report: Report) {
   reason = report.sparing.reason() else return
-  <p class="spared">"Spared: {words.spared(reason)}"</p>
+  <p class="spared">"Spared: {words.spared_through(reason)}"</p>
 }
 
 view Stamp(report: Report, is_next: Bool) {

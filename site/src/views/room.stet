@@ -128,10 +128,15 @@ view Ranking(candidate: Candidate) {
   </li>
 }
 
+// Each button keeps its place, so a double tap can't keep a batch and then let it go.
 view SparingButtons(report: Report) {
   live name = report.batch.label.name
 
   <div class="actions">
+    <button aria-label="Keep {@name}" on.click={tally.keep(report)}>"Keep"</button>
+    if report.sparing.kept_through is not none {
+      <button aria-label="Let go of {@name}" on.click={tally.let_go(report)}>"Let go"</button>
+    }
     if report.sparing.is_being_picked {
       <button class="clean" aria-label="Picked clean: {@name}" on.click={pick_clean(report)}>
         "Picked clean"

@@ -362,3 +362,33 @@ test "a double tap on Picked clean finishes one flush, though the rows change pl
   expect tab.texts(css("ol h3"))[..2] == ["Dale 10 blocks", "Ash 10 blocks"]
   expect tab.texts(css(".pace")) == ["6.0", "12.0", "35.0"]
 }
+
+test "Keep spares a batch that day and the next six, and leaves its standing alone" {
+  tab = open_with(four_batches())
+  tab.click("Make Room")
+  tab.double_click("Keep Ash")
+  expect tab.texts(css("li:first-child .spared")) == ["Spared: kept through Mar 7"]
+  expect tab.texts(css(".pace")) == ["12.0", "20.0", "35.0"]
+  tab.click("The Pick")
+  expect spared(tab) == ["Spared: kept through Mar 7", "Spared: being picked"]
+  expect tab.texts(css(".stamp"))[0] == "Tired 30% of fresh"
+  for (nights, expected) in [(0, "Clear Dale."), (6, "Clear Dale."), (1, "Clear Ash.")] {
+    wait(24h * nights)
+    expect headline(tab) == expected
+  }
+
+  expect spared(tab).is_empty()
+}
+
+test "keeping a batch again counts from that day, and Let go ends it" {
+  var book = four_batches()
+  book.keep(0, days_ago(4))
+  tab = open_with(book)
+  tab.click("Make Room")
+  expect spared(tab) == ["Spared: kept through Mar 3"]
+  tab.click("Keep Ash")
+  expect spared(tab) == ["Spared: kept through Mar 7"]
+  tab.click("Let go of Ash")
+  expect headline(tab) == "Clear Ash." and spared(tab).is_empty()
+  expect tab.count("Let go of Ash") == 0
+}

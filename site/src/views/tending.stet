@@ -54,7 +54,7 @@ pub action ask_to_clear(report: Report) {
 
   name = report.batch.label.name
   warning = report.sparing.reason()
-      .map(reason => "It is spared because it is {words.spared(reason)}. ")
+      .map(reason => "It is spared because it is {words.spared_through(reason)}. ")
     else ""
   places = words.places(report.batch.blocks_left())
   is_sure = await dialog.confirm(

@@ -85,3 +85,13 @@ test "a corrected label changes the scores, unless it contradicts the trays" {
   expect tab.texts(css("dialog .score")) == ["12.5"]
   expect tab.texts(css("#weight")) == ["0 g"]
 }
+
+test "the question before clearing says why a batch is spared, if it is" {
+  tab = open_with(three_batches())
+  for step in ["Make Room", "Clear Ash"] { tab.click(step) }
+  expect tab.is_visible("That frees 10 places. Its harvests stay in the book.")
+  for step in ["Keep it", "Keep Ash", "Clear Ash"] { tab.click(step) }
+  expect tab.is_visible(
+    "It is spared because it is kept through Mar 7. That frees 10 places. Its harvests stay in the book."
+  )
+}
