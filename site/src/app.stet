@@ -75,6 +75,7 @@ claim before Book.add_tray(_, _, _, day) { is_from_the_clock(day) }
 claim before Book.throw_out_block(_, _, day) { is_from_the_clock(day) }
 claim before Book.clear_batch(_, _, day) { is_from_the_clock(day) }
 claim before Book.keep(_, _, day) { is_from_the_clock(day) }
+claim before Book.mark_pins(_, _, day) { is_from_the_clock(day) }
 
 // A block that was thrown out before today is never put back unless she has said yes.
 claim before Book.put_block_back(book, id) {

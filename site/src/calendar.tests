@@ -68,6 +68,12 @@ test "a batch that's kept first thing has its week from that morning" {
   expect tab.texts(css(".spared")) == ["Spared: kept through Mar 8"]
 }
 
+test "pins that are marked first thing have their week from that morning" {
+  tab = wake_after(1)
+  for step in ["Weigh Ash", "Pins showing", "Close"] { tab.click(step) }
+  expect tab.texts(css(".spared"))[0] == "Spared: in pins through Mar 8"
+}
+
 test "a batch that's shelved first thing is dated that morning" {
   tab = wake_after(1)
   tab.click("Shelve a batch")

@@ -91,6 +91,7 @@ pub fn unmark_flush(seen: Report) { write_about(seen, book => book.unmark_flush(
 pub fn put_block_back(seen: Report) { write_about(seen, book => book.put_block_back(seen.id)) }
 pub fn put_batch_back(seen: Report) { write_about(seen, book => book.put_batch_back(seen.id)) }
 pub fn let_go(seen: Report) { write_about(seen, book => book.let_go(seen.id)) }
+pub fn unmark_pins(seen: Report) { write_about(seen, book => book.unmark_pins(seen.id)) }
 pub fn set_arriving(count: PlaceCount) { write(book => book.set_arriving(count)) }
 pub fn set_empty_places(count: PlaceCount) { write(book => book.set_empty_places(count)) }
 pub fn set_shelf_size(count: PlaceCount) { write(book => book.set_shelf_size(count)) }
@@ -116,6 +117,11 @@ pub fn clear_batch(seen: Report) -> Bool {
 pub fn keep(seen: Report) {
   today = calendar.look_at_clock()
   write_about(seen, book => book.keep(seen.id, today))
+}
+
+pub fn mark_pins(seen: Report) {
+  today = calendar.look_at_clock()
+  write_about(seen, book => book.mark_pins(seen.id, today))
 }
 
 pub fn open_sample() {

@@ -81,12 +81,13 @@ test "a yes to clearing one of the sample's batches doesn't clear one of hers" {
   expect other.texts(css(".batch h3")) == ["Ash", "Birch", "Cedar"]
 }
 
-// Ash is kept, has lost a block and has a new flush marked, and Damson has been cleared.
+// Ash is kept and in pins, has lost a block and has a new flush marked. Damson has been cleared.
 fn tended_batches() -> Book {
   var book = three_batches()
   book.throw_out_block(0, days_ago(1))
   book.begin_flush(0)
   book.keep(0, days_ago(1))
+  book.mark_pins(0, days_ago(1))
   damson = book.shelve(Label { name: "Damson", variety: :king, blocks: 4, shelved: days_ago(3) })
   book.clear_batch(damson, days_ago(1))
   book
@@ -99,6 +100,8 @@ const batch_chores: List<List<Text>> = [
   ["Weigh Birch", "7", "Add tray", "No, still flush I"],
   ["Weigh Cedar", "New flush"],
   ["Weigh Ash", "Back to flush II"],
+  ["Weigh Birch", "Pins showing"],
+  ["Weigh Ash", "Unmark pins"],
   ["Weigh Ash", "Tend", "Throw out a spoiled block"],
   ["Weigh Ash", "Tend", "Put back the block from Feb 28", "Put it back"],
   ["Weigh Ash", "Tend", "Correct the label", "Write it in"],
@@ -172,6 +175,7 @@ const book_chores: List<List<Text>> = [
 ]
 
 test "no tap writes over a book that can't be read" {
+  set_time_limit(120s)
   chores = batch_chores + book_chores
   taps = chores[each(0..chores.size)]
   tab = open_with(tended_batches())

@@ -24,12 +24,13 @@ expect [1, 4, 10, 19, 40].map(roman) == ["I", "IV", "X", "XIX", "40"]
 // These follow "It is".
 pub table spared(reason: Reason) -> Str {
   :kept(_) => "kept"
+  :in_pins(_) => "in pins"
   :being_picked => "being picked"
 }
 
 pub fn spared_through(reason: Reason) -> Text {
   match reason {
-    :kept(day) => "{spared(reason)} through {date(day)}"
+    :kept(day) | :in_pins(day) => "{spared(reason)} through {date(day)}"
     :being_picked => spared(reason)
   }
 }

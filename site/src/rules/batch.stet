@@ -31,12 +31,21 @@ pub data Label {
 
 pub type FlushNumber = Int where it >= 1
 
+// The mark stays in the book when a tray ends it, so undoing that tray brings it back.
+pub data PinMark {
+  day: Day,
+
+  // The batch's trays from this position in the book onward were entered after the mark.
+  position: Size,
+}
+
 pub data Batch {
   label: Label,
   flush: FlushNumber = 1,   // The flush that the next tray will join.
   spoiled: List<Day> = [],  // The day that each spoiled block was thrown out.
   cleared: Day? = none,
   kept: Day? = none,  // The day that she last pressed Keep.
+  pins: PinMark? = none,
 } where spoiled.size < label.blocks
 
 pub Batch is Json

@@ -1,7 +1,7 @@
 // The book holds what the grower has entered, and nothing else. Every total and score is worked out
 // from it, so none of them can drift away from the trays.
 import json { Json }
-import ./batch { Batch, Day, FlushNumber, Label }
+import ./batch { Batch, Day, FlushNumber, Label, PinMark }
 
 pub const max_grams = 9999
 
@@ -103,6 +103,34 @@ fn Book.has_picked_current_flush(self, id: BatchId) -> Bool {
   id < @batches.size and @trays.any(tray => tray.batch == id and tray.flush == @batches[id].flush)
 }
 
+// Each of the batch's trays from this position on has an earlier one in its flush.
+spec fn begins_no_flush(trays: [Tray], id: BatchId, position: Int) -> Bool {
+  every at, tray in trays {
+    if at >= position and tray.batch == id {
+      any earlier in 0..at { trays[earlier].batch == id and trays[earlier].flush == tray.flush }
+    }
+  }
+}
+
+// The day that the batch was marked for pins, unless a tray has begun a flush since.
+pub fn Book.pinned_on(self, id: BatchId) -> Day? {
+  claim if @batches[id].pins is some(mark) and begins_no_flush(@trays, id, mark.position) {
+    result == mark.day
+  } else {
+    result is none
+  }
+
+  mark = try @batches[id].pins
+  var begun = Set<Int>()
+  for at, tray in @trays {
+    if tray.batch != id or begun.has(tray.flush) { continue }
+    if at >= mark.position { return none }
+    begun.add(tray.flush)
+  }
+
+  mark.day
+}
+
 pub fn Book.is_name_taken(self, name: Str) -> Bool {
   @batches.any(batch => batch.is_on_shelf() and batch.label.name == name)
 }
@@ -135,9 +163,24 @@ pub fn Book.add_tray(edit self, id: BatchId, grams: Grams, today: Day) {
 
   claim if succeeds { @total_on(today) == old @total_on(today) + grams }
   claim every day: Day { day == today or @total_on(day) == (old self).total_on(day) }
-  claim identical(self, Book { ..old self, trays: @trays })
+  claim identical(self, Book { ..old self, trays: @trays, batches: @batches })
+  claim @batches.size == old @batches.size and every other, was in old @batches {
+    @batches[other] == if other == id { Batch { ..was, pins: @batches[id].pins } } else { was }
+  }
+
+  // It ends its batch's pins just if it's the first of its flush, and never ends another's.
+  claim every other in 0..@batches.size {
+    if succeeds and other == id and not old @has_picked_current_flush(id) {
+      @pinned_on(other) is none
+    } else {
+      @pinned_on(other) == (old self).pinned_on(other)
+    }
+  }
 
   if not @is_on_shelf(id) { fail Refusal.not_on_shelf }
+
+  // Undo may have taken trays from before the mark, and this one still comes after it.
+  if edit @batches[id].pins is some(mark) { mark.position = min(mark.position, @trays.size) }
   @trays.push(Tray { batch: id, flush: @batches[id].flush, day: today, grams })
 }
 
@@ -316,6 +359,26 @@ pub fn Book.let_go(edit self, id: BatchId) {
 
   if not @is_on_shelf(id) { fail Refusal.not_on_shelf }
   @batches[id].kept = none
+}
+
+pub fn Book.mark_pins(edit self, id: BatchId, today: Day) {
+  claim succeeds == old @is_on_shelf(id)
+  claim if fails { identical(self, old self) } else { @pinned_on(id) == today }
+  claim if succeeds { @batches[id] == Batch { ..(old self).batches[id], pins: @batches[id].pins } }
+  claim changes_only_batch(old self, self, id) and @places == old @places
+
+  if not @is_on_shelf(id) { fail Refusal.not_on_shelf }
+  @batches[id].pins = PinMark { day: today, position: @trays.size }
+}
+
+pub fn Book.unmark_pins(edit self, id: BatchId) {
+  claim succeeds == old @is_on_shelf(id)
+  claim if fails { identical(self, old self) }
+  claim if succeeds { @batches[id] == Batch { ..(old self).batches[id], pins: none } }
+  claim changes_only_batch(old self, self, id) and @places == old @places
+
+  if not @is_on_shelf(id) { fail Refusal.not_on_shelf }
+  @batches[id].pins = none
 }
 
 spec fn Book.fits_history(self, id: BatchId, label: Label) -> Bool {

@@ -11,7 +11,13 @@
 header { display: flex; align-items: center; gap: 0.3rem; }
 header h2 { flex: 1; font-size: 1.5rem; line-height: 1.1; overflow-wrap: anywhere; }
 button { min-width: 44px; min-height: 44px; }
-.actions { display: flex; gap: 0.45rem; }
+
+/* Each of the four buttons has its own place in one row, whether or not the others are there. */
+.actions { display: grid; grid-template-columns: repeat(4, minmax(0, 1fr)); gap: 0.25rem; }
+.actions button { gap: 0.2rem; height: 44px; padding: 0 0.3rem; font-size: 0.92rem; line-height: 1.05; white-space: normal; }
+.unmark { grid-column: 3; }
+.pins { grid-column: 4; }
+.marked { background: var(--green); color: var(--paper-light); }
 
 .tally { min-height: 2.7rem; line-height: 1.3; }
 .tally p { display: flex; align-items: last baseline; gap: 0.4rem; }

@@ -33,13 +33,15 @@ pub view Weighing(report: Report, on.close) {
         @is_too_heavy = true
       }
       :erase => @weight = without_last_digit(@weight)
-      :add => if @weight > 0 and has_rested() { @is_asking = true } else { add_tray() }
+      :add => if @weight > 0 and may_begin_flush() { @is_asking = true } else { add_tray() }
     }
   }
 
-  // The rest may have ended overnight, since this report was drawn.
-  fn has_rested() -> Bool {
-    report.current_flush()?.is_resting(calendar.look_at_clock()) == true
+  // The rest or the pins may have ended overnight, since this report was drawn.
+  fn may_begin_flush() -> Bool {
+    today = calendar.look_at_clock()
+    current = report.current_flush() else return false
+    current.is_resting(today) or (report.sparing.pins_through is some(day) and today <= day)
   }
 
   fn add_tray(begins_flush: Bool = false) {
@@ -85,7 +87,7 @@ pub view Weighing(report: Report, on.close) {
             flush={report.current_flush()}
             variety={report.batch.label.variety}
           />
-          <div class="actions"><FlushButtons report={report}/></div>
+          <div class="actions"><FlushButtons report={report}/><PinButtons report={report}/></div>
           <div class="tally" role="status">
             if @is_too_heavy {
               <p class="danger">
@@ -110,9 +112,10 @@ pub view Weighing(report: Report, on.close) {
       on.close={@relabeling = none}
     />
   }
-  if @is_asking and report.current_flush() is some(rested) {
+  if @is_asking and report.current_flush() is some(current) {
     <FlushQuestion
-      rested={rested}
+      current={current}
+      is_in_pins={report.sparing.pins_through is not none}
       on.answer={add_tray(begins_flush: value)}
       on.close={@is_asking = false}
     />
@@ -133,6 +136,18 @@ view FlushButtons(report: Report) {
   }
 }
 
+// So do these, and pressing Pins showing again only counts the week from today.
+view PinButtons(report: Report) {
+  live is_in_pins = report.sparing.pins_through is not none
+
+  if @is_in_pins {
+    <button class="ghost unmark" on.click={tally.unmark_pins(report)}>"Unmark pins"</button>
+  }
+  <button class="pins" class.marked={@is_in_pins} on.click={tally.mark_pins(report)}>
+    "Pins showing"
+  </button>
+}
+
 view TraysToday(report: Report) {
   live weights =
     tally.trays_today.filter(tray => tray.batch == report.id).map(tray => tray.grams.with_commas())
@@ -148,15 +163,22 @@ view TraysToday(report: Report) {
   </p>
 }
 
-// Forgetting to mark a flush would merge two scores, so a tray after a long rest is asked about.
-view FlushQuestion(rested: Flush, on.answer: Bool, on.close) {
+// Forgetting to mark a flush would merge two scores, so a tray after a rest or pins is asked about.
+view FlushQuestion(current: Flush, is_in_pins: Bool, on.answer: Bool, on.close) {
+  live days = calendar.today - current.last_pick
+  live last_picked = if @days > 0 { "{words.days(@days)} ago" } else { "today" }
+
   <dialog.AlertDialog class="confirm" aria-label="Has a new flush begun?" on.close={on.close()}>
     <h2>"Has a new flush begun?"</h2>
-    <p>"This batch was last picked {words.days(calendar.today - rested.last_pick)} ago."</p>
+    <p>
+      "This batch "
+      if is_in_pins { "is in pins, and " }
+      "was last picked {@last_picked}."
+    </p>
     <div class="confirm-buttons">
-      <button on.click={on.answer(false)}>"No, still flush {words.roman(rested.number)}"</button>
+      <button on.click={on.answer(false)}>"No, still flush {words.roman(current.number)}"</button>
       <button class="primary" autofocus on.click={on.answer(true)}>
-        "Yes, flush {words.roman(rested.number + 1)}"
+        "Yes, flush {words.roman(current.number + 1)}"
       </button>
     </div>
   </dialog.AlertDialog>

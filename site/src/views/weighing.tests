@@ -1,5 +1,8 @@
 import test_tabs { BrowserTab, css, open_tab, wait }
-import ../fixtures { day_total, days_ago, open_with, store_book, three_batches, thumb_in, weigh }
+import ../fixtures {
+  day_total, days_ago, four_batches, headline, open_with, store_book, tap_through, three_batches,
+  thumb_in, weigh, weigh_and_answer,
+}
 import ../rules/book { Book }
 
 with test_tabs
@@ -255,4 +258,89 @@ test "a tab that has missed a tray doesn't undo it in place of the one that it n
   wait(1s)
   tab.click("Undo 120 g from Ash")
   expect day_total(tab) == "400 g picked today in 1 tray"
+}
+
+fn mark_pins_on_ash() -> BrowserTab {
+  tab = open_with(four_batches())
+  tap_through(tab, ["Weigh Ash", "Pins showing", "Close"])
+  tab
+}
+
+fn why_ash_is_spared(tab: BrowserTab) -> Text { tab.texts(css("li:first-child .spared")).join("") }
+
+test "pins spare a batch that day and the next six, and leave its flush and its standing alone" {
+  tab = mark_pins_on_ash()
+  expect why_ash_is_spared(tab) == "Spared: in pins through Mar 7"
+  expect tab.texts(css(".batch:first-child .numeral")) == ["Flush I", "Flush II"]
+  expect tab.texts(css(".stamp"))[0] == "Tired 30% of fresh"
+  tab.click("Make Room")
+  expect tab.texts(css("ol h3"))[0] == "Ash 10 blocks"
+  expect why_ash_is_spared(tab) == "Spared: in pins through Mar 7"
+  for (nights, expected) in [(0, "Clear Dale."), (6, "Clear Dale."), (1, "Clear Ash.")] {
+    wait(24h * nights)
+    expect headline(tab) == expected
+  }
+}
+
+test "a double tap leaves the pins marked, and Unmark pins takes them off" {
+  tab = open_with(four_batches())
+  tab.click("Weigh Ash")
+  wait(1s)
+  for _ in 0..2 {
+    tab.double_click("Pins showing")
+    expect why_ash_is_spared(tab) == "Spared: in pins through Mar 7"
+  }
+
+  tab.double_click("Unmark pins")
+  expect why_ash_is_spared(tab) == "" and headline(tab) == "Clear Ash."
+}
+
+test "in pins, each tray is asked about until one begins a flush, and Undo brings the pins back" {
+  tab = mark_pins_on_ash()
+  wait(48h)
+  weigh_and_answer(tab, "Ash", "50", "No, still flush II")
+  expect why_ash_is_spared(tab) == "Spared: in pins through Mar 7"
+  tap_through(tab, ["Weigh Ash", "9", "0", "0", "Add tray"])
+  expect tab.is_visible("This batch is in pins, and was last picked today.")
+  tap_through(tab, ["Yes, flush III", "Close"])
+  expect why_ash_is_spared(tab) == "Spared: being picked"
+  tab.click("Undo 900 g from Ash")
+  expect why_ash_is_spared(tab) == "Spared: in pins through Mar 7"
+
+  // Flush III has no trays now, so there's nothing to ask.
+  weigh(tab, "Ash", "800")
+  expect why_ash_is_spared(tab) == "Spared: being picked"
+}
+
+test "undoing a tray from before the mark leaves the pins, and a new flush still ends them" {
+  tab = mark_pins_on_ash()
+  tab.click("Undo 400 g from Cedar")
+  expect day_total(tab) == "0 g picked today in 0 trays"
+  expect why_ash_is_spared(tab) == "Spared: in pins through Mar 7"
+  weigh_and_answer(tab, "Ash", "900", "Yes, flush III")
+  expect why_ash_is_spared(tab) == "Spared: being picked"
+}
+
+test "a batch in pins can be cleared, and is put back with the same last day" {
+  tab = mark_pins_on_ash()
+  tap_through(tab, ["Make Room", "Clear Ash"])
+  expect tab.has_text(css("dialog"), "It is spared because it is in pins through Mar 7.")
+  tab.click("Clear it")
+  wait(24h)
+  tap_through(tab, ["The Ledger", "Put back Ash", "The Pick"])
+  expect why_ash_is_spared(tab) == "Spared: in pins through Mar 7"
+}
+
+test "only the first reason is given, but the others still bring their question and their button" {
+  tab = open_with(four_batches())
+  weigh_and_answer(tab, "Ash", "300", "Yes, flush III")
+  tap_through(tab, ["Weigh Ash", "Pins showing", "Close", "Make Room", "Keep Ash", "The Pick"])
+  weigh_and_answer(tab, "Ash", "50", "No, still flush III")
+  tab.click("Make Room")
+  expect why_ash_is_spared(tab) == "Spared: kept through Mar 7"
+  expect tab.is_visible("Picked clean: Ash")
+  tab.click("Let go of Ash")
+  expect why_ash_is_spared(tab) == "Spared: in pins through Mar 7"
+  tap_through(tab, ["The Pick", "Weigh Ash", "Unmark pins", "Close"])
+  expect why_ash_is_spared(tab) == "Spared: being picked"
 }
