@@ -18,8 +18,9 @@ test "a copy whose shelves hold an absurdly low number has no empty places" {
   expect read_backup(damaged)?.empty_places() == 0
 }
 
-test "a copy from before the shelves had a size opens with it blank" {
+test "a copy from before the shelves had a size opens with it blank, and with no marks" {
   older = `{"flush_tally":{"batches":[{"label":{"name":"Rack 0","variety":"pearl","blocks":10,`
     + `"shelved":0,"has_fruited_before":false},"flush":1,"spoiled":[]}],"trays":[],"places":13,"arriving":0}}`
   expect read_backup(older) is some(book) and book.shelf_size == 0 and book.empty_places() == 3
+  expect read_backup(older)?.batches.all(batch => batch.kept is none and batch.pins is none) == true
 }

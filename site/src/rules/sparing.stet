@@ -12,7 +12,8 @@ pub data Sparing { kept_through: Day?, pins_through: Day?, is_being_picked: Bool
 
 // The first reason that applies.
 pub fn Sparing.reason(self) -> Reason? {
-  claim (result is none) == (@kept_through is none and @pins_through is none and not @is_being_picked)
+  claim (result is none)
+    == (@kept_through is none and @pins_through is none and not @is_being_picked)
 
   if @kept_through is some(day) { return :kept(day) }
   if @pins_through is some(day) { return :in_pins(day) }
@@ -33,14 +34,18 @@ pub fn sparing_of(book: Book, id: BatchId, flushes: [Flush], today: Day) -> Spar
   claim is_week_from(book.pinned_on(id), today, result.pins_through)
   claim result.is_being_picked == any flush in flushes {
     not flush.is_finished and any tray in book.trays {
-      tray.batch == id and tray.flush == flush.number and (tray.day == today or tray.day == today - 1)
+      tray.batch == id
+        and tray.flush == flush.number
+        and (tray.day == today or tray.day == today - 1)
     }
   }
 
   Sparing {
     kept_through: last_day_of(book.batches[id].kept, today),
     pins_through: last_day_of(book.pinned_on(id), today),
-    is_being_picked: flushes.any(flush => not flush.is_finished and has_recent_tray(book.trays, id, flush.number, today)),
+    is_being_picked: flushes.any(
+      flush => not flush.is_finished and has_recent_tray(book.trays, id, flush.number, today)
+    ),
   }
 }
 
