@@ -90,7 +90,12 @@ pub fn lowest_scoring(reports: [Report]) -> Report? {
   scored.min_by(report => report.outlook?.score.units else panic("it has an outlook"))
 }
 
-pub data Plan { to_clear: List<Candidate>, passed_over: List<Candidate>, still_short: Int }
+pub data Plan {
+  to_clear: List<Candidate>,
+  passed_over: List<Candidate>,
+  still_short: Int,
+  next_choice: Candidate?,  // It's only named, and isn't marked.
+}
 
 pub fn plan_for(ranked: [Candidate], places_needed: Int) -> Plan {
   // It goes so far from the weak end, and each batch on the way is marked unless it's spared.
@@ -111,6 +116,10 @@ pub fn plan_for(ranked: [Candidate], places_needed: Int) -> Plan {
   // Otherwise it stops at the last batch that it marks.
   claim result.still_short > 0 or count == 0 or ranked[count - 1].spared is none
 
+  // If she's short, her next choice is the first batch that's earning and isn't spared.
+  spec choices = ranked.filter(it => it.percent >= slowing_below and it.spared is none)
+  claim result.next_choice == if result.still_short > 0 { choices.first() } else { none }
+
   var reached = 0, freed = 0
   while freed < places_needed
       and reached < ranked.size
@@ -119,10 +128,12 @@ pub fn plan_for(ranked: [Candidate], places_needed: Int) -> Plan {
     reached += 1
   }
 
+  weakest_earning = ranked.first_where(it => it.percent >= slowing_below and it.spared is none)
   Plan {
     to_clear: ranked[..reached].filter(it => it.spared is none),
     passed_over: ranked[..reached].filter(it => it.spared is not none),
     still_short: max(0, places_needed - freed),
+    next_choice: if freed < places_needed { weakest_earning } else { none },
   }
 }
 

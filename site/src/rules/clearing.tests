@@ -48,9 +48,19 @@ test "a batch that has never fruited is ranked weakest, once there's a fresh ave
   expect ranked.map(it => (it.id, it.blocks, it.percent)) == [(1, 6, 0), (0, 10, 100)]
 }
 
+test "a spared batch is passed over if it ranks ahead of the last one marked, or she's short" {
+  var book = mixed_shelves()
+  book.keep(3, 25)
+  ranked = weakest_first(survey_of(book, 25))
+  plans = [5, 6, 16].map(needed => plan_for(ranked, needed))
+  expect plans.map(plan => plan.to_clear.map(it => it.id)) == [[1], [1, 0], [1, 0]]
+  expect plans.map(plan => plan.passed_over.map(it => it.id)) == [[], [3], [3]]
+  expect plans.map(plan => plan.next_choice?.id) == [none, none, 2]
+}
+
 type Rack = Int where 0 <= it <= 2
 type Nights = Int where -5 <= it <= 30  // Below 0, the phone's clock has been set back.
-type Chore = pick(Grams) | new_flush(Grams) | undo | spoil | clear | put_back
+type Chore = pick(Grams) | new_flush(Grams) | undo | spoil | clear | put_back | keep | pins
 
 // The claims only cover calls that return, so this looks for a history that stops the reckoning.
 test "any history can be ranked, and clearing what's advised makes the room that's promised" (
@@ -73,6 +83,8 @@ test "any history can be ranked, and clearing what's advised makes the room that
         :spoil => book.throw_out_block(id, today)
         :clear => book.clear_batch(id, today)
         :put_back => book.put_batch_back(id)
+        :keep => book.keep(id, today)
+        :pins => book.mark_pins(id, today)
       }
     } catch _ {
       continue

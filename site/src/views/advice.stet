@@ -1,6 +1,7 @@
 // The answer to her question: which batch should go?
 import locale
 import ../rules/clearing { lowest_scoring }
+import ../rules/sparing { Reason }
 import ../tally
 import ../words
 
@@ -8,7 +9,7 @@ import ../words
 data Wording { headline: Text, rest: List<Text> = [] }
 
 pub view Advice() {
-  live wording = advice()
+  live wording = word_advice()
 
   <p class="advice" class.urgent={not tally.plan.to_clear.is_empty()}>
     <PointingHand/>
@@ -19,7 +20,7 @@ pub view Advice() {
   </p>
 }
 
-fn advice() -> Wording {
+fn word_advice() -> Wording {
   (arriving, over) = (tally.open_book.arriving, tally.open_book.blocks_over())
   if arriving == 0 and over == 0 { return with_none_due() }
 
@@ -38,25 +39,44 @@ fn advice() -> Wording {
       ("Clear {names}.", "You will still be {words.places(short)} short for {unplaced}.")
   }
 
-  Wording { headline, rest: [outcome] }
+  Wording { headline, rest: [outcome] + remarks() }
+}
+
+fn remarks() -> List<Text> {
+  var sentences = List<Text>()
+  reasons = tally.plan.passed_over.filter_map(it => "{it.name} is {words.spared(try it.spared)}")
+  if not reasons.is_empty() { sentences.push("Passed over: {locale.list(reasons)}.") }
+  if tally.plan.next_choice is some(choice) {
+    sentences.push("Your next choice is {choice.name}, at {choice.percent}% of fresh.")
+  }
+
+  sentences
 }
 
 fn with_none_due() -> Wording {
   weakest = tally.ranked.first() else return Wording { headline: "No batch can be judged yet." }
-  least = "{weakest.name} earns least, at {weakest.percent}% of fresh."
+  least =
+    "{weakest.name} earns least, at {weakest.percent}% of fresh{and_if_spared(weakest.spared)}."
   Wording { headline: "No blocks are due.", rest: [least] }
 }
 
 fn with_none_to_clear(unplaced: Str) -> Text {
   need = "You need room for {unplaced}"
-  if not tally.ranked.is_empty() {
+  if not tally.plan.passed_over.is_empty() {
+    "{need}."
+  } else if not tally.ranked.is_empty() {
     "{need}, but no batch is worth clearing yet."
   } else if lowest_scoring(tally.reports) is some(lowest) and lowest.outlook is some(outlook) {
     name = lowest.batch.label.name
-    "{need}. There is no fresh average to go by, but {name} earns least, at {outlook.score}."
+    least = "{name} earns least, at {outlook.score}{and_if_spared(lowest.sparing.reason())}"
+    "{need}. There is no fresh average to go by, but {least}."
   } else {
     "{need}, and no batch can be judged yet."
   }
+}
+
+fn and_if_spared(spared: Reason?) -> Text {
+  if spared is some(reason) { ", and is {words.spared(reason)}" } else { "" }
 }
 
 view PointingHand() {

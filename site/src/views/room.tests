@@ -9,6 +9,8 @@ import ../rules/book { Book }
 
 with test_tabs
 
+const birch_is_next = "Your next choice is Birch, at 88% of fresh."
+
 fn open_room(arriving: Str) -> BrowserTab {
   tab = open_with(three_batches())
   tab.click("Make Room")
@@ -24,7 +26,8 @@ test "the advice follows the number arriving and the room that there is" {
   tab = open_room("10")
   expect advice(tab) == "Clear Ash. That makes room for the 10 blocks arriving."
   tab.type("Blocks arriving", "13")
-  expect advice(tab) == "Clear Ash. You will still be 3 places short for the 13 blocks arriving."
+  expect advice(tab)
+    == "Clear Ash. You will still be 3 places short for the 13 blocks arriving. {birch_is_next}"
   tab.type("Places empty now", "13")
   expect advice(tab) == "There is room for the 13 blocks arriving."
   tab.type("Blocks arriving", "")
@@ -50,7 +53,7 @@ test "clearing a batch and shelving the arrivals settles the matter" {
   tab.click("Clear Ash")
   tab.click("Clear it")
   expect advice(tab)
-    == "You are 2 places short. You need room for the 12 blocks arriving, but no batch is worth clearing yet."
+    == "You are 2 places short. You need room for the 12 blocks arriving, but no batch is worth clearing yet. {birch_is_next}"
   tab.click("The Pick")
   tab.click("Shelve a batch")
   expect tab.value("Blocks shelved") == "12"
@@ -90,7 +93,8 @@ test "a spoiled block's place is empty, and isn't freed again by clearing its ba
   tab = open_with(book)
   tab.click("Make Room")
   expect drawn(tab) == [2, 9, 24]
-  expect advice(tab) == "Clear Ash. You will still be 1 place short for the 12 blocks arriving."
+  expect advice(tab)
+    == "Clear Ash. You will still be 1 place short for the 12 blocks arriving. {birch_is_next}"
 }
 
 test "two batches to clear are both named and stamped, and each button clears its own" {
@@ -212,7 +216,7 @@ test "shelving before clearing leaves her over, and invents no room" {
   expect advice(tab) == "Clear Ash. That makes room for the 10 blocks without a place."
   tab.type("Blocks arriving", "5")
   expect advice(tab)
-    == "Clear Ash. You will still be 5 places short for the 5 blocks arriving and the 10 without a place."
+    == "Clear Ash. You will still be 5 places short for the 5 blocks arriving and the 10 without a place. {birch_is_next}"
   tab.type("Blocks arriving", "")
   for step in ["Clear Ash", "Clear it"] { tab.click(step) }
   expect tab.value("Places empty now") == "" and drawn(tab) == [0, 0, 35]
@@ -291,7 +295,7 @@ test "being over marks no batch that's earning" {
   tab = open_room_of("20")
   for step in ["Clear Ash", "Clear it", "The Pick"] { tab.click(step) }
   expect advice(tab)
-    == "You are 5 places short. You need room for the 5 blocks without a place, but no batch is worth clearing yet."
+    == "You are 5 places short. You need room for the 5 blocks without a place, but no batch is worth clearing yet. {birch_is_next}"
   expect tab.texts(css(".stamp b")) == ["Earning", "New"]
 }
 
