@@ -1,6 +1,7 @@
 // Everything that the page says about the batches, worked out from the book for one day.
 import ./batch { Batch, Day }
 import ./book { BatchId, Book }
+import ./due { days_until_due }
 import ./flush { Flush, Score, flushes_of, fresh_average, is_average_of }
 import ./outlook { Outlook, Verdict, outlook_of, percent_of_fresh, verdict_for }
 import ./sparing { Sparing, sparing_of }
@@ -12,6 +13,7 @@ pub data Report {
   grams_today: Int,
   outlook: Outlook?,
   sparing: Sparing,
+  due_in: Int?,  // The days until its next flush.
 }
 
 pub fn Report.grams(self) -> Int { @flushes.sum(flush => flush.grams) }
@@ -55,6 +57,7 @@ spec fn is_true_to(report: Report, book: Book, today: Day) -> Bool {
     and report.flushes == flushes_of(report.batch, own, today)
     and report.outlook == outlook_of(report.batch, report.flushes, today)
     and report.sparing == sparing_of(book, report.id, report.flushes, today)
+    and report.due_in == days_until_due(report.flushes, today)
 }
 
 spec fn fresh_flushes(reports: [Report]) -> [Flush] {
@@ -104,6 +107,5 @@ fn report_on(book: Book, id: BatchId, today: Day) -> Report {
   trays = book.trays_of(id)
   flushes = flushes_of(batch, trays, today)
   grams_today = trays.filter(tray => tray.day == today).sum(tray => tray.grams)
-  sparing = sparing_of(book, id, flushes, today)
-  Report { id, batch, outlook: outlook_of(batch, flushes, today), flushes, grams_today, sparing }
+  Report { id, batch, outlook: outlook_of(batch, flushes, today), flushes, grams_today, sparing: sparing_of(book, id, flushes, today), due_in: days_until_due(flushes, today) }
 }

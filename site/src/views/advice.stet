@@ -1,6 +1,7 @@
 // The answer to her question: which batch should go?
 import locale
 import ../rules/clearing { lowest_scoring }
+import ../rules/due { may_show_pins }
 import ../rules/sparing { Reason }
 import ../tally
 import ../words
@@ -44,6 +45,11 @@ fn word_advice() -> Wording {
 
 fn remarks() -> List<Text> {
   var sentences = List<Text>()
+  nearly_due = tally.plan.to_clear.filter(it => may_show_pins(tally.reports[it.id].due_in))
+  if not nearly_due.is_empty() {
+    sentences.push("Look at {locale.list(nearly_due.map(it => it.name))} for pins first.")
+  }
+
   reasons = tally.plan.passed_over.filter_map(it => "{it.name} is {words.spared(try it.spared)}")
   if not reasons.is_empty() { sentences.push("Passed over: {locale.list(reasons)}.") }
   if tally.plan.next_choice is some(choice) {

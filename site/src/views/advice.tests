@@ -1,4 +1,4 @@
-import test_tabs { css, open_tab }
+import test_tabs { css, open_tab, wait }
 import ../fixtures { advice, days_ago, four_batches, open_with, spared, tap_through, three_batches }
 import ../rules/batch { Label }
 
@@ -78,4 +78,28 @@ test "with no fresh average, it still names the batch that earns least if that's
 
   book.mark_pins(0, days_ago(0))
   expect advice(open_with(book)).ends_with("but Ash earns least, at 12.0, and is in pins.")
+}
+
+test "she's told to look for pins on a marked batch that's late, or due within three days" {
+  var book = four_batches()
+  book.keep(0, days_ago(0))
+  tab = open_with(book)
+  for night in 0..=6 {
+    // For two days after its flush is finished, Cedar ties with Dale at 20.0.
+    marked = if 4 <= night <= 5 { "Cedar and Dale" } else { "Dale" }
+    look = if night < 2 { "" } else { " Look at Dale for pins first." }
+    expect advice(tab)
+      == "Clear {marked}. That makes room for the 10 blocks arriving.{look} Passed over: Ash is kept."
+    wait(24h)
+  }
+}
+
+test "of several marked batches, she's told to look at just those that are nearly due" {
+  var book = four_batches()
+  book.set_arriving(45)
+  tab = open_with(book)
+  wait(24h * 6)
+  expect advice(tab)
+    == "Clear Ash, Dale, Cedar, and Birch. That makes room for the 45 blocks arriving. "
+      + "Look at Dale, Cedar, and Birch for pins first."
 }

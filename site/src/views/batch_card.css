@@ -14,7 +14,7 @@ header, footer { display: flex; justify-content: space-between; align-items: cen
 header { align-items: start; }
 footer { margin-top: auto; padding-top: 0.45rem; border-top: 1px solid var(--rule); }
 h3 { font-size: 1.4rem; line-height: 1.15; overflow-wrap: anywhere; }
-.about, .lately, .older, .spoiled, .overdue { color: var(--faded-ink); font-size: 0.95rem; font-style: italic; }
+.about, .lately, .older, .spoiled, .overdue, .due { color: var(--faded-ink); font-size: 0.95rem; font-style: italic; }
 .spared { color: var(--green); font-size: 0.95rem; font-weight: bold; }
 
 .stamp {

@@ -37,11 +37,19 @@ pub view BatchCard(report: Report, on.open) {
     if report.outlook is some(outlook) and outlook.basis is :overdue(_, _) {
       <p class="overdue">"The long wait brings it down to {outlook.score}"</p>
     }
+    if report.due_in is some(days) and report.sparing.pins_through is none {
+      <p class="due">"Its next flush is {when_due(days)}"</p>
+    }
     <footer>
       <span class="lately" class.today={report.grams_today > 0}>{lately(report)}</span>
       <button class="open" aria-label="Weigh {@label.name}" on.click={on.open()}>"Weigh"</button>
     </footer>
   </li>
+}
+
+fn when_due(days: Int) -> Text {
+  if days < 0 { return "{words.days(-days)} late" }
+  if days == 0 { "due today" } else { "due in {words.days(days)}" }
 }
 
 fn lately(report: Report) -> Text {
@@ -57,6 +65,7 @@ fn lately(report: Report) -> Text {
 
 pub view SparedNote(report: Report) {
   reason = report.sparing.reason() else return
+
   <p class="spared">"Spared: {words.spared_through(reason)}"</p>
 }
 

@@ -1,5 +1,7 @@
 import test_tabs { BrowserTab, css, wait }
-import ../fixtures { days_ago, open_with, three_batches }
+import ../fixtures {
+  days_ago, four_batches, open_with, tap_through, three_batches, weigh_and_answer,
+}
 import ../rules/batch { Label }
 
 with test_tabs
@@ -86,4 +88,34 @@ test "an old batch that's entered in mid-flush isn't judged by that part of a fl
     == ["50.0", "Part of a flush: 1,500 g in 3 days, 2 of them idle", "Unranked"]
   correct_oaks_date(tab, "2027-02-21")
   expect on_oaks_card(tab) == ["37.5", "1,500 g in 4 days, 3 of them idle", "Earning 94% of fresh"]
+}
+
+fn due(tab: BrowserTab) -> List<Text> {
+  lines = [1, 2, 3, 4].map(at => tab.texts(css(".batch:nth-child({at}) .due")).join(""))
+  lines.map(line => line.replace("Its next flush is ", ""))
+}
+
+test "the next flush is due after the same wait again, whatever stragglers come" {
+  tab = open_with(four_batches())
+  expect due(tab) == ["due in 10 days", "due in 2 days", "", "due in 5 days"]
+  weigh_and_answer(tab, "Birch", "10", "No, still flush I")
+  expect due(tab)[1] == "due in 2 days"
+  wait(48h)
+  expect due(tab) == ["due in 8 days", "due today", "", "due in 3 days"]
+  wait(96h)
+  expect due(tab) == ["due in 4 days", "4 days late", "due in 3 days", "1 day late"]
+}
+
+test "a batch in pins shows no due day, even if it's kept too" {
+  var book = four_batches()
+  for id in 0..2 { book.keep(id, days_ago(0)) }
+  for id in [0, 3] { book.mark_pins(id, days_ago(0)) }
+  expect due(open_with(book)) == ["", "due in 2 days", "", ""]
+}
+
+test "the due day goes by the latest flush with trays, if that's finished and whole" {
+  tab = open_with_oak()
+  weigh_and_answer(tab, "Ash", "300", "Yes, flush III")
+  tap_through(tab, ["Weigh Cedar", "New flush", "Close"])
+  expect due(tab) == ["", "due in 2 days", "due in 9 days", ""]
 }
