@@ -13,6 +13,7 @@ data Story {
   shelved: Int,
   crops: List<Crop> = [],
   spoiled: List<Int> = [],
+  pins: Int? = none,
   cleared: Int? = none,
 }
 
@@ -37,6 +38,7 @@ const stories: List<Story> = [
     shelved: 55,
     crops: [Crop(44, 3, 610), Crop(31, 2, 330), Crop(18, 2, 150)],
     spoiled: [25, 9],
+    pins: 1,
   },
   Story {
     name: "Long Rack",
@@ -73,7 +75,7 @@ pub fn sample_book(today: Day) -> Book {
   }
 
   book.set_empty_places(2)
-  book.set_arriving(14)
+  book.set_arriving(11)
   book
 }
 
@@ -95,6 +97,7 @@ fn enter_day(edit book: Book, id: BatchId, story: Story, ago: Int, day: Day) {
   }
 
   if story.spoiled.has(ago) { book.throw_out_block(id, day) }
+  if story.pins == ago { book.mark_pins(id, day) }
   if story.cleared == ago { book.clear_batch(id, day) }
 }
 
