@@ -34,8 +34,15 @@ pub view BatchCard(report: Report, on.open) {
     if not report.batch.spoiled.is_empty() {
       <p class="spoiled">"{report.batch.spoiled.size} of its {@label.blocks} blocks thrown out"</p>
     }
-    if report.outlook is some(outlook) and outlook.basis is :overdue(_, _) {
-      <p class="overdue">"The long wait brings it down to {outlook.score}"</p>
+    if report.outlook is some(outlook) and outlook.basis is :overdue(number, days) {
+      <p class="overdue">
+        if report.sparing.is_being_picked {
+          "Until this flush is finished or does better, it stands at {outlook.score}: "
+          "flush {words.roman(number)} spread over the {words.days(days)} since"
+        } else {
+          "The long wait brings it down to {outlook.score}"
+        }
+      </p>
     }
     if report.due_in is some(days) and report.sparing.pins_through is none {
       <p class="due">"Its next flush is {when_due(days)}"</p>

@@ -44,6 +44,16 @@ test "as the days pass, a quiet flush is finished and an idle batch slips" {
   expect tab.texts(css(".overdue")) == ["The long wait brings it down to 25.0"]
 }
 
+test "the standing of a batch that's being picked isn't put down to a wait, even if it's kept" {
+  tab = open_with(three_batches())
+  wait(24h * 6)
+  if each(false, true) { tap_through(tab, ["Make Room", "Keep Birch", "The Pick"]) }
+  weigh_and_answer(tab, "Birch", "500", "Yes, flush II")
+  expect tab.texts(css(".overdue")) == [
+    "Until this flush is finished or does better, it stands at 25.0: flush I spread over the 14 days since",
+  ]
+}
+
 test "a card has a row for each flush with trays, and one for the flush that's awaited" {
   var book = three_batches()
   book.begin_flush(0)
