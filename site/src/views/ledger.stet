@@ -51,7 +51,7 @@ view FinishedFlushes() {
   live columns = [
     data_table.column("batch", "Flush", cell_class: "wrap"),
     data_table.column("ended", "Ended"),
-    data_table.column("grams", "Grams"),
+    data_table.column("grams", "Grams", numeric: true),
     data_table.column("block_days", "Block-days"),
     data_table.column("score", "Score"),
   ]

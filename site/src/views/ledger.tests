@@ -51,6 +51,7 @@ test "the table shows the working for each finished flush, newest first" {
   expect column(tab, 3) == ["1,800", "7,000", "5,000"]
   expect column(tab, 4) == ["150", "200", "100"]
   expect column(tab, 5) == ["12.0", "35.0", "50.0"]
+  expect tab.texts(css("tr:first-child td.numeric")) == ["1,800", "150", "12.0"]
 }
 
 test "a cleared batch stays in the record, and can be put back" {

@@ -2,6 +2,7 @@
 .overfull { color: var(--red); }
 label { font-variant: small-caps; text-align: center; }
 input { width: 100%; height: 3rem; padding-inline: 0.2rem; background: var(--paper-light); font-size: 1.7rem; font-weight: bold; text-align: center; }
+input:not([placeholder="0"])::placeholder { font-size: 1.05rem; font-style: italic; font-weight: normal; }
 
 li { display: grid; grid-template-columns: 1fr auto; gap: 0.3rem 0.9rem; padding-block: 0.7rem; border-top: 1px solid var(--rule); }
 .clear { grid-area: 1 / 2 / 4; align-self: center; }

@@ -26,6 +26,7 @@ pub view Room() {
         <CountField
           label="Places on the shelves"
           count={tally.open_book.shelf_size}
+          when_blank="not given"
           on.count={tally.set_shelf_size(value)}
         />
       </div>
@@ -78,7 +79,7 @@ view EmptyPlacesField() {
 }
 
 // The advice follows each key. A blank field counts as 0, and anything but a count is turned down.
-view CountField(label: Str, count: Int, on.count: PlaceCount, ...input) {
+view CountField(label: Str, count: Int, when_blank: Str = "0", on.count: PlaceCount, ...input) {
   live shown = if count == 0 { "" } else { "{count}" }
 
   fn enter(typed: Str) {
@@ -88,7 +89,7 @@ view CountField(label: Str, count: Int, on.count: PlaceCount, ...input) {
 
   <label>
     {label}
-    <input inputmode="numeric" placeholder="0" value={@shown} on.input={enter(value)} .../>
+    <input inputmode="numeric" placeholder={when_blank} value={@shown} on.input={enter(value)} .../>
   </label>
 }
 

@@ -303,6 +303,8 @@ test "the size stays blank until she gives it, and rubbing it out leaves no trac
   tab = open_room("")
   tab.type("Places empty now", "3")
   expect tab.value("Places on the shelves") == ""
+  expect tab.attribute("Places on the shelves", "placeholder") == "not given"
+  expect tab.attribute("Blocks arriving", "placeholder") == "0"
   tab.type("Places on the shelves", "400")
   expect tab.value("Places empty now") == "365"
   tab.type("Places on the shelves", each("", "0"))
