@@ -72,3 +72,11 @@ test "no run of stray taps breaks the page" {
   tab = open_with(three_batches())
   tab.run_random_steps(120)
 }
+
+test "on a phone, the sample's first batch begins in the top half, under the ornament" {
+  tab = open_tab("/")
+  tab.resize(390, 800)
+  expect tab.bounding_box(css(".batch:first-child")).y < 400.0
+  expect tab.bounding_box(css(".plate:first-child")).width >= 100.0
+  expect tab.has_text(css(".advice small"), "Cellar Door is in pins")
+}

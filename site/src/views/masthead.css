@@ -29,3 +29,9 @@ footer svg { width: 10rem; fill: none; stroke: var(--faded-ink); stroke-linecap:
 @media (max-width: 62rem) {
   .facing { display: none; }
 }
+
+@media (max-width: 40rem) {
+  header { margin-top: -0.4rem; }
+  .title { padding-block: 0.25rem; }
+  .plate { width: clamp(5.5rem, 28vw, 12rem); }
+}
