@@ -139,19 +139,11 @@ view SparingButtons(report: Report) {
       <button aria-label="Let go of {@name}" on.click={tally.let_go(report)}>"Let go"</button>
     }
     if report.sparing.is_being_picked {
-      <button class="clean" aria-label="Picked clean: {@name}" on.click={pick_clean(report)}>
+      <button class="clean" aria-label="Picked clean: {@name}" on.click={tally.begin_flush(report)}>
         "Picked clean"
       </button>
     }
   </div>
-}
-
-// The batch may change rank, so a double tap's second half could land on another batch's button.
-action pick_clean(report: Report) {
-  skip if running
-
-  tally.begin_flush(report)
-  await sleep(400ms)
 }
 
 fn reason(basis: Basis, flushes: [Flush]) -> Text {

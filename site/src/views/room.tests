@@ -364,7 +364,7 @@ test "a double tap on Picked clean finishes one flush, though the rows change pl
 
   tab = open_with(book)
   tab.click("Make Room")
-  for _ in 0..2 { tab.click(css("li:nth-child(2) .clean")) }
+  tab.double_click("Picked clean: Dale")
   expect tab.texts(css("ol h3"))[..2] == ["Dale 10 blocks", "Ash 10 blocks"]
   expect tab.texts(css(".pace")) == ["6.0", "12.0", "35.0"]
 }
