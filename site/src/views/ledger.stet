@@ -2,8 +2,10 @@
 import fields
 import time { Date }
 import extra/data_table
+import ../rules/due { pins_show_days }
 import ../rules/flush { Score, rest_days }
 import ../rules/outlook { cropping_days, grace_days, slowing_below, tired_below }
+import ../rules/sparing { mark_days }
 import ../rules/survey { Report }
 import ../tally
 import ../words
@@ -143,7 +145,19 @@ view Reckoning() {
     </p>
     <p>
       "Only slowing and tired batches are marked to clear, weakest first, until there is room for the "
-      "blocks arriving and for any that are over the shelves' size."
+      "blocks arriving and for any that are over the shelves' size. A spared batch is passed over, "
+      "though it keeps its standing. If you are still short, the weakest earning batch that is not "
+      "spared is named as your next choice."
+    </p>
+    <p>
+      "A batch is spared for {mark_days} days, counting the day you press Keep or Pins showing. Pins "
+      "end sooner when you enter the first tray of a flush. It is also spared while it is being "
+      "picked, which is while it has an unfinished flush with a tray from today or yesterday."
+    </p>
+    <p>
+      "When a whole flush is finished, the same wait is expected again: the next is due on its end, "
+      "plus its idle days, plus one. If a batch to clear is late, or due within {pins_show_days} days, "
+      "look at it for pins first."
     </p>
   </section>
 }

@@ -97,6 +97,8 @@ test "the reckoning gives the rules' own figures" {
     "under 7 days old",
     "begins under 4 days after",
     "over the shelves' size",
+    "spared for 7 days",
+    "due within 3 days",
   ] {
     expect tab.has_text(css(".reckoning"), phrase)
   }
