@@ -32,7 +32,14 @@ pub fn three_batches() -> Book {
 pub fn four_batches() -> Book {
   var book = three_batches()
   last = book.undo() else panic("the book has trays")
-  dale = book.shelve(Label { name: "Dale", variety: :king, blocks: 10, shelved: days_ago(15), has_fruited_before: true })
+  dale = book.shelve(Label {
+    name: "Dale",
+    variety: :king,
+    blocks: 10,
+    shelved: days_ago(15),
+    has_fruited_before: true,
+  })
+
   book.add_tray(dale, 2000, days_ago(5))
   book.add_tray(last.batch, last.grams, last.day)
   book.set_arriving(10)

@@ -23,8 +23,8 @@ expect [1, 4, 10, 19, 40].map(roman) == ["I", "IV", "X", "XIX", "40"]
 
 // These follow "It is".
 pub table spared(reason: Reason) -> Str {
-  :kept(_) => "kept"
-  :in_pins(_) => "in pins"
+  :kept(_)      => "kept"
+  :in_pins(_)   => "in pins"
   :being_picked => "being picked"
 }
 

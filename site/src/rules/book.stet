@@ -49,6 +49,9 @@ pub type Book {
   claim every method except [put_block_back] { keeps_spoiled_days(old @batches, @batches) }
   claim every method except [relabel] { keeps_labels(old @batches, @batches) }
   claim every method except [set_shelf_size, set_empty_places] { @shelf_size == old @shelf_size }
+  claim every method except [keep, let_go, mark_pins, unmark_pins, add_tray] {
+    keeps_marks(old @batches, @batches)
+  }
   claim every method {
     if are_told_apart(old @batches) { are_told_apart(@batches) }
   }
@@ -61,6 +64,12 @@ spec fn keeps_spoiled_days(was: [Batch], now: [Batch]) -> Bool {
 
 spec fn keeps_labels(was: [Batch], now: [Batch]) -> Bool {
   was.size <= now.size and every id in 0..was.size { now[id].label == was[id].label }
+}
+
+spec fn keeps_marks(was: [Batch], now: [Batch]) -> Bool {
+  was.size <= now.size and every id in 0..was.size {
+    now[id].kept == was[id].kept and now[id].pins == was[id].pins
+  }
 }
 
 // The advice and Undo only give a batch's name. A book that was saved with two of a name still has
@@ -107,22 +116,35 @@ fn Book.has_picked_current_flush(self, id: BatchId) -> Bool {
 spec fn begins_no_flush(trays: [Tray], id: BatchId, position: Int) -> Bool {
   every at, tray in trays {
     if at >= position and tray.batch == id {
-      any earlier in 0..at { trays[earlier].batch == id and trays[earlier].flush == tray.flush }
+      any earlier in 0..at {
+        trays[earlier].batch == id and trays[earlier].flush == tray.flush
+      }
     }
   }
 }
 
 // The day that the batch was marked for pins, unless a tray has begun a flush since.
+spec fn day_of_mark(pins: PinMark?, trays: [Tray], id: BatchId) -> Day? {
+  mark = try pins
+  if begins_no_flush(trays, id, mark.position) { mark.day } else { none }
+}
+
+pub spec fn Book.day_of_pins(self, id: BatchId) -> Day? {
+  day_of_mark(@batches[id].pins, @trays, id)
+}
+
 pub fn Book.pinned_on(self, id: BatchId) -> Day? {
-  claim if @batches[id].pins is some(mark) and begins_no_flush(@trays, id, mark.position) {
-    result == mark.day
-  } else {
-    result is none
-  }
+  claim result == @day_of_pins(id)
 
   mark = try @batches[id].pins
   var begun = Set<Int>()
   for at, tray in @trays {
+    invariant every number: Int {
+      begun.has(number) == any earlier in 0..at {
+        @trays[earlier].batch == id and @trays[earlier].flush == number
+      }
+    }
+
     if tray.batch != id or begun.has(tray.flush) { continue }
     if at >= mark.position { return none }
     begun.add(tray.flush)
@@ -171,10 +193,15 @@ pub fn Book.add_tray(edit self, id: BatchId, grams: Grams, today: Day) {
   // It ends its batch's pins just if it's the first of its flush, and never ends another's.
   claim every other in 0..@batches.size {
     if succeeds and other == id and not old @has_picked_current_flush(id) {
-      @pinned_on(other) is none
+      @day_of_pins(other) is none
     } else {
-      @pinned_on(other) == (old self).pinned_on(other)
+      @day_of_pins(other) == (old self).day_of_pins(other)
     }
+  }
+
+  // Without this tray, as undo would leave it, the mark stands just if it did, with its old date.
+  claim if succeeds {
+    day_of_mark(@batches[id].pins, old @trays, id) == (old self).day_of_pins(id)
   }
 
   if not @is_on_shelf(id) { fail Refusal.not_on_shelf }
@@ -195,6 +222,11 @@ pub fn Book.undo(edit self) -> Tray? {
   }
 
   claim identical(self, Book { ..old self, trays: @trays })
+
+  // It never ends a batch's pins, even if it takes a tray from before the mark.
+  claim every id in 0..@batches.size {
+    if (old self).day_of_pins(id) is some(day) { @day_of_pins(id) == day }
+  }
 
   @trays.pop()
 }
@@ -344,7 +376,10 @@ pub fn Book.put_batch_back(edit self, id: BatchId) {
 pub fn Book.keep(edit self, id: BatchId, today: Day) {
   claim succeeds == old @is_on_shelf(id)
   claim if fails { identical(self, old self) }
-  claim if succeeds { @batches[id] == Batch { ..(old self).batches[id], kept: today } }
+  claim if succeeds {
+    @batches[id] == Batch { ..(old self).batches[id], kept: today }
+  }
+
   claim changes_only_batch(old self, self, id) and @places == old @places
 
   if not @is_on_shelf(id) { fail Refusal.not_on_shelf }
@@ -354,7 +389,10 @@ pub fn Book.keep(edit self, id: BatchId, today: Day) {
 pub fn Book.let_go(edit self, id: BatchId) {
   claim succeeds == old @is_on_shelf(id)
   claim if fails { identical(self, old self) }
-  claim if succeeds { @batches[id] == Batch { ..(old self).batches[id], kept: none } }
+  claim if succeeds {
+    @batches[id] == Batch { ..(old self).batches[id], kept: none }
+  }
+
   claim changes_only_batch(old self, self, id) and @places == old @places
 
   if not @is_on_shelf(id) { fail Refusal.not_on_shelf }
@@ -363,8 +401,11 @@ pub fn Book.let_go(edit self, id: BatchId) {
 
 pub fn Book.mark_pins(edit self, id: BatchId, today: Day) {
   claim succeeds == old @is_on_shelf(id)
-  claim if fails { identical(self, old self) } else { @pinned_on(id) == today }
-  claim if succeeds { @batches[id] == Batch { ..(old self).batches[id], pins: @batches[id].pins } }
+  claim if fails { identical(self, old self) } else { @day_of_pins(id) == today }
+  claim if succeeds {
+    @batches[id] == Batch { ..(old self).batches[id], pins: @batches[id].pins }
+  }
+
   claim changes_only_batch(old self, self, id) and @places == old @places
 
   if not @is_on_shelf(id) { fail Refusal.not_on_shelf }
@@ -374,7 +415,10 @@ pub fn Book.mark_pins(edit self, id: BatchId, today: Day) {
 pub fn Book.unmark_pins(edit self, id: BatchId) {
   claim succeeds == old @is_on_shelf(id)
   claim if fails { identical(self, old self) }
-  claim if succeeds { @batches[id] == Batch { ..(old self).batches[id], pins: none } }
+  claim if succeeds {
+    @batches[id] == Batch { ..(old self).batches[id], pins: none }
+  }
+
   claim changes_only_batch(old self, self, id) and @places == old @places
 
   if not @is_on_shelf(id) { fail Refusal.not_on_shelf }

@@ -2,7 +2,7 @@
 import ./book { BatchId }
 import ./flush { Score }
 import ./outlook { percent_of_fresh, slowing_below }
-import ./sparing { Reason }
+import ./sparing { Reason, Sparing }
 import ./survey { Report, Survey }
 
 // A batch that's on the shelf, and old enough to judge.
@@ -124,6 +124,10 @@ pub fn plan_for(ranked: [Candidate], places_needed: Int) -> Plan {
   while freed < places_needed
       and reached < ranked.size
       and ranked[reached].percent < slowing_below {
+    invariant freed == ranked[..reached].filter(it => it.spared is none).sum(it => it.blocks)
+    invariant reached == 0
+      or ranked[..reached - 1].filter(it => it.spared is none).sum(it => it.blocks) < places_needed
+
     if ranked[reached].spared is none { freed += ranked[reached].blocks }
     reached += 1
   }
@@ -175,6 +179,22 @@ pub proof fn advice_does_no_harm(
         and report.percent(survey.fresh) is some(percent)
         and percent < slowing_below {
       plan.clears(report.id)
+    }
+  }
+
+  // No spared batch bears the mark, which the page finds by its id.
+  claim if every id, report in survey.reports { report.id == id } {
+    every report in survey.reports {
+      if plan.clears(report.id) {
+        report.sparing == Sparing { kept_through: none, pins_through: none, is_being_picked: false }
+      }
+    }
+  }
+
+  // If she's short, each slowing or tired batch that's spared is named.
+  claim every candidate in ranked {
+    if plan.still_short > 0 and candidate.spared is not none and candidate.percent < slowing_below {
+      plan.passed_over.has(candidate)
     }
   }
 }

@@ -14,6 +14,11 @@ pub data Sparing { kept_through: Day?, pins_through: Day?, is_being_picked: Bool
 pub fn Sparing.reason(self) -> Reason? {
   claim (result is none)
     == (@kept_through is none and @pins_through is none and not @is_being_picked)
+  claim if @kept_through is some(day) { result == :kept(day) }
+  claim if @kept_through is none and @pins_through is some(day) { result == :in_pins(day) }
+  claim if @kept_through is none and @pins_through is none and @is_being_picked {
+    result == :being_picked
+  }
 
   if @kept_through is some(day) { return :kept(day) }
   if @pins_through is some(day) { return :in_pins(day) }
@@ -31,7 +36,7 @@ spec fn is_week_from(marked: Day?, today: Day, through: Day?) -> Bool {
 
 pub fn sparing_of(book: Book, id: BatchId, flushes: [Flush], today: Day) -> Sparing {
   claim is_week_from(book.batches[id].kept, today, result.kept_through)
-  claim is_week_from(book.pinned_on(id), today, result.pins_through)
+  claim is_week_from(book.day_of_pins(id), today, result.pins_through)
   claim result.is_being_picked == any flush in flushes {
     not flush.is_finished and any tray in book.trays {
       tray.batch == id

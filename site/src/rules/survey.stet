@@ -107,5 +107,54 @@ fn report_on(book: Book, id: BatchId, today: Day) -> Report {
   trays = book.trays_of(id)
   flushes = flushes_of(batch, trays, today)
   grams_today = trays.filter(tray => tray.day == today).sum(tray => tray.grams)
-  Report { id, batch, outlook: outlook_of(batch, flushes, today), flushes, grams_today, sparing: sparing_of(book, id, flushes, today), due_in: days_until_due(flushes, today) }
+  Report {
+    id,
+    batch,
+    outlook: outlook_of(batch, flushes, today),
+    flushes,
+    grams_today,
+    sparing: sparing_of(book, id, flushes, today),
+    due_in: days_until_due(flushes, today),
+  }
+}
+
+spec fn differs_only_in_marks(one: Batch, other: Batch) -> Bool {
+  other == Batch { ..one, kept: other.kept, pins: other.pins }
+}
+
+// Pins and keeping change no flush, score or average.
+pub proof fn marks_change_no_figure(
+  plain: Book,
+  marked: Book,
+  today: Day,
+  before: Survey,
+  after: Survey,
+) {
+  require marked.trays == plain.trays and marked.batches.size == plain.batches.size
+  require every id, batch in plain.batches { differs_only_in_marks(batch, marked.batches[id]) }
+  require before == survey_of(plain, today) and after == survey_of(marked, today)
+  claim every id, report in before.reports {
+    after.reports[id].flushes == report.flushes and after.reports[id].outlook == report.outlook
+  }
+
+  claim after.fresh == before.fresh
+
+  pools_the_same_flushes(before.reports, after.reports)
+  has_one_average(fresh_flushes(before.reports), before.fresh, after.fresh)
+}
+
+proof fn pools_the_same_flushes(before: [Report], after: [Report]) {
+  require after.size == before.size
+  require every id, report in before {
+    after[id].flushes == report.flushes and after[id].batch.label == report.batch.label
+  }
+
+  claim fresh_flushes(after) == fresh_flushes(before)
+
+  if not before.is_empty() { pools_the_same_flushes(before[1..], after[1..]) }
+}
+
+proof fn has_one_average(flushes: [Flush], one: Score?, other: Score?) {
+  require is_average_of(one, flushes) and is_average_of(other, flushes)
+  claim one == other
 }
