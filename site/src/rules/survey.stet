@@ -140,7 +140,6 @@ pub proof fn marks_change_no_figure(
   claim after.fresh == before.fresh
 
   pools_the_same_flushes(before.reports, after.reports)
-  has_one_average(fresh_flushes(before.reports), before.fresh, after.fresh)
 }
 
 proof fn pools_the_same_flushes(before: [Report], after: [Report]) {
@@ -152,9 +151,4 @@ proof fn pools_the_same_flushes(before: [Report], after: [Report]) {
   claim fresh_flushes(after) == fresh_flushes(before)
 
   if not before.is_empty() { pools_the_same_flushes(before[1..], after[1..]) }
-}
-
-proof fn has_one_average(flushes: [Flush], one: Score?, other: Score?) {
-  require is_average_of(one, flushes) and is_average_of(other, flushes)
-  claim one == other
 }
