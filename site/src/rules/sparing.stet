@@ -47,7 +47,7 @@ pub fn sparing_of(book: Book, id: BatchId, flushes: [Flush], today: Day) -> Spar
 
   Sparing {
     kept_through: last_day_of(book.batches[id].kept, today),
-    pins_through: last_day_of(book.pinned_on(id), today),
+    pins_through: last_day_of_pins(book, id, today),
     is_being_picked: flushes.any(
       flush => not flush.is_finished and has_recent_tray(book.trays, id, flush.number, today)
     ),
@@ -58,6 +58,12 @@ pub fn sparing_of(book: Book, id: BatchId, flushes: [Flush], today: Day) -> Spar
 fn last_day_of(marked: Day?, today: Day) -> Day? {
   day = try marked
   if 0 <= today - day < mark_days { day + mark_days - 1 } else { none }
+}
+
+fn last_day_of_pins(book: Book, id: BatchId, today: Day) -> Day? {
+  // Old marks stay in the book, so this saves going through the trays for each of them.
+  if last_day_of(book.batches[id].pins?.day, today) is none { return none }
+  last_day_of(book.pinned_on(id), today)
 }
 
 // The flush's last pick won't do, since that's in the future if the clock has been set back.
