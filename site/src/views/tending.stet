@@ -61,7 +61,7 @@ pub action ask_to_clear(report: Report) {
     "Clear {name}?",
     detail: "{warning}That frees {places}. Its harvests stay in the book.",
     accept: "Clear it",
-    decline: "Keep it",
+    decline: "Not now",
   )
   if is_sure and tally.clear_batch(report) { toasts.show("{name} is cleared.") }
 }

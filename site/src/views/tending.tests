@@ -1,5 +1,8 @@
 import test_tabs { BrowserTab, css, wait }
-import ../fixtures { day_total, days_ago, open_with, stored_text, three_batches, thumb_in }
+import ../fixtures {
+  day_total, days_ago, four_batches, headline, open_with, spared, stored_text, tap_through,
+  three_batches, thumb_in,
+}
 
 with test_tabs
 
@@ -56,7 +59,7 @@ test "clearing a batch asks first, and keeps its trays in the day's total" {
   tab = open_with(three_batches())
   tab.click("Weigh Cedar")
   tend(tab, "Clear the whole batch")
-  tab.click("Keep it")
+  tab.click("Not now")
   tend(tab, "Clear the whole batch")
   tab.click("Clear it")
   expect tab.texts(css(".batch h3")) == ["Ash", "Birch"]
@@ -90,8 +93,18 @@ test "the question before clearing says why a batch is spared, if it is" {
   tab = open_with(three_batches())
   for step in ["Make Room", "Clear Ash"] { tab.click(step) }
   expect tab.is_visible("That frees 10 places. Its harvests stay in the book.")
-  for step in ["Keep it", "Keep Ash", "Clear Ash"] { tab.click(step) }
+  for step in ["Not now", "Keep Ash", "Clear Ash"] { tab.click(step) }
   expect tab.is_visible(
     "It is spared because it is kept through Mar 7. That frees 10 places. Its harvests stay in the book."
   )
+}
+
+test "Not now calls off clearing a batch, and doesn't spare it" {
+  tab = open_with(four_batches())
+  saved = stored_text(tab)
+  tap_through(tab, ["Make Room", "Clear Ash"])
+  expect tab.texts(css(".confirm button")) == ["Not now", "Clear it"]
+  tab.click("Not now")
+  expect spared(tab).is_empty() and headline(tab) == "Clear Ash."
+  expect stored_text(tab) == saved
 }
