@@ -36,14 +36,16 @@ pub fn spared_through(reason: Reason) -> Text {
 }
 
 pub table explain(refusal: Refusal) -> Str {
-  :not_on_shelf     => "That batch is no longer on the shelves."
-  :flush_is_empty   => "This flush has no trays yet."
-  :flush_is_not_new => "That flush already has trays."
-  :last_block       => "That is the last block, so clear the batch instead."
-  :too_few_blocks   => "It has to have more blocks than you have thrown out."
-  :shelved_too_late => "It was already picked, or had lost a block, before that day."
-  :name_is_taken    => "Another batch on the shelves has that name."
-  :not_last_tray    => "The last tray has changed, so nothing was removed."
-  :out_of_date      => "The book was changed in another tab, so nothing was written."
-  :unreadable       => "Nothing can be written while your saved book can't be read."
+  :not_on_shelf       => "That batch is no longer on the shelves."
+  :flush_is_empty     => "This flush has no trays yet."
+  :flush_is_not_new   => "That flush already has trays."
+  :last_block         => "That is the last block, so clear the batch instead."
+  :too_few_blocks     => "It has to have more blocks than you have thrown out."
+  :shelved_too_late   => "It was already picked, or had lost a block, before that day."
+  :name_is_taken      => "Another batch on the shelves has that name."
+  :has_trays          => "It can't be struck out while it has trays. Undo them, or clear it."
+  :has_spoiled_blocks => "It can't be struck out until its spoiled blocks are put back."
+  :not_last_tray      => "The last tray has changed, so nothing was removed."
+  :out_of_date        => "The book was changed in another tab, so nothing was written."
+  :unreadable         => "Nothing can be written while your saved book can't be read."
 }

@@ -16,6 +16,9 @@ test "a copy whose shelves hold an absurdly low number has no empty places" {
   damaged = text.replace(`"places":10`, `"places":-9223372036854775807`)
   expect damaged != text
   expect read_backup(damaged)?.empty_places() == 0
+  var book = read_backup(damaged) else panic("it has just been read")
+  book.strike_out(0)
+  expect book == Book()
 }
 
 test "a copy from before the shelves had a size opens with it blank, and with no marks" {

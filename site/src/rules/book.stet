@@ -13,7 +13,7 @@ pub type PlaceCount = Int where 0 <= it <= 99_999
 // standing.
 type ShelfSize = Int where it >= 0
 
-// A batch's position in the book. No batch is ever taken out of it, so this never changes.
+// A batch's position in the book. It goes down by one when an earlier batch is struck out.
 pub type BatchId = Size
 
 pub data Tray { batch: BatchId, flush: FlushNumber, day: Day, grams: Grams }
@@ -26,6 +26,8 @@ pub type Refusal =
   | too_few_blocks
   | shelved_too_late
   | name_is_taken
+  | has_trays
+  | has_spoiled_blocks
   | not_last_tray
   | out_of_date
   | unreadable
@@ -44,12 +46,15 @@ pub type Book {
     tray.batch < @batches.size and tray.flush <= @batches[tray.batch].flush
   }
 
-  // These hold for every change to the book, including one that's added later.
-  claim every method except [add_tray, undo, undo_named] { @trays == old @trays }
-  claim every method except [put_block_back] { keeps_spoiled_days(old @batches, @batches) }
-  claim every method except [relabel] { keeps_labels(old @batches, @batches) }
+  // These hold for every change to the book, including one that's added later. They go by
+  // position, so strike_out has its own claims that it keeps the same things.
+  claim every method except [add_tray, undo, undo_named, strike_out] { @trays == old @trays }
+  claim every method except [put_block_back, strike_out] {
+    keeps_spoiled_days(old @batches, @batches)
+  }
+  claim every method except [relabel, strike_out] { keeps_labels(old @batches, @batches) }
   claim every method except [set_shelf_size, set_empty_places] { @shelf_size == old @shelf_size }
-  claim every method except [keep, let_go, mark_pins, unmark_pins, add_tray] {
+  claim every method except [keep, let_go, mark_pins, unmark_pins, add_tray, strike_out] {
     keeps_marks(old @batches, @batches)
   }
   claim every method {
@@ -371,6 +376,59 @@ pub fn Book.put_batch_back(edit self, id: BatchId) {
   if @is_name_taken(@batches[id].label.name) { fail Refusal.name_is_taken }
   @batches[id].cleared = none
   @grow_to_fit()
+}
+
+// A batch that has been picked or has lost a block has a record, which the book never gives up.
+pub fn Book.refusal_to_strike(self, id: BatchId) -> Refusal? {
+  if not @is_on_shelf(id) { return :not_on_shelf }
+  if @trays.any(tray => tray.batch == id) { return :has_trays }
+  if @batches[id].spoiled.is_empty() { none } else { :has_spoiled_blocks }
+}
+
+// The same trays are there in the same order, each with its old batch, wherever that is now.
+pub spec fn keeps_harvests(was: Book, now: Book) -> Bool {
+  now.trays.size == was.trays.size and every at, tray in was.trays {
+    now.trays[at] == Tray { ..tray, batch: now.trays[at].batch }
+      and now.batches[now.trays[at].batch] == was.batches[tray.batch]
+  }
+}
+
+// Takes out a batch that was written in by mistake. The later ones close the gap.
+pub fn Book.strike_out(edit self, id: BatchId) {
+  claim succeeds
+    == old (@is_on_shelf(id)
+      and @batches[id].spoiled.is_empty()
+      and @trays.all(tray => tray.batch != id))
+  claim if fails { identical(self, old self) }
+  claim if succeeds { @batches == (old @batches)[..id] + (old @batches)[id + 1..] }
+  claim if succeeds {
+    @trays == (old @trays).map(tray => Tray {
+      ..tray,
+      batch: if tray.batch > id { tray.batch - 1 } else { tray.batch },
+    })
+  }
+
+  claim if succeeds {
+    @blocks_standing() == old (@blocks_standing() - @batches[id].label.blocks)
+  }
+
+  claim @arriving == old @arriving
+  claim if @shelf_size == 0 { @empty_places() == old @empty_places() }
+
+  // No harvest is lost or passed to another batch, and no spoiled block loses its days.
+  claim keeps_harvests(old self, self)
+  claim every day: Day { @total_on(day) == (old self).total_on(day) }
+  claim @batches.flat_map(batch => batch.spoiled) == (old @batches).flat_map(batch => batch.spoiled)
+
+  if @refusal_to_strike(id) is some(refusal) { fail refusal }
+
+  // As with a miscount, no blocks have moved, so the same places seem empty afterward.
+  @grow_to_fit()
+  @places -= @batches[id].label.blocks
+  _ = @batches.remove(id)
+  for edit tray in @trays {
+    if tray.batch > id { tray.batch -= 1 }
+  }
 }
 
 pub fn Book.keep(edit self, id: BatchId, today: Day) {

@@ -1,3 +1,4 @@
+import random
 import ./batch { Label }
 import ./book { Grams }
 import ./helpers { book_of, label }
@@ -47,4 +48,40 @@ test "flushes that undo has emptied make no difference to the average, or to how
     blotted.begin_flush(id)
     expect standings(blotted, today) == standings(clean, today)
   }
+}
+
+// Does one thing to a batch, unless the book refuses it.
+fn do_chore(edit book: Book, id: BatchId, chore: Int, today: Day) {
+  {
+    match chore {
+      0 => book.begin_flush(id)
+      1 => book.mark_pins(id, today)
+      2 => book.keep(id, today)
+      3 => book.throw_out_block(id, today)
+      4 => book.clear_batch(id, today)
+      5 | 6 => book.put_batch_back(id)
+      7 => { _ = book.undo() }
+      else => book.add_tray(id, 100 * chore, today)
+    }
+  } catch _ {
+    return
+  }
+}
+
+test "once a batch is struck out, the survey is that of a book which never had it" (seed: u16) {
+  var clean = book_of([4, 9, 6]), blotted = Book(), today = 0, dice = random.new(seed)
+  mistake = dice.below(4)
+  var labels = clean.batches.map(batch => batch.label)
+  labels.insert(mistake, label(12))
+  for written in labels { blotted.shelve(written) }
+  for _ in 0..60 {
+    (id, chore) = (dice.below(3), dice.below(13))
+    today += dice.below(2)
+    do_chore(edit clean, id, chore, today)
+    do_chore(edit blotted, if id < mistake { id } else { id + 1 }, chore, today)
+  }
+
+  blotted.strike_out(mistake)
+  expect survey_of(blotted, today) == survey_of(clean, today)
+  expect blotted == clean
 }
