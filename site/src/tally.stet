@@ -5,6 +5,7 @@ import widgets/toasts
 import ./calendar
 import ./rules/batch { Label }
 import ./rules/book { BatchId, Book, Grams, PlaceCount, Refusal, Tray }
+import ./rules/bookmark { Bookmark }
 import ./rules/clearing { plan_for, weakest_first }
 import ./rules/sample { sample_book }
 import ./rules/survey { Report, survey_of }
@@ -85,7 +86,14 @@ pub fn add_tray(seen: Report, grams: Grams, begins_flush: Bool) -> Bool {
   })
 }
 
-pub fn undo(named: Tray) -> Bool { write(book => book.undo_named(named)) }
+// A tray only gives its batch's position, and another batch may have moved into that.
+pub fn undo(named: Tray, its_batch: Bookmark) -> Bool {
+  write(book => {
+    if its_batch.find_in(book) != named.batch { fail Refusal.not_last_tray }
+    book.undo_named(named)
+  })
+}
+
 pub fn begin_flush(seen: Report) { write_about(seen, book => book.begin_flush(seen.id)) }
 pub fn unmark_flush(seen: Report) { write_about(seen, book => book.unmark_flush(seen.id)) }
 pub fn put_block_back(seen: Report) { write_about(seen, book => book.put_block_back(seen.id)) }

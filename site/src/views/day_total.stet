@@ -4,6 +4,7 @@ import widgets/dialog
 import widgets/toasts
 import ../calendar
 import ../rules/book { Tray }
+import ../rules/bookmark { Bookmark }
 import ../tally
 import ../words
 
@@ -31,6 +32,7 @@ action undo_last_tray() {
   skip if running
 
   tray = tally.open_book.trays.last() else return
+  its_batch = Bookmark(tally.open_book, tray.batch)
   if tray.day != calendar.look_at_clock() {
     is_sure = await dialog.confirm(
       "Undo a tray from {words.date(tray.day)}?",
@@ -42,7 +44,7 @@ action undo_last_tray() {
     if not is_sure { return }
   }
 
-  if tally.undo(tray) { toasts.show("Removed {describe(tray)}.") }
+  if tally.undo(tray, its_batch) { toasts.show("Removed {describe(tray)}.") }
 
   // The action ignores calls while it's running, so a double tap removes only one tray.
   await sleep(400ms)

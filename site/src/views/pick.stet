@@ -1,5 +1,5 @@
 // The page that she keeps open in the aisle.
-import ../rules/book { BatchId }
+import ../rules/bookmark { Bookmark }
 import ../tally
 import ./advice { Advice }
 import ./batch_card { BatchCard }
@@ -9,13 +9,15 @@ import ./label_form { ShelveButton }
 import ./weighing { Weighing }
 
 pub view Pick() {
-  var open_batch: BatchId? = none
-  live open_report = tally.on_shelf.first_where(report => report.id == @open_batch)
+  var open_batch: Bookmark? = none
+  live open_id = @open_batch?.find_in(tally.open_book)
+  live open_report = tally.on_shelf.first_where(report => report.id == @open_id)
 
-  // Otherwise a batch that's cleared while it's open would spring open again if it were put back.
-  task forget_cleared_batch {
-    run while @open_batch is not none and @open_report is none
-    @open_batch = none
+  // The bookmark is dropped when its batch goes, or a cleared one would spring open again if it
+  // were put back.
+  task renew_bookmark {
+    restart on tally.open_book.batches
+    @open_batch = @open_report.map(report => Bookmark(tally.open_book, report.id))
   }
 
   <div class="morning">
@@ -28,7 +30,7 @@ pub view Pick() {
     if not tally.on_shelf.is_empty() { <Legend/> }
     <ul class="batches">
       for report in tally.on_shelf {
-        <BatchCard report={report} on.open={@open_batch = report.id}/>
+        <BatchCard report={report} on.open={@open_batch = Bookmark(tally.open_book, report.id)}/>
       }
     </ul>
     if tally.on_shelf.is_empty() {
@@ -39,7 +41,7 @@ pub view Pick() {
     <ShelveButton/>
   </section>
   if @open_report is some(report) {
-    <Weighing key={report.id} report={report} on.close={@open_batch = none}/>
+    <Weighing report={report} on.close={@open_batch = none}/>
   }
 }
 
