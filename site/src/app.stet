@@ -6,7 +6,7 @@ import widgets/toasts
 import ./calendar
 import ./rules/backup { write_backup }
 import ./rules/batch { Day }
-import ./rules/book { Book }
+import ./rules/book { Book, keeps_harvests }
 import ./rules/sample { sample_book }
 import ./tally
 import ./views/day_total
@@ -15,6 +15,7 @@ import ./views/ledger { Ledger }
 import ./views/masthead { Masthead, Tailpiece }
 import ./views/pick { Pick }
 import ./views/room { Room }
+import ./views/tending
 import ./views/weighing
 
 // A fruiting room seldom has a signal, so the page opens without one.
@@ -32,16 +33,26 @@ const config = site.Config {
 // Her book is never replaced unless she has said yes.
 claim before tally.replace_own_book(_) { dialog.confirm returned true }
 
+// No batch is struck out unless she has said yes, and nothing else takes one from her book.
+claim before Book.strike_out(_, _) { dialog.confirm returned true }
+claim never uses Book.strike_out except [tending.TendMenu]
+claim before tally.overwrite(saved, changed) {
+  (was, now) = (saved.own.batches.size, changed.own.batches.size)
+  now >= was or (Book.strike_out returned _ and now == was - 1)
+}
+
 // Every copy is of her own book, as it's saved at that moment.
 claim before write_backup(book) { tally.newest_own_book returned book }
 
 // Only weighing, undo and replacing the book change her trays. Whatever else a tap does to her
-// book, what's saved has the trays that it had, but for one that was weighed or undone.
+// book, what's saved has the trays that it had, but for one that was weighed or undone. Striking
+// out a batch only renumbers them, to follow their own batches.
 claim before tally.overwrite(saved, changed) {
   (was, now) = (saved.own.trays, changed.own.trays)
   now == was
     or (Book.add_tray returned _ and was.is_prefix_of(now) and now.size == was.size + 1)
     or any Book.undo_named(_, tray) returned _ { now + [tray] == was }
+    or (Book.strike_out returned _ and keeps_harvests(saved.own, changed.own))
 }
 
 // No other tap can borrow one of those three.

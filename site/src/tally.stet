@@ -108,6 +108,8 @@ pub fn relabel(seen: Report, label: Label) -> Bool {
   write_about(seen, book => book.relabel(seen.id, label))
 }
 
+pub fn strike_out(seen: Report) -> Bool { write_about(seen, book => book.strike_out(seen.id)) }
+
 pub fn shelve(label: Label) -> Bool {
   write(book => { _ = book.shelve(label) })
 }

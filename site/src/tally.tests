@@ -81,7 +81,8 @@ test "a yes to clearing one of the sample's batches doesn't clear one of hers" {
   expect other.texts(css(".batch h3")) == ["Ash", "Birch", "Cedar"]
 }
 
-// Ash is kept and in pins, has lost a block and has a new flush marked. Damson has been cleared.
+// Ash is kept and in pins, has lost a block and has a new flush marked. Damson has been cleared,
+// and Elm has only been written in.
 fn tended_batches() -> Book {
   var book = three_batches()
   book.throw_out_block(0, days_ago(1))
@@ -90,6 +91,7 @@ fn tended_batches() -> Book {
   book.mark_pins(0, days_ago(1))
   damson = book.shelve(Label { name: "Damson", variety: :king, blocks: 4, shelved: days_ago(3) })
   book.clear_batch(damson, days_ago(1))
+  book.shelve(Label { name: "Elm", variety: :pearl, blocks: 12, shelved: days_ago(0) })
   book
 }
 
@@ -105,6 +107,7 @@ const batch_chores: List<List<Text>> = [
   ["Weigh Ash", "Tend", "Throw out a spoiled block"],
   ["Weigh Ash", "Tend", "Put back the block from Feb 28", "Put it back"],
   ["Weigh Ash", "Tend", "Correct the label", "Write it in"],
+  ["Weigh Elm", "Tend", "Strike it from the book", "Strike it out"],
   ["Make Room", "Clear Ash", "Clear it"],
   ["Make Room", "Keep Birch"],
   ["Make Room", "Let go of Ash"],
@@ -117,7 +120,7 @@ type Upheaval = sample_opened | copy_opened | blocks_spoiled | flushes_begun
 fn miss(tab: BrowserTab, upheaval: Upheaval) {
   var book = tended_batches()
   book.put_batch_back(3)
-  for id in 0..4 {
+  for id in 0..5 {
     match upheaval {
       :sample_opened => {}
       :copy_opened => book.relabel(id, Label { ..book.batches[id].label, name: "Other {id}" })

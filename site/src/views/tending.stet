@@ -8,7 +8,30 @@ import ../rules/survey { Report }
 import ../tally
 import ../words
 
-pub view TendMenu(report: Report, on.relabel) {
+pub view TendMenu(report: Report, on.relabel, on.struck) {
+  action ask_to_strike(seen: Report) {
+    skip if running
+
+    // There's no use in asking if the book would refuse.
+    if tally.open_book.refusal_to_strike(seen.id) is some(refusal) {
+      toasts.show(words.explain(refusal), kind: :error)
+      return
+    }
+
+    name = seen.batch.label.name
+    is_sure = await dialog.confirm(
+      "Strike {name} from the book?",
+      detail: "It will be as if it had never been written in. This can't be undone.",
+      accept: "Strike it out",
+      decline: "Not now",
+      is_destructive: true,
+    )
+    if is_sure and tally.strike_out(seen) {
+      toasts.show("{name} is struck out.")
+      await on.struck()
+    }
+  }
+
   <menus.Menu class="ghost" style.min-height="44px">
     view label() { "Tend" <Icon name={icons.chevron_down}/> }
     <menus.MenuItem on.click={throw_out_block(report)}>"Throw out a spoiled block"</menus.MenuItem>
@@ -19,6 +42,7 @@ pub view TendMenu(report: Report, on.relabel) {
     }
     <menus.MenuItem on.click={on.relabel()}>"Correct the label"</menus.MenuItem>
     <menus.MenuItem on.click={ask_to_clear(report)}>"Clear the whole batch"</menus.MenuItem>
+    <menus.MenuItem on.click={ask_to_strike(report)}>"Strike it from the book"</menus.MenuItem>
   </menus.Menu>
 }
 

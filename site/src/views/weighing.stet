@@ -75,7 +75,7 @@ pub view Weighing(report: Report, on.close) {
     <div class="weighing">
       <header>
         <h2>{report.batch.label.name}</h2>
-        <TendMenu report={report} on.relabel={@relabeling = report}/>
+        <TendMenu report={report} on.relabel={@relabeling = report} on.struck={on.close()}/>
         <button class="ghost icon" aria-label="Close" on.click={on.close()}>
           <Icon name={icons.x}/>
         </button>
