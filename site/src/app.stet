@@ -36,6 +36,7 @@ claim before tally.replace_own_book(_) { dialog.confirm returned true }
 // No batch is struck out unless she has said yes, and nothing else takes one from her book.
 claim before Book.strike_out(_, _) { dialog.confirm returned true }
 claim never uses Book.strike_out except [tending.TendMenu]
+
 claim before tally.overwrite(saved, changed) {
   (was, now) = (saved.own.batches.size, changed.own.batches.size)
   now >= was or (Book.strike_out returned _ and now == was - 1)

@@ -393,21 +393,25 @@ pub spec fn keeps_harvests(was: Book, now: Book) -> Bool {
   }
 }
 
-// Takes out a batch that was written in by mistake. The later ones close the gap.
+// That batch had no trays and has gone. The later ones have each moved down one, with their trays.
+pub spec fn Book.is_without(self, id: BatchId, was: Book) -> Bool {
+  id < was.batches.size
+    and was.trays.all(tray => tray.batch != id)
+    and @batches == was.batches[..id] + was.batches[id + 1..]
+    and @trays == was.trays.map(tray => Tray {
+      ..tray,
+      batch: if tray.batch > id { tray.batch - 1 } else { tray.batch },
+    })
+}
+
+// Takes out a batch that was written in by mistake.
 pub fn Book.strike_out(edit self, id: BatchId) {
   claim succeeds
     == old (@is_on_shelf(id)
       and @batches[id].spoiled.is_empty()
       and @trays.all(tray => tray.batch != id))
   claim if fails { identical(self, old self) }
-  claim if succeeds { @batches == (old @batches)[..id] + (old @batches)[id + 1..] }
-  claim if succeeds {
-    @trays == (old @trays).map(tray => Tray {
-      ..tray,
-      batch: if tray.batch > id { tray.batch - 1 } else { tray.batch },
-    })
-  }
-
+  claim if succeeds { @is_without(id, old self) }
   claim if succeeds {
     @blocks_standing() == old (@blocks_standing() - @batches[id].label.blocks)
   }

@@ -28,3 +28,16 @@ fn Bookmark.is_only_corrected_in(self, book: Book) -> Bool {
 
   true
 }
+
+// After a strike, a bookmark finds its own batch or none, if no other had just the same label.
+pub proof fn follows_its_batch(was: Book, now: Book, struck: BatchId, id: BatchId) {
+  require now.is_without(struck, was) and id < was.batches.size
+  require every other, batch in was.batches { other == id or batch.label != was.batches[id].label }
+
+  spec found = Bookmark(was, id).find_in(now)
+  claim if id == struck {
+    found is none
+  } else {
+    found == if id < struck { id } else { id - 1 }
+  }
+}

@@ -1,6 +1,6 @@
 // Scores a flush by what it gave for the shelf room that it took.
 import ./batch { Batch, Day, block_days_add_up }
-import ./book { Tray }
+import ./book { BatchId, Tray }
 
 // A flush that has gone this many days without a tray is finished, even if no other has begun.
 pub const rest_days = 4
@@ -351,4 +351,103 @@ proof fn pooling_keeps_bounds(flushes: [Flush], low: Int, high: Int) {
   claim low * block_days <= 10 * flushes.sum(flush => flush.grams) <= high * block_days
 
   if not flushes.is_empty() { pooling_keeps_bounds(flushes[1..], low, high) }
+}
+
+// The same trays, once their batch is at another position.
+pub spec fn moved_to(id: BatchId, trays: [Tray]) -> [Tray] {
+  trays.map(tray => Tray { ..tray, batch: id })
+}
+
+pub spec fn are_flushes_of(flushes: [Flush], batch: Batch, trays: [Tray], today: Day) -> Bool {
+  flushes_of(batch, trays, today) returns _ and flushes == flushes_of(batch, trays, today)
+}
+
+// A batch's flushes don't depend on where it is in the book.
+pub proof fn moving_keeps_the_flushes(
+  batch: Batch,
+  trays: [Tray],
+  moved: [Tray],
+  id: BatchId,
+  today: Day,
+  was: [Flush],
+  now: [Flush],
+) {
+  require moved == moved_to(id, trays)
+  require are_flushes_of(was, batch, trays, today) and are_flushes_of(now, batch, moved, today)
+  claim now == was
+
+  prove every flush in was {
+    any other in now { other.number == flush.number }
+  }
+
+  prove every flush in now {
+    any other in was { other.number == flush.number }
+  }
+
+  moved_flushes_agree(batch, trays, moved, id, today, was, now, min(was.size, now.size))
+  prove now.size <= was.size by {
+    if now.size > was.size {
+      prove every flush in was { flush.number < now[was.size].number }
+    }
+  }
+
+  prove now.size >= was.size by {
+    if now.size < was.size {
+      prove every flush in now { flush.number < was[now.size].number }
+    }
+  }
+}
+
+proof fn moved_flushes_agree(
+  batch: Batch,
+  trays: [Tray],
+  moved: [Tray],
+  id: BatchId,
+  today: Day,
+  was: [Flush],
+  now: [Flush],
+  count: Int,
+) {
+  require are_flushes_of(was, batch, trays, today) and are_flushes_of(now, batch, moved, today)
+  require moved == moved_to(id, trays)
+  require 0 <= count <= min(was.size, now.size)
+  claim now[..count] == was[..count]
+  decreases count
+
+  if count > 0 {
+    moved_flushes_agree(batch, trays, moved, id, today, was, now, count - 1)
+    prove now[count - 1].number == was[count - 1].number
+    since = charged_through(batch, was[..count - 1])
+    moving_keeps_a_flush(batch, trays, moved, id, was[count - 1].number, since, today)
+    prove now[count - 1] == was[count - 1]
+  }
+}
+
+proof fn moving_keeps_a_flush(
+  batch: Batch,
+  trays: [Tray],
+  moved: [Tray],
+  id: BatchId,
+  number: Int,
+  since: Day,
+  today: Day,
+) {
+  require moved == moved_to(id, trays)
+  claim flush_of(batch, moved, number, since, today) == flush_of(batch, trays, number, since, today)
+
+  own = trays.filter(tray => tray.flush == number)
+  own_moved = moved.filter(tray => tray.flush == number)
+  prove own_moved == moved_to(id, own)
+  prove own_moved.map(tray => tray.day) == own.map(tray => tray.day)
+  prove own_moved.sum(tray => tray.grams) == own.sum(tray => tray.grams)
+  moving_keeps_the_end(own, own_moved, id)
+  prove has_ever_rested(moved, number, today) == has_ever_rested(trays, number, today)
+  prove moved.any(tray => tray.flush < number) == trays.any(tray => tray.flush < number)
+}
+
+proof fn moving_keeps_the_end(own: [Tray], moved: [Tray], id: BatchId) {
+  require moved == moved_to(id, own)
+  claim end_of(moved) == end_of(own)
+
+  prove every day: Int { could_end_on(day, moved) == could_end_on(day, own) }
 }

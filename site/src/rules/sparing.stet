@@ -70,3 +70,27 @@ fn last_day_of_pins(book: Book, id: BatchId, today: Day) -> Day? {
 fn has_recent_tray(trays: [Tray], id: BatchId, number: Int, today: Day) -> Bool {
   trays.any(tray => tray.batch == id and tray.flush == number and 0 <= today - tray.day <= 1)
 }
+
+// A batch is spared just as it was, once another has been struck out.
+pub proof fn moving_keeps_the_sparing(
+  was: Book,
+  now: Book,
+  struck: BatchId,
+  from: BatchId,
+  to: BatchId,
+  flushes: [Flush],
+  today: Day,
+) {
+  require now.is_without(struck, was) and from < was.batches.size
+  require from == if to < struck { to } else { to + 1 }
+  claim if sparing_of(was, from, flushes, today) returns before
+      and sparing_of(now, to, flushes, today) returns after {
+    after == before
+  }
+
+  prove now.batches[to] == was.batches[from]
+  prove now.day_of_pins(to) == was.day_of_pins(from)
+  prove every number: Int {
+    has_recent_tray(now.trays, to, number, today) == has_recent_tray(was.trays, from, number, today)
+  }
+}

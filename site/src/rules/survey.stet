@@ -2,9 +2,12 @@
 import ./batch { Batch, Day }
 import ./book { BatchId, Book }
 import ./due { days_until_due }
-import ./flush { Flush, Score, flushes_of, fresh_average, is_average_of }
+import ./flush {
+  Flush, Score, are_flushes_of, flushes_of, fresh_average, is_average_of, moved_to,
+  moving_keeps_the_flushes,
+}
 import ./outlook { Outlook, Verdict, outlook_of, percent_of_fresh, verdict_for }
-import ./sparing { Sparing, sparing_of }
+import ./sparing { Sparing, moving_keeps_the_sparing, sparing_of }
 
 pub data Report {
   key id: BatchId,
@@ -54,8 +57,9 @@ spec fn is_true_to(report: Report, book: Book, today: Day) -> Bool {
   opaque
   own = book.trays.filter(tray => tray.batch == report.id)
   book.batches.get(report.id) == report.batch
-    and report.flushes == flushes_of(report.batch, own, today)
+    and are_flushes_of(report.flushes, report.batch, own, today)
     and report.outlook == outlook_of(report.batch, report.flushes, today)
+    and sparing_of(book, report.id, report.flushes, today) returns _
     and report.sparing == sparing_of(book, report.id, report.flushes, today)
     and report.due_in == days_until_due(report.flushes, today)
 }
@@ -151,4 +155,71 @@ proof fn pools_the_same_flushes(before: [Report], after: [Report]) {
   claim fresh_flushes(after) == fresh_flushes(before)
 
   if not before.is_empty() { pools_the_same_flushes(before[1..], after[1..]) }
+}
+
+spec fn says_the_same(one: Report, other: Report) -> Bool {
+  one.batch == other.batch
+    and one.flushes == other.flushes
+    and one.outlook == other.outlook
+    and one.sparing == other.sparing
+    and one.due_in == other.due_in
+}
+
+// Striking out a batch leaves every other's label, flushes, scores and marks as they were, and the
+// fresh average too.
+pub proof fn striking_changes_no_other_batch(
+  was: Book,
+  now: Book,
+  struck: BatchId,
+  today: Day,
+  before: Survey,
+  after: Survey,
+) {
+  require now.is_without(struck, was)
+  require before == survey_of(was, today) and after == survey_of(now, today)
+
+  spec others = before.reports[..struck] + before.reports[struck + 1..]
+  claim after.reports.size == others.size
+  claim every id, report in after.reports { says_the_same(report, others[id]) }
+  claim after.fresh == before.fresh
+
+  prove every id, report in after.reports { says_the_same(report, others[id]) } by {
+    moving_keeps_the_report(
+      was,
+      now,
+      struck,
+      today,
+      before.reports[if id < struck { id } else { id + 1 }],
+      report,
+    )
+  }
+
+  pools_the_same_flushes(others, after.reports)
+  prove before.reports[struck].flushes.is_empty()
+  prove before.reports
+    == before.reports[..struck] + [before.reports[struck]] + before.reports[struck + 1..]
+  prove fresh_flushes(others) == fresh_flushes(before.reports)
+}
+
+proof fn moving_keeps_the_report(
+  was: Book,
+  now: Book,
+  struck: BatchId,
+  today: Day,
+  before: Report,
+  after: Report,
+) {
+  require now.is_without(struck, was)
+  require is_true_to(before, was, today) and is_true_to(after, now, today)
+  require before.id == if after.id < struck { after.id } else { after.id + 1 }
+  claim says_the_same(after, before)
+
+  trays = was.trays.filter(tray => tray.batch == before.id)
+  moved = now.trays.filter(tray => tray.batch == after.id)
+  prove after.batch == before.batch
+  prove moved == moved_to(after.id, trays)
+  moving_keeps_the_flushes(
+    before.batch, trays, moved, after.id, today, before.flushes, after.flushes,
+  )
+  moving_keeps_the_sparing(was, now, struck, before.id, after.id, before.flushes, today)
 }
