@@ -376,14 +376,6 @@ pub proof fn moving_keeps_the_flushes(
   require are_flushes_of(was, batch, trays, today) and are_flushes_of(now, batch, moved, today)
   claim now == was
 
-  prove every flush in was {
-    any other in now { other.number == flush.number }
-  }
-
-  prove every flush in now {
-    any other in was { other.number == flush.number }
-  }
-
   moved_flushes_agree(batch, trays, moved, id, today, was, now, min(was.size, now.size))
   prove now.size <= was.size by {
     if now.size > was.size {
@@ -419,7 +411,6 @@ proof fn moved_flushes_agree(
     prove now[count - 1].number == was[count - 1].number
     since = charged_through(batch, was[..count - 1])
     moving_keeps_a_flush(batch, trays, moved, id, was[count - 1].number, since, today)
-    prove now[count - 1] == was[count - 1]
   }
 }
 

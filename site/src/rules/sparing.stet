@@ -87,10 +87,4 @@ pub proof fn moving_keeps_the_sparing(
       and sparing_of(now, to, flushes, today) returns after {
     after == before
   }
-
-  prove now.batches[to] == was.batches[from]
-  prove now.day_of_pins(to) == was.day_of_pins(from)
-  prove every number: Int {
-    has_recent_tray(now.trays, to, number, today) == has_recent_tray(was.trays, from, number, today)
-  }
 }
