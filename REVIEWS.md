@@ -23,7 +23,7 @@ Each was seen, and none breaks a written rule. The first four can lead to the wr
 
 1. **Should a tray just after Picked clean be asked about?** Birch gives 6,000 g in flush II and stands at 37.5, the best on the shelves. Press Picked clean, and weigh a missed 100 g the next morning. With no question, that becomes a flush III of one day. Four days later Birch stands at 1.3, or 4% of fresh, and the advice is "Clear Birch."
 2. **Should a first flush on the day of shelving count as fresh?** The form suggests today. Write in Oak, of 10 blocks, without correcting that, weigh 4,000 g and press New flush. Oak is at 775%, the fresh average goes from 40.0 to 51.6, and Birch from earning to slowing. Correcting the label mends it, but nothing prompts her to.
-3. **Should a tray that's dated in the future count?** Limits gives the harm to its own batch, but it reaches them all. With 500 g in Cedar's first flush dated a year ahead, the fresh average falls to 6.3 once that flush is finished. Ash is then "Earning" at 190%, and the advice is to clear Cedar. Only undoing every tray since removes it. A Keep that's dated ahead also wakes on that date, as Limits says.
+3. **Should a tray that's dated in the future count?** Limits gives the harm to its own batch, but it reaches them all. Give Cedar 500 g dated a year ahead, and five days on weigh it 300 g and press New flush. The fresh average falls to 6.3. Ash is then "Earning" at 190%, and the advice is to clear Cedar. Only undoing every tray since removes it. A Keep that's dated ahead also wakes on that date, as Limits says.
 4. **Should an old batch that's entered in mid-flush wait four weeks?** One that gave 20 g and nothing more was still Unranked 27 days later, as Limits says, so it's never the one advised.
 5. **Should the page warn of room that it has only guessed?** With Places on the shelves blank, shelve 10 blocks, clear Ash and type 10 arriving. It says "There is room", though the shelves are full. README.md warns of this, and the page doesn't.
 6. **Should opening a copy keep the book that it replaces?** Her trays since the copy are gone for good, though an unreadable book is saved to a file first. The question's count can be stale too: it still said "Yours has 8 trays" after another tab had weighed a ninth, and yes took both.
