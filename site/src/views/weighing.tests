@@ -1,10 +1,10 @@
 import test_tabs { BrowserTab, css, open_tab, wait }
 import ../fixtures {
-  day_total, days_ago, four_batches, headline, open_with, store_book, tap_through, three_batches,
-  thumb_in, weigh, weigh_and_answer,
+  day_total, days_ago, four_batches, headline, open_with, store_book, stored_book, stored_text,
+  tap_through, three_batches, thumb_in, weigh, weigh_and_answer,
 }
 import ../rules/batch { Label }
-import ../rules/book { Book }
+import ../rules/book { Book, Tray }
 
 with test_tabs
 
@@ -419,4 +419,57 @@ test "undo doesn't take a tray of the same weight from a batch that has moved in
   tab.click("Undo 250 g from Fir")
   expect tab.is_visible("The last tray has changed, so nothing was removed.")
   expect day_total(tab) == "900 g picked today in 3 trays"
+}
+
+// Birch gives 6,000 g in flush II and is picked clean. Some nights later, she weighs it 100 g.
+fn weigh_missed_tray(nights: Int) -> BrowserTab {
+  tab = open_with(four_batches())
+  weigh_and_answer(tab, "Birch", "6000", "Yes, flush II")
+  tap_through(tab, ["Make Room", "Picked clean: Birch", "The Pick"])
+  wait(24h * nights)
+  tap_through(tab, ["Weigh Birch", "1", "0", "0", "Add tray"])
+  tab
+}
+
+fn answers(tab: BrowserTab) -> List<Text> { tab.texts(css(".confirm button")) }
+fn last_tray(tab: BrowserTab) -> Tray? { stored_book(tab).trays.last() }
+
+test "a tray that was missed when its flush was picked clean can still join that flush" {
+  set_time_limit(120s)
+  tab = weigh_missed_tray(1)
+  expect answers(tab) == ["No, still flush II", "Yes, flush III"]
+  expect tab.is_visible("Has a new flush begun?")
+  expect tab.is_visible("This batch was last picked 1 day ago.")
+  expect tab.texts(css(".confirm .primary")) == ["No, still flush II"]
+  expect tab.is_focused("No, still flush II")
+  tap_through(tab, ["No, still flush II", "Close"])
+  expect tab.texts(css(".batch:nth-child(2) .numeral")) == ["Flush I", "Flush II"]
+  expect tab.texts(css(".batch:nth-child(2) .working"))[1] == "6,100 g in 9 days, 7 of them idle"
+  expect tab.texts(css(".batch:nth-child(2) .spared")) == ["Spared: being picked"]
+  wait(24h * 4)
+  expect tab.texts(css(".stamp"))[1] == "Earning 91% of fresh"
+  expect tab.texts(css("#legend b")) == ["37.1"] and headline(tab) == "Clear Ash."
+  tab.click("Make Room")
+  expect tab.texts(css(".heading")).last() == "Birch 20 blocks 33.9"
+}
+
+test "calling that question off changes nothing, and Yes adds to the flush that's already marked" {
+  tab = weigh_missed_tray(1)
+  saved = stored_text(tab)
+  expect answers(tab).size == 2 and stored_book(tab).batches[1].flush == 3
+  tab.press("escape")
+  expect answers(tab).is_empty() and tab.texts(css("#weight")) == ["100 g"]
+  expect stored_text(tab) == saved and last_tray(tab)?.grams == 6000
+  tap_through(tab, ["Add tray", "Yes, flush III"])
+  expect last_tray(tab) == Tray { batch: 1, flush: 3, day: days_ago(0), grams: 100 }
+  expect tab.texts(css("dialog .numeral")) == ["Flush III"]
+}
+
+test "the first tray of a flush is asked about for three days after the last, and not on the fourth" {
+  set_time_limit(120s)
+  nights = each(0, 3, 4)
+  tab = weigh_missed_tray(nights)
+  expect answers(tab).is_empty() == (nights == 4)
+  if nights < 4 { tab.click("Yes, flush III") }
+  expect last_tray(tab) == Tray { batch: 1, flush: 3, day: days_ago(0), grams: 100 }
 }
