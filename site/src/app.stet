@@ -7,6 +7,7 @@ import ./calendar
 import ./rules/backup { write_backup }
 import ./rules/batch { Day }
 import ./rules/book { Book, keeps_harvests }
+import ./rules/doubt { would_begin_flush_early }
 import ./rules/sample { sample_book }
 import ./tally
 import ./views/day_total
@@ -57,11 +58,21 @@ claim before tally.overwrite(saved, changed) {
 }
 
 // No other tap can borrow one of those three.
-claim never uses Book.add_tray except [tally.add_tray, sample_book]
+claim never uses Book.add_tray except [tally.add_tray, tally.add_answered_tray, sample_book]
 claim never uses tally.add_tray except [weighing.Weighing]
 claim never uses Book.undo_named except [day_total.undo_last_tray]
 claim never uses tally.replace_own_book except [keeping.open_copy, keeping.begin_again]
 claim never uses Storage.set except [tally.change_saved, tally.replace_own_book]
+
+// Unless she has been asked, no tray begins a flush within three days of its batch's last. That's
+// judged by the book that it's written in, which may be newer than the one on the screen.
+claim before Book.add_tray(book, id, _, day) {
+  not would_begin_flush_early(book, id, day)
+    or tally.add_answered_tray called
+    or Book.new returned _
+}
+
+claim never uses tally.add_answered_tray except [weighing.FlushQuestion]
 
 // The shelves' size only changes when she types in Make Room, or replaces the book.
 claim before tally.overwrite(saved, changed) {

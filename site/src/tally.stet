@@ -78,7 +78,12 @@ fn write_about(seen: Report, change: pure fn(edit Book) fails Refusal) -> ignora
   })
 }
 
-pub fn add_tray(seen: Report, grams: Grams, begins_flush: Bool) -> Bool {
+pub fn add_tray(seen: Report, grams: Grams) -> Bool {
+  today = calendar.look_at_clock()
+  write_about(seen, book => book.add_tray(seen.id, grams, today))
+}
+
+pub fn add_answered_tray(seen: Report, grams: Grams, begins_flush: Bool) -> Bool {
   today = calendar.look_at_clock()
   write_about(seen, book => {
     if begins_flush { book.begin_flush(seen.id) }

@@ -44,10 +44,9 @@ pub view Weighing(report: Report, on.close) {
     current.is_resting(today) or (report.sparing.pins_through is some(day) and today <= day)
   }
 
-  fn add_tray(begins_flush: Bool = false) {
-    @is_asking = false
+  fn add_tray() {
     grams = Grams.of(@weight) else return
-    if tally.add_tray(report, grams, begins_flush) { @weight = 0 }
+    if tally.add_tray(report, grams) { @weight = 0 }
   }
 
   // The sheet also goes when its batch is cleared or the other book is opened.
@@ -112,11 +111,12 @@ pub view Weighing(report: Report, on.close) {
       on.close={@relabeling = none}
     />
   }
-  if @is_asking and report.current_flush() is some(current) {
+  if @is_asking and report.current_flush() is some(current) and Grams.of(@weight) is some(grams) {
     <FlushQuestion
+      report={report}
       current={current}
-      is_in_pins={report.sparing.pins_through is not none}
-      on.answer={add_tray(begins_flush: value)}
+      grams={grams}
+      on.added={@weight = 0}
       on.close={@is_asking = false}
     />
   }
@@ -164,20 +164,25 @@ view TraysToday(report: Report) {
 }
 
 // Forgetting to mark a flush would merge two scores, so a tray after a rest or pins is asked about.
-view FlushQuestion(current: Flush, is_in_pins: Bool, on.answer: Bool, on.close) {
+view FlushQuestion(report: Report, current: Flush, grams: Grams, on.added, on.close) {
   live days = calendar.today - current.last_pick
   live last_picked = if @days > 0 { "{words.days(@days)} ago" } else { "today" }
+
+  fn answer(begins_flush: Bool) {
+    if tally.add_answered_tray(report, grams, begins_flush) { on.added() }
+    on.close()
+  }
 
   <dialog.AlertDialog class="confirm" aria-label="Has a new flush begun?" on.close={on.close()}>
     <h2>"Has a new flush begun?"</h2>
     <p>
       "This batch "
-      if is_in_pins { "is in pins, and " }
+      if report.sparing.pins_through is not none { "is in pins, and " }
       "was last picked {@last_picked}."
     </p>
     <div class="confirm-buttons">
-      <button on.click={on.answer(false)}>"No, still flush {words.roman(current.number)}"</button>
-      <button class="primary" autofocus on.click={on.answer(true)}>
+      <button on.click={answer(false)}>"No, still flush {words.roman(current.number)}"</button>
+      <button class="primary" autofocus on.click={answer(true)}>
         "Yes, flush {words.roman(current.number + 1)}"
       </button>
     </div>
