@@ -6,7 +6,7 @@ import widgets/toasts
 import ./calendar
 import ./rules/backup { write_backup }
 import ./rules/batch { Day }
-import ./rules/book { Book, keeps_harvests }
+import ./rules/book { BatchId, Book, keeps_harvests }
 import ./rules/doubt { would_begin_flush_early }
 import ./rules/sample { sample_book }
 import ./tally
@@ -60,19 +60,25 @@ claim before tally.overwrite(saved, changed) {
 // No other tap can borrow one of those three.
 claim never uses Book.add_tray except [tally.add_tray, tally.add_answered_tray, sample_book]
 claim never uses tally.add_tray except [weighing.Weighing]
+claim never uses tally.add_answered_tray except [weighing.FlushQuestion]
 claim never uses Book.undo_named except [day_total.undo_last_tray]
 claim never uses tally.replace_own_book except [keeping.open_copy, keeping.begin_again]
 claim never uses Storage.set except [tally.change_saved, tally.replace_own_book]
 
+// Only an answer to the question turns a batch to a flush.
+claim never uses Book.turn_to_flush except [weighing.FlushQuestion]
+
+spec fn was_answered(book: Book, id: BatchId) -> Bool {
+  any Book.turn_to_flush(_, turned, flush) returned _ {
+    turned == id and book.batches.get(id)?.flush == flush
+  }
+}
+
 // Unless she has been asked, no tray begins a flush within three days of its batch's last. That's
 // judged by the book that it's written in, which may be newer than the one on the screen.
 claim before Book.add_tray(book, id, _, day) {
-  not would_begin_flush_early(book, id, day)
-    or tally.add_answered_tray called
-    or Book.new returned _
+  not would_begin_flush_early(book, id, day) or was_answered(book, id) or Book.new returned _
 }
-
-claim never uses tally.add_answered_tray except [weighing.FlushQuestion]
 
 // The shelves' size only changes when she types in Make Room, or replaces the book.
 claim before tally.overwrite(saved, changed) {

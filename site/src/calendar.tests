@@ -41,6 +41,14 @@ test "a tray whose question is answered after midnight belongs to the new day" {
   expect day_total(tab) == "75 g picked today in 1 tray"
 }
 
+test "No still means the last flush if its rest ends while the question is open" {
+  tab = open_before_midnight(4)
+  for step in ["Weigh Cedar", "New flush", "7", "Add tray"] { tab.click(step) }
+  wait(10s)
+  tab.click("No, still flush I")
+  expect tab.texts(css("dialog .working")) == ["1,007 g in 10 days, 8 of them idle"]
+}
+
 test "a block that's thrown out first thing counts through that morning" {
   tab = wake_after(1)
   for step in ["Weigh Cedar", "Tend", "Throw out a spoiled block", "Tend"] { tab.click(step) }

@@ -3,10 +3,11 @@ import json { Json }
 import storage
 import widgets/toasts
 import ./calendar
-import ./rules/batch { Label }
+import ./rules/batch { FlushNumber, Label }
 import ./rules/book { BatchId, Book, Grams, PlaceCount, Refusal, Tray }
 import ./rules/bookmark { Bookmark }
 import ./rules/clearing { plan_for, weakest_first }
+import ./rules/doubt { is_flush_in_doubt }
 import ./rules/sample { sample_book }
 import ./rules/survey { Report, survey_of }
 import ./words
@@ -78,15 +79,19 @@ fn write_about(seen: Report, change: pure fn(edit Book) fails Refusal) -> ignora
   })
 }
 
+// The page saw no reason to ask about this tray, but another tab may have undone one since.
 pub fn add_tray(seen: Report, grams: Grams) -> Bool {
   today = calendar.look_at_clock()
-  write_about(seen, book => book.add_tray(seen.id, grams, today))
+  write_about(seen, book => {
+    if is_flush_in_doubt(book, seen.id, today) { fail Refusal.out_of_date }
+    book.add_tray(seen.id, grams, today)
+  })
 }
 
-pub fn add_answered_tray(seen: Report, grams: Grams, begins_flush: Bool) -> Bool {
+pub fn add_answered_tray(seen: Report, grams: Grams, flush: FlushNumber) -> Bool {
   today = calendar.look_at_clock()
   write_about(seen, book => {
-    if begins_flush { book.begin_flush(seen.id) }
+    book.turn_to_flush(seen.id, flush)
     book.add_tray(seen.id, grams, today)
   })
 }

@@ -287,6 +287,23 @@ pub fn Book.unmark_flush(edit self, id: BatchId) {
   @batches[id].flush -= 1
 }
 
+// Has the next tray join the flush of the batch's last tray, or else a new one. Undo may have left
+// several empty flushes to go back over.
+pub fn Book.turn_to_flush(edit self, id: BatchId, number: FlushNumber) {
+  claim if fails { identical(self, old self) }
+  claim if succeeds {
+    @batches[id] == Batch { ..(old self).batches[id], flush: number }
+  }
+
+  claim changes_only_batch(old self, self, id) and @places == old @places
+
+  if not @is_on_shelf(id) { fail Refusal.not_on_shelf }
+  if number > @batches[id].flush + 1 { fail Refusal.out_of_date }
+  if number > @batches[id].flush { return @begin_flush(id) }
+  if @trays.any(tray => tray.batch == id and tray.flush > number) { fail Refusal.out_of_date }
+  @batches[id].flush = number
+}
+
 // The last block can't be thrown out by itself, since that's clearing the batch.
 pub fn Book.throw_out_block(edit self, id: BatchId, today: Day) {
   claim succeeds == old (id < @batches.size and @batches[id].blocks_left() > 1)

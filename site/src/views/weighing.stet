@@ -3,7 +3,9 @@ import icons { Icon }
 import widgets/dialog
 import widgets/toasts
 import ../calendar
+import ../rules/batch { FlushNumber }
 import ../rules/book { Grams, max_grams }
+import ../rules/doubt { is_flush_in_doubt }
 import ../rules/entry { Entry, with_digit, without_last_digit }
 import ../rules/flush { Flush }
 import ../rules/survey { Report }
@@ -33,20 +35,17 @@ pub view Weighing(report: Report, on.close) {
         @is_too_heavy = true
       }
       :erase => @weight = without_last_digit(@weight)
-      :add => if @weight > 0 and may_begin_flush() { @is_asking = true } else { add_tray() }
+      :add => add_tray()
     }
-  }
-
-  // The rest or the pins may have ended overnight, since this report was drawn.
-  fn may_begin_flush() -> Bool {
-    today = calendar.look_at_clock()
-    current = report.current_flush() else return false
-    current.is_resting(today) or (report.sparing.pins_through is some(day) and today <= day)
   }
 
   fn add_tray() {
     grams = Grams.of(@weight) else return
-    if tally.add_tray(report, grams) { @weight = 0 }
+
+    // The rest or the pins may have ended overnight, since this report was drawn.
+    today = calendar.look_at_clock()
+    @is_asking = is_flush_in_doubt(tally.open_book, report.id, today)
+    if not @is_asking and tally.add_tray(report, grams) { @weight = 0 }
   }
 
   // The sheet also goes when its batch is cleared or the other book is opened.
@@ -111,10 +110,10 @@ pub view Weighing(report: Report, on.close) {
       on.close={@relabeling = none}
     />
   }
-  if @is_asking and report.current_flush() is some(current) and Grams.of(@weight) is some(grams) {
+  if @is_asking and report.flushes.last() is some(latest) and Grams.of(@weight) is some(grams) {
     <FlushQuestion
       report={report}
-      current={current}
+      latest={latest}
       grams={grams}
       on.added={@weight = 0}
       on.close={@is_asking = false}
@@ -163,13 +162,15 @@ view TraysToday(report: Report) {
   </p>
 }
 
-// Forgetting to mark a flush would merge two scores, so a tray after a rest or pins is asked about.
-view FlushQuestion(report: Report, current: Flush, grams: Grams, on.added, on.close) {
-  live days = calendar.today - current.last_pick
+// Forgetting to mark a flush would merge two scores, and marking one too soon would split one.
+view FlushQuestion(report: Report, latest: Flush, grams: Grams, on.added, on.close) {
+  live days = calendar.today - latest.last_pick
   live last_picked = if @days > 0 { "{words.days(@days)} ago" } else { "today" }
+  live is_marked = latest.number < report.batch.flush
+  live next = if @is_marked { report.batch.flush } else { latest.number + 1 }
 
-  fn answer(begins_flush: Bool) {
-    if tally.add_answered_tray(report, grams, begins_flush) { on.added() }
+  fn answer(flush: FlushNumber) {
+    if tally.add_answered_tray(report, grams, flush) { on.added() }
     on.close()
   }
 
@@ -181,9 +182,11 @@ view FlushQuestion(report: Report, current: Flush, grams: Grams, on.added, on.cl
       "was last picked {@last_picked}."
     </p>
     <div class="confirm-buttons">
-      <button on.click={answer(false)}>"No, still flush {words.roman(current.number)}"</button>
-      <button class="primary" autofocus on.click={answer(true)}>
-        "Yes, flush {words.roman(current.number + 1)}"
+      <button class.primary={@is_marked} autofocus={@is_marked} on.click={answer(latest.number)}>
+        "No, still flush {words.roman(latest.number)}"
+      </button>
+      <button class.primary={not @is_marked} autofocus={not @is_marked} on.click={answer(@next)}>
+        "Yes, flush {words.roman(@next)}"
       </button>
     </div>
   </dialog.AlertDialog>

@@ -65,6 +65,8 @@ test "a tray after a rest asks whether it's a new flush, and Escape keeps its we
   thumb_in(tab, "800")
   tab.click("Add tray")
   expect tab.is_visible("This batch was last picked 8 days ago.")
+  expect tab.texts(css(".confirm .primary")) == ["Yes, flush II"]
+    and tab.is_focused("Yes, flush II")
   tab.press("escape")
   expect tab.texts(css("#weight")) == ["800 g"]
   tab.click("Add tray")
@@ -112,7 +114,7 @@ test "a straggler counts in its flush's grams, and its days go to the next flush
 
   tab.click("New flush")
   thumb_in(tab, "4000")
-  tab.click("Add tray")
+  tap_through(tab, ["Add tray", "Yes, flush II"])
   expect tab.texts(css("dialog .working")) == ["4,000 g in 10 days, 9 of them idle"]
   expect tab.texts(css("dialog .score")) == ["20.0"]
 }
@@ -204,6 +206,7 @@ test "a keyboard works the keys, even after a button was pressed" {
   for key in ["6", "1", "7", "backspace", "enter", "enter"] { tab.press(key) }
   tab.click("New flush")
   for key in ["9", "enter"] { tab.press(key) }
+  tab.click("Yes, flush II")
   expect tab.texts(css(".here")) == ["Trays here: 61 + 9 70 g"]
 }
 
@@ -308,8 +311,8 @@ test "in pins, each tray is asked about until one begins a flush, and Undo bring
   tab.click("Undo 900 g from Ash")
   expect why_ash_is_spared(tab) == "Spared: in pins through Mar 7"
 
-  // Flush III has no trays now, so there's nothing to ask.
-  weigh(tab, "Ash", "800")
+  // Flush III has no trays now, and the last tray is today's.
+  weigh_and_answer(tab, "Ash", "800", "Yes, flush III")
   expect why_ash_is_spared(tab) == "Spared: being picked"
 }
 
@@ -431,7 +434,7 @@ fn weigh_missed_tray(nights: Int) -> BrowserTab {
   tab
 }
 
-fn answers(tab: BrowserTab) -> List<Text> { tab.texts(css(".confirm button")) }
+fn answers(tab: BrowserTab) -> List<Text> { tab.texts(css(".confirm-buttons button")) }
 fn last_tray(tab: BrowserTab) -> Tray? { stored_book(tab).trays.last() }
 
 test "a tray that was missed when its flush was picked clean can still join that flush" {
@@ -472,4 +475,41 @@ test "the first tray of a flush is asked about for three days after the last, an
   expect answers(tab).is_empty() == (nights == 4)
   if nights < 4 { tab.click("Yes, flush III") }
   expect last_tray(tab) == Tray { batch: 1, flush: 3, day: days_ago(0), grams: 100 }
+}
+
+test "No goes back over every flush that Undo has emptied, and Yes goes to the one that's marked" {
+  var book = four_batches()
+  book.begin_flush(2)
+  book.add_tray(2, 70, days_ago(0))
+  book.begin_flush(2)
+  _ = book.undo()
+  tab = open_with(book)
+  (answer, flush) = each(("No, still flush I", 1), ("Yes, flush III", 3))
+  weigh_and_answer(tab, "Cedar", "9", answer)
+  expect last_tray(tab)?.flush == flush and stored_book(tab).batches[2].flush == flush
+}
+
+test "a tab that has missed an undo doesn't begin a flush without asking" {
+  var book = four_batches()
+  book.begin_flush(2)
+  book.add_tray(2, 70, days_ago(0))
+  tab = open_with(book)
+  tap_through(tab, ["Weigh Cedar", "9"])
+  _ = book.undo()
+  store_book(tab, book, is_heard: false)
+  tab.click("Add tray")
+  expect tab.is_visible("The book was changed in another tab, so nothing was written.")
+  expect stored_book(tab) == book
+  tab.click("Add tray")
+  expect answers(tab) == ["No, still flush I", "Yes, flush II"]
+}
+
+test "a late No writes nothing once another tab has begun the flush, and keeps the weight" {
+  tab = weigh_missed_tray(0)
+  var book = stored_book(tab)
+  book.add_tray(1, 70, days_ago(0))
+  store_book(tab, book, is_heard: false)
+  tab.click("No, still flush II")
+  expect tab.is_visible("The book was changed in another tab, so nothing was written.")
+  expect stored_book(tab) == book and tab.texts(css("#weight")) == ["100 g"]
 }
