@@ -1,7 +1,7 @@
 import test_tabs { BrowserTab, css, open_tab, wait }
 import ../fixtures {
-  day_total, days_ago, four_batches, headline, open_with, store_book, stored_book, stored_text,
-  tap_through, three_batches, thumb_in, weigh, weigh_and_answer,
+  advice, day_total, days_ago, four_batches, headline, open_with, store_book, stored_book,
+  stored_text, tap_through, three_batches, thumb_in, weigh, weigh_and_answer,
 }
 import ../rules/batch { Label }
 import ../rules/book { Book, Tray }
@@ -512,4 +512,25 @@ test "a late No writes nothing once another tab has begun the flush, and keeps t
   tab.click("No, still flush II")
   expect tab.is_visible("The book was changed in another tab, so nothing was written.")
   expect stored_book(tab) == book and tab.texts(css("#weight")) == ["100 g"]
+}
+
+test "a straggler doesn't silence the question when the next crop comes" {
+  set_time_limit(120s)
+  tab = open_with(four_batches())
+  tab.click("Make Room")
+  tab.type("Blocks arriving", "20")
+  tab.click("The Pick")
+  weigh_and_answer(tab, "Ash", "50", "No, still flush II")
+  weigh(tab, "Ash", "20")
+  expect last_tray(tab) == Tray { batch: 0, flush: 2, day: days_ago(0), grams: 20 }
+  wait(24h * 3)
+  tap_through(tab, ["Weigh Ash", "3", "0", "0", "0", "Add tray"])
+  expect answers(tab) == ["No, still flush II", "Yes, flush III"]
+  expect tab.is_focused("Yes, flush III")
+  tap_through(tab, ["Yes, flush III", "Close"])
+  expect tab.texts(css(".stamp"))[0] == "Earning 94% of fresh"
+  expect why_ash_is_spared(tab) == "Spared: being picked"
+  expect headline(tab) == "Clear Dale." and advice(tab).contains("still be 10 places short")
+  tab.click("Make Room")
+  expect tab.texts(css(".heading")).has("Ash 10 blocks 37.5")
 }
