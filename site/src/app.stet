@@ -7,7 +7,7 @@ import ./calendar
 import ./rules/backup { write_backup }
 import ./rules/batch { Day }
 import ./rules/book { BatchId, Book, keeps_harvests }
-import ./rules/doubt { would_begin_flush_early }
+import ./rules/doubt { would_begin_flush_early, would_join_finished_flush }
 import ./rules/sample { sample_book }
 import ./tally
 import ./views/day_total
@@ -78,6 +78,11 @@ spec fn was_answered(book: Book, id: BatchId) -> Bool {
 // judged by the book that it's written in, which may be newer than the one on the screen.
 claim before Book.add_tray(book, id, _, day) {
   not would_begin_flush_early(book, id, day) or was_answered(book, id) or Book.new returned _
+}
+
+// Nor is any the day's first in a finished flush.
+claim before Book.add_tray(book, id, _, day) {
+  not would_join_finished_flush(book, id, day) or was_answered(book, id) or Book.new returned _
 }
 
 // The shelves' size only changes when she types in Make Room, or replaces the book.
