@@ -74,15 +74,13 @@ spec fn was_answered(book: Book, id: BatchId) -> Bool {
   }
 }
 
-// Unless she has been asked, no tray begins a flush within three days of its batch's last. That's
-// judged by the book that it's written in, which may be newer than the one on the screen.
+// Unless she has been asked, no tray begins a flush within three days of its batch's last, or is
+// the day's first in a finished flush. That's judged by the book that it's written in, which may be
+// newer than the one on the screen.
 claim before Book.add_tray(book, id, _, day) {
-  not would_begin_flush_early(book, id, day) or was_answered(book, id) or Book.new returned _
-}
-
-// Nor is any the day's first in a finished flush.
-claim before Book.add_tray(book, id, _, day) {
-  not would_join_finished_flush(book, id, day) or was_answered(book, id) or Book.new returned _
+  if would_begin_flush_early(book, id, day) or would_join_finished_flush(book, id, day) {
+    was_answered(book, id) or Book.new returned _
+  }
 }
 
 // The shelves' size only changes when she types in Make Room, or replaces the book.

@@ -82,7 +82,7 @@ test "a straggler can still join the old flush" {
   tab.click("No, still flush I")
   expect tab.texts(css("dialog .score")) == ["36.0"]  // That's 7,200 g, 20 blocks and 10 days.
 
-  // She's asked only once, and the batch is still ranked.
+  // She's asked only once that day, and the batch is still ranked.
   for step in ["9", "Add tray", "Close", "Make Room"] { tab.click(step) }
   expect tab.texts(css(".reason"))[1]
     == "The score of flush I, the last it finished. Pick it clean before clearing."
@@ -107,9 +107,11 @@ test "a straggler counts in its flush's grams, and its days go to the next flush
   tab.click("The Pick")
   wait(48h)
 
-  // These go by the last tray, so she isn't asked about a rest either.
+  // These go by the last tray.
   expect tab.texts(css(".lately"))[1] == "Last picked 2 days ago"
   for step in ["Weigh Birch", "5", "Add tray"] { tab.click(step) }
+  expect tab.is_visible("This batch was last picked 2 days ago.")
+  tab.click("No, still flush I")
   tab.click(css("dialog .undo", text: "Undo 5 g from Birch"))
 
   tab.click("New flush")
@@ -533,4 +535,21 @@ test "a straggler doesn't silence the question when the next crop comes" {
   expect headline(tab) == "Clear Dale." and advice(tab).contains("still be 10 places short")
   tab.click("Make Room")
   expect tab.texts(css(".heading")).has("Ash 10 blocks 37.5")
+}
+
+test "once the day's only straggler is undone, here or in another tab, the next is asked about" {
+  var book = four_batches()
+  for ago in [1, 0] { book.add_tray(0, 50, days_ago(ago)) }
+  tab = open_with(book)
+  _ = book.undo()
+  if each(true, false) {
+    tap_through(tab, ["Undo 50 g from Ash", "Weigh Ash", "9"])
+  } else {
+    store_book(tab, book, is_heard: false)
+    tap_through(tab, ["Weigh Ash", "9", "Add tray"])
+    expect tab.is_visible("The book was changed in another tab, so nothing was written.")
+  }
+
+  tab.click("Add tray")
+  expect answers(tab) == ["No, still flush II", "Yes, flush III"] and stored_book(tab) == book
 }
