@@ -343,3 +343,29 @@ test "striking out one of the sample's batches leaves her own book alone" {
   expect tab.texts(css(".batch h3")).last() == "Top Shelf"
   expect stored_book(tab) == own
 }
+
+fn write_in_oak(tab: BrowserTab) {
+  tap_through(tab, ["The Pick", "Shelve a batch", "It had fruited before I began this book"])
+  tab.type("Name", "Oak")
+  tab.type("Blocks shelved", "12")
+  tab.type("Last picked on", "2027-02-20")
+  tab.click("Write it in")
+}
+
+test "writing in a batch that's older than the book leaves the delivery and the empty places" {
+  tab = open_with(four_batches())
+  (empty, expected) = each(("", "Clear Ash."), ("15", "There is room for the 10 blocks arriving."))
+  type_count(tab, "Places empty now", empty)
+  write_in_oak(tab)
+  expect counts(tab) == ["10", empty, ""] and headline(tab) == expected
+}
+
+test "an old batch takes its room from the shelves' size, and only a new one is the delivery" {
+  tab = open_with(four_batches())
+  type_count(tab, "Places on the shelves", "60")
+  write_in_oak(tab)
+  expect counts(tab) == ["10", "3", "60"] and headline(tab) == "Clear Ash."
+  write_in(tab, "Elm", 4)
+  expect counts(tab) == ["6", "", "60"]
+  expect tab.texts(css(".overfull")) == ["You are 1 over, with 61 blocks in 60 places."]
+}
