@@ -6,7 +6,7 @@ import widgets/toasts
 import ./calendar
 import ./rules/backup { write_backup }
 import ./rules/batch { Day }
-import ./rules/book { BatchId, Book, keeps_harvests }
+import ./rules/book { BatchId, Book, has_taken_delivery, keeps_harvests }
 import ./rules/doubt { would_begin_flush_early, would_join_finished_flush }
 import ./rules/sample { sample_book }
 import ./tally
@@ -90,6 +90,14 @@ claim before tally.overwrite(saved, changed) {
     or Book.set_empty_places returned _
 }
 
+// Blocks arriving only changes in those ways too, or when she writes in a batch that has just come.
+claim before tally.overwrite(saved, changed) {
+  changed.own.arriving == saved.own.arriving
+    or Book.set_arriving returned _
+    or has_taken_delivery(saved.own.batches, changed.own.batches)
+}
+
+claim never uses Book.set_arriving except [Room, sample_book]
 claim never uses Book.set_shelf_size except [Room]
 claim never uses Book.set_empty_places except [Room, sample_book]
 

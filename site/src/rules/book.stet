@@ -54,6 +54,9 @@ pub type Book {
   }
   claim every method except [relabel, strike_out] { keeps_labels(old @batches, @batches) }
   claim every method except [set_shelf_size, set_empty_places] { @shelf_size == old @shelf_size }
+  claim every method except [set_arriving] {
+    @arriving == old @arriving or has_taken_delivery(old @batches, @batches)
+  }
   claim every method except [keep, let_go, mark_pins, unmark_pins, add_tray, strike_out] {
     keeps_marks(old @batches, @batches)
   }
@@ -69,6 +72,11 @@ spec fn keeps_spoiled_days(was: [Batch], now: [Batch]) -> Bool {
 
 spec fn keeps_labels(was: [Batch], now: [Batch]) -> Bool {
   was.size <= now.size and every id in 0..was.size { now[id].label == was[id].label }
+}
+
+// One batch has been written in, and it isn't older than the book.
+pub spec fn has_taken_delivery(was: [Batch], now: [Batch]) -> Bool {
+  now.size == was.size + 1 and not now[was.size].label.has_fruited_before
 }
 
 spec fn keeps_marks(was: [Batch], now: [Batch]) -> Bool {
@@ -169,9 +177,11 @@ pub fn Book.shelve(edit self, label: Label) -> ignorable BatchId {
     @batches == old @batches + [Batch { label }] and result == old @batches.size
   }
 
-  claim if succeeds { @arriving == max(0, old @arriving - label.blocks) }
+  // A batch that's older than the book was already on the shelves, so no blocks have come in.
+  spec delivered = if label.has_fruited_before { 0 } else { label.blocks }
+  claim if succeeds { @arriving == max(0, old @arriving - delivered) }
   claim if succeeds and @shelf_size == 0 {
-    @empty_places() == max(0, old @empty_places() - label.blocks)
+    @empty_places() == max(0, old @empty_places() - delivered)
   }
 
   if @is_name_taken(label.name) { fail Refusal.name_is_taken }
