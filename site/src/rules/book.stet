@@ -185,8 +185,13 @@ pub fn Book.shelve(edit self, label: Label) -> ignorable BatchId {
   }
 
   if @is_name_taken(label.name) { fail Refusal.name_is_taken }
+  if label.has_fruited_before {
+    @places = max(@places, @blocks_standing()) + label.blocks
+  } else {
+    @arriving = max(0, @arriving - label.blocks)
+  }
+
   @batches.push(Batch { label })
-  @arriving = max(0, @arriving - label.blocks)
   @grow_to_fit()
   @batches.size - 1
 }

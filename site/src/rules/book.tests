@@ -120,6 +120,25 @@ test "places come free as blocks leave, and arrivals fill them" {
   expect book.empty_places() == 3
 }
 
+test "an old batch brings its own places, also to the count that's kept behind the shelves' size" {
+  var book = book_of([10])
+  book.set_empty_places(15)
+  book.set_shelf_size(30)
+  book.shelve(Label { ..label(12), has_fruited_before: true })
+  expect book.empty_places() == 8
+  book.set_shelf_size(0)
+  expect book.empty_places() == 15
+}
+
+test "correcting a label never changes the blocks arriving, whichever way the tick goes" {
+  var book = book_of([10])
+  book.set_arriving(20)
+  for has_fruited_before in [true, false] {
+    book.relabel(0, Label { ..label(14), has_fruited_before })
+    expect book.arriving == 20
+  }
+}
+
 test "a name is taken only while its batch is on the shelves" {
   var book = book_of([10, 8])
   first = book.batches[0].label
