@@ -49,9 +49,9 @@ test "the day's total and Undo agree with a plain list of trays, in both of two 
         tab.click(step)
       }
       :undo => if slate.pop() is some(last) {
+        wait(1s)
         tab.click("Undo {last.grams.with_commas()} g from {last.rack.name}")
         if last.night < night { tab.click("Remove it") }
-        wait(1s)
       }
       :sleep => {
         wait(24h)

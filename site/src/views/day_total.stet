@@ -27,10 +27,19 @@ pub view UndoButton() {
   </button>
 }
 
+// Undo does nothing while this runs. It's for when Undo has just come under her thumb, since the
+// page's own guard only drops a second tap that's in the same place as the first.
+pub action hold_undo() {
+  restart if running
+
+  await sleep(500ms)
+}
+
 // One tap too many shouldn't quietly eat into an earlier day's harvest.
 action undo_last_tray() {
   skip if running
 
+  if hold_undo.running { return }
   tray = tally.open_book.trays.last() else return
   its_batch = Bookmark(tally.open_book, tray.batch)
   if tray.day != calendar.look_at_clock() {

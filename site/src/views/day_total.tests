@@ -126,3 +126,11 @@ test "nor does it ask about a tray from an earlier day" {
     expect tab.is_visible("Undo a tray from Feb 24?") == is_asked
   }
 }
+
+test "a tray that's added with no question can be undone at once" {
+  tab = open_with(four_batches())
+  tab.click("Weigh Cedar")
+  wait(1s)
+  for step in ["9", "Add tray", "Undo 9 g from Cedar"] { tab.click(step) }
+  expect tab.is_visible("Removed 9 g from Cedar.") and day_total(tab) == with_cedars_tray
+}

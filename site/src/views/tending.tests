@@ -260,6 +260,7 @@ test "a batch with a tray or a spoiled block is only struck out once that's take
   tend(tab, "Strike it from the book")
   expect tab.is_visible("It can't be struck out while it has trays. Undo them, or clear it.")
   expect stored_text(tab) == saved and tab.count(css(".confirm")) == 0
+  wait(1s)
   tab.click(css("dialog .undo"))
   tend(tab, "Strike it from the book")
   expect tab.is_visible("It can't be struck out until its spoiled blocks are put back.")
@@ -317,6 +318,7 @@ test "a later batch keeps its trays on every leaf of another tab" {
   expect shown.any(line => line.starts_with("Fir"))
   strike(tab, "Elm")
   expect other.texts(list) == shown
+  wait(1s)
   tab.click("Undo 90 g from Fir")
   expect day_total(tab) == "400 g picked today in 1 tray"
 }

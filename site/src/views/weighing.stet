@@ -57,6 +57,15 @@ pub view Weighing(report: Report, on.close) {
     await until false
   }
 
+  // An Undo is uncovered when the sheet opens or closes, and when its question does.
+  task guard_undo {
+    restart on @is_asking
+
+    day_total.hold_undo()
+    on_exit(() => day_total.hold_undo())
+    await until false
+  }
+
   <dialog.Sheet
     side={:bottom}
     class="slip"

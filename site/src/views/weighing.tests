@@ -31,6 +31,7 @@ test "undo takes the last tray, whichever batch is open" {
   tab.click("Close")
   weigh(tab, "Cedar", "250")
   tab.click("Weigh Ash")
+  wait(1s)
   tab.click("Undo 250 g from Cedar")
   expect tab.texts(css(".tally p")) == ["Trays here: 90 90 g", "All batches today 490 g"]
   expect tab.texts(css("dialog .undo")) == ["Undo 90 g from Ash"]
@@ -42,6 +43,7 @@ test "undo takes the last tray, whichever batch is open" {
 test "a double tap on undo removes one tray, and says which" {
   tab = open_with(three_batches())
   weigh(tab, "Cedar", "250")
+  wait(1s)
   tab.double_click(css(".undo"))
   expect day_total(tab) == "400 g picked today in 1 tray"
   expect tab.is_visible("Removed 250 g from Cedar.")
@@ -112,6 +114,7 @@ test "a straggler counts in its flush's grams, and its days go to the next flush
   for step in ["Weigh Birch", "5", "Add tray"] { tab.click(step) }
   expect tab.is_visible("This batch was last picked 2 days ago.")
   tab.click("No, still flush I")
+  wait(1s)
   tab.click(css("dialog .undo", text: "Undo 5 g from Birch"))
 
   tab.click("New flush")
@@ -126,6 +129,7 @@ test "a late tray stretches its flush only if it's over a tenth of it, and Undo 
   tab = add_straggler_to_birch("{grams}")
   expect tab.texts(css(".working"))[2] == "7,{grams} g in {days} days, 9 of them idle"
   expect tab.texts(css(".score"))[2] == score
+  wait(1s)
   tab.click("Undo {grams} g from Birch")
   expect tab.texts(css(".score"))[2] == "35.0"
 }
@@ -204,6 +208,7 @@ test "a fifth digit is turned down in words" {
 test "a keyboard works the keys, even after a button was pressed" {
   tab = open_with(three_batches())
   tab.click("Weigh Cedar")
+  wait(1s)
   tab.click(css("dialog .undo"))
   for key in ["6", "1", "7", "backspace", "enter", "enter"] { tab.press(key) }
   tab.click("New flush")
@@ -310,6 +315,7 @@ test "in pins, each tray is asked about until one begins a flush, and Undo bring
   expect tab.is_visible("This batch is in pins, and was last picked today.")
   tap_through(tab, ["Yes, flush III", "Close"])
   expect why_ash_is_spared(tab) == "Spared: being picked"
+  wait(1s)
   tab.click("Undo 900 g from Ash")
   expect why_ash_is_spared(tab) == "Spared: in pins through Mar 7"
 
@@ -320,6 +326,7 @@ test "in pins, each tray is asked about until one begins a flush, and Undo bring
 
 test "undoing a tray from before the mark leaves the pins, and a new flush still ends them" {
   tab = mark_pins_on_ash()
+  wait(1s)
   tab.click("Undo 400 g from Cedar")
   expect day_total(tab) == "0 g picked today in 0 trays"
   expect why_ash_is_spared(tab) == "Spared: in pins through Mar 7"
