@@ -398,3 +398,39 @@ test "keeping a batch again counts from that day, and Let go ends it" {
   expect headline(tab) == "Clear Ash." and spared(tab).is_empty()
   expect tab.count("Let go of Ash") == 0
 }
+
+fn rub_out_first_digit(tab: BrowserTab, field: Str) {
+  tab.press_in(field, "home")
+  for key in ["right", "backspace"] { tab.press(key) }
+}
+
+fn open_room_of_four() -> BrowserTab {
+  tab = open_with(four_batches())
+  tab.click("Make Room")
+  tab
+}
+
+test "changing the first digit of the shelves' size keeps its zero" {
+  tab = open_room_of_four()
+  tab.type("Places on the shelves", "50")
+  rub_out_first_digit(tab, "Places on the shelves")
+  tab.press("6")
+  expect tab.value("Places on the shelves") == "60"
+  tab.reload()
+  tab.click("Make Room")
+  expect tab.value("Places on the shelves") == "60"
+  expect advice(tab) == "There is room for the 10 blocks arriving."
+}
+
+test "so does changing that of the blocks arriving, or of the places empty" {
+  tab = open_room_of_four()
+  rub_out_first_digit(tab, "Blocks arriving")
+  tab.press("2")
+  expect tab.value("Blocks arriving") == "20" and headline(tab) == "Clear Ash and Dale."
+  tab.type("Places empty now", "105")
+  rub_out_first_digit(tab, "Places empty now")
+  expect tab.value("Places empty now") == "05"
+  expect tab.texts(css("figcaption")) == ["5 empty, 20 to clear and 25 staying."]
+  tab.press("2")
+  expect tab.value("Places empty now") == "205" and headline(tab).starts_with("There is room")
+}
