@@ -1,8 +1,8 @@
 import random
 import test_tabs { BrowserTab, css, open_tab, wait }
 import ../fixtures {
-  advice, days_ago, four_batches, headline, open_with, spared, tap_through, three_batches, weigh,
-  weigh_and_answer,
+  advice, days_ago, four_batches, headline, open_with, spared, store_book, stored_book, tap_through,
+  three_batches, weigh, weigh_and_answer,
 }
 import ../rules/batch { Label }
 import ../rules/book { Book }
@@ -399,10 +399,13 @@ test "keeping a batch again counts from that day, and Let go ends it" {
   expect tab.count("Let go of Ash") == 0
 }
 
-fn rub_out_first_digit(tab: BrowserTab, field: Str) {
+fn press_at(tab: BrowserTab, field: Str, caret: Int, key: Str) {
   tab.press_in(field, "home")
-  for key in ["right", "backspace"] { tab.press(key) }
+  for _ in 0..caret { tab.press("right") }
+  tab.press(key)
 }
+
+fn rub_out_first_digit(tab: BrowserTab, field: Str) { press_at(tab, field, 1, "backspace") }
 
 fn open_room_of_four() -> BrowserTab {
   tab = open_with(four_batches())
@@ -433,4 +436,69 @@ test "so does changing that of the blocks arriving, or of the places empty" {
   expect tab.texts(css("figcaption")) == ["5 empty, 20 to clear and 25 staying."]
   tab.press("2")
   expect tab.value("Places empty now") == "205" and headline(tab).starts_with("There is room")
+}
+
+table Count | field: Str {
+  arriving  | "Blocks arriving"
+  empty     | "Places empty now"
+  size      | "Places on the shelves"
+}
+
+fn saved_count(tab: BrowserTab, count: Count) -> Int {
+  book = stored_book(tab)
+  match count {
+    :arriving => book.arriving
+    :empty => book.empty_places()
+    :size => book.shelf_size
+  }
+}
+
+// Zeros and rubbing out are the likeliest, so that zeros often come to the front.
+const edits: List<Text> = ["0", "0", "0", "4", "9", "x", "backspace", "backspace", "backspace"]
+
+test "however a count is edited, it keeps her digits, is saved as it shows, and is plain once left" {
+  set_time_limit(120s)
+  count = Count.all[each(0..Count.all.size)]
+  (stocked, size, seed) = each((true, 0, 1), (true, 50, 2), (false, 0, 3), (false, 40, 4))
+  var book = if stocked { four_batches() } else { Book() }
+  book.set_shelf_size(size)
+  tab = open_with(book)
+  tab.click("Make Room")
+  var digits = tab.value(count.field), dice = random.new(seed)
+  for step in 1..=30 {
+    (caret, key) = (dice.below(digits.size + 1), edits[dice.below(edits.size)])
+    press_at(tab, count.field, caret, key)
+    before = if key == "backspace" {
+      digits[..max(0, caret - 1)] + ""
+    } else {
+      digits[..caret] + key
+    }
+
+    edited = before + digits[caret..]
+    if "0{edited}".to_int() is some(0..=99_999) { digits = edited }
+    number = "0{digits}".to_int() else panic("they're digits")
+    expect tab.value(count.field) == digits and saved_count(tab, count) == number
+    if step % 10 == 0 {
+      tab.press("tab")
+      digits = if number == 0 { "" } else { "{number}" }
+      expect tab.value(count.field) == digits and saved_count(tab, count) == number
+    }
+  }
+}
+
+test "a count that's being edited gives way to another tab's, and to one that can't be saved" {
+  tab = open_room_of_four()
+  tab.type("Blocks arriving", "05")
+  expect tab.value("Blocks arriving") == "05"
+  var book = four_batches()
+  book.set_arriving(7)
+  if each(true, false) {
+    store_book(tab, book)
+  } else {
+    store_book(tab, Book(), sample: book, is_heard: false)
+    tab.press("0")
+    expect tab.is_visible("The book was changed in another tab, so nothing was written.")
+  }
+
+  expect tab.value("Blocks arriving") == "7"
 }
