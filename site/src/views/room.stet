@@ -78,18 +78,32 @@ view EmptyPlacesField() {
   />
 }
 
-// The advice follows each key. A blank field counts as 0, and anything but a count is turned down.
+// A blank field counts as 0.
+fn count_in(typed: Str) -> PlaceCount? { PlaceCount.of(try "0{typed}".to_int()) }
+
+// The advice follows each key, and anything but a count is turned down.
 view CountField(label: Str, count: Int, when_blank: Str = "0", on.count: PlaceCount, ...input) {
-  live shown = if count == 0 { "" } else { "{count}" }
+  // Her own digits stay until she leaves the field, so long as they're the count that the book has.
+  var digits = ""
+  live plain = if count == 0 { "" } else { "{count}" }
+  live shown = if count_in(@digits) == count { @digits } else { @plain }
 
   fn enter(typed: Str) {
-    number = "0{typed}".to_int() else return
-    on.count(PlaceCount.of(number) else return)
+    entered = count_in(typed) else return
+    @digits = typed
+    on.count(entered)
   }
 
   <label>
     {label}
-    <input inputmode="numeric" placeholder={when_blank} value={@shown} on.input={enter(value)} .../>
+    <input
+      inputmode="numeric"
+      placeholder={when_blank}
+      value={@shown}
+      on.input={enter(value)}
+      on.blur={@digits = ""}
+      ...
+    />
   </label>
 }
 
