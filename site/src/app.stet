@@ -90,7 +90,7 @@ claim before tally.overwrite(saved, changed) {
     or Book.set_empty_places returned _
 }
 
-// Blocks arriving only changes in those ways too, or when she writes in a batch that has just come.
+// So does Blocks arriving, unless she writes in a batch that isn't older than the book.
 claim before tally.overwrite(saved, changed) {
   changed.own.arriving == saved.own.arriving
     or Book.set_arriving returned _

@@ -42,12 +42,15 @@ pub fn is_flush_in_doubt(book: Book, id: BatchId, today: Day) -> Bool {
   trays = book.trays_of(id)
   flushes = flushes_of(batch, trays, today)
   latest = flushes.last() else return false
+
+  // The latest flush has the batch's last tray, and is the current one unless that's empty.
   prove trays.all(tray => tray.flush <= latest.number)
   prove trays.any(tray => tray.flush == latest.number and tray.day == latest.last_pick)
   prove trays.all(tray => tray.flush != latest.number or tray.day <= latest.last_pick)
   prove has_trays == (latest.number == batch.flush)
   prove is_early == (not has_trays and not latest.is_resting(today))
   if latest.number < batch.flush { return not latest.is_resting(today) }
+
   was_picked_today = trays.any(tray => tray.flush == latest.number and tray.day == today)
   prove if book.is_on_shelf(id) { latest.is_finished == has_rested(trays, batch.flush, today) }
   if latest.is_finished and not was_picked_today { return true }
