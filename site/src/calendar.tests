@@ -1,5 +1,5 @@
 import test_tabs { BrowserTab, css, wait }
-import ./fixtures { day_total, open_with, three_batches, thumb_in, weigh }
+import ./fixtures { day_total, open_with, tap_through, three_batches, thumb_in, weigh }
 
 with test_tabs
 
@@ -43,7 +43,7 @@ test "a tray whose question is answered after midnight belongs to the new day" {
 
 test "No still means the last flush if its rest ends while the question is open" {
   tab = open_before_midnight(4)
-  for step in ["Weigh Cedar", "New flush", "7", "Add tray"] { tab.click(step) }
+  tap_through(tab, ["Weigh Cedar", "New flush", "7", "Add tray"])
   wait(10s)
   tab.click("No, still flush I")
   expect tab.texts(css("dialog .working")) == ["1,007 g in 10 days, 8 of them idle"]
@@ -51,13 +51,13 @@ test "No still means the last flush if its rest ends while the question is open"
 
 test "a block that's thrown out first thing counts through that morning" {
   tab = wake_after(1)
-  for step in ["Weigh Cedar", "Tend", "Throw out a spoiled block", "Tend"] { tab.click(step) }
+  tap_through(tab, ["Weigh Cedar", "Tend", "Throw out a spoiled block", "Tend"])
   expect tab.is_visible("Put back the block from Mar 2")
 }
 
 test "putting back yesterday's block first thing asks" {
   tab = open_before_midnight(1)
-  for step in ["Weigh Cedar", "Tend", "Throw out a spoiled block", "Tend"] { tab.click(step) }
+  tap_through(tab, ["Weigh Cedar", "Tend", "Throw out a spoiled block", "Tend"])
   wait(10s)
   expect day_total(tab) == "400 g picked today in 1 tray"
   tab.click("Put back the block from Mar 1")
@@ -66,19 +66,19 @@ test "putting back yesterday's block first thing asks" {
 
 test "a batch that's cleared first thing is dated that morning" {
   tab = wake_after(1)
-  for step in ["Make Room", "Clear Ash", "Clear it", "The Ledger"] { tab.click(step) }
+  tap_through(tab, ["Make Room", "Clear Ash", "Clear it", "The Ledger"])
   expect tab.texts(css(".gone p")) == ["Ash gave 6,800 g, and was cleared on Mar 2."]
 }
 
 test "a batch that's kept first thing has its week from that morning" {
   tab = wake_after(1)
-  for step in ["Make Room", "Keep Ash"] { tab.click(step) }
+  tap_through(tab, ["Make Room", "Keep Ash"])
   expect tab.texts(css(".spared")) == ["Spared: kept through Mar 8"]
 }
 
 test "pins that are marked first thing have their week from that morning" {
   tab = wake_after(1)
-  for step in ["Weigh Ash", "Pins showing", "Close"] { tab.click(step) }
+  tap_through(tab, ["Weigh Ash", "Pins showing", "Close"])
   expect tab.texts(css(".spared"))[0] == "Spared: in pins through Mar 8"
 }
 

@@ -1,7 +1,8 @@
 import random
 import test_tabs { BrowserTab, css, open_tab, wait }
 import ./fixtures {
-  day_total, days_ago, open_with, store_book, stored_book, stored_text, three_batches, thumb_in,
+  day_total, days_ago, open_with, store_book, stored_book, stored_text, tap_through, three_batches,
+  thumb_in,
 }
 
 with test_tabs
@@ -45,9 +46,8 @@ test "the day's total and Undo agree with a plain list of trays, in both of two 
         if tab.is_enabled("New flush") { tab.click("New flush") }
         tab.click("Close")
       }
-      :spoil => for step in ["Weigh {rack.name}", "Tend", "Throw out a spoiled block", "Close"] {
-        tab.click(step)
-      }
+      :spoil =>
+        tap_through(tab, ["Weigh {rack.name}", "Tend", "Throw out a spoiled block", "Close"])
       :undo => if slate.pop() is some(last) {
         wait(1s)
         tab.click("Undo {last.grams.with_commas()} g from {last.rack.name}")
@@ -71,12 +71,10 @@ test "the day's total and Undo agree with a plain list of trays, in both of two 
 
 test "a yes to clearing one of the sample's batches doesn't clear one of hers" {
   tab = open_with(three_batches())
-  for step in ["The Ledger", "Look at the sample", "Make Room", "Clear Cellar Door"] {
-    tab.click(step)
-  }
+  tap_through(tab, ["The Ledger", "Look at the sample", "Make Room", "Clear Cellar Door"])
 
   other = open_tab("/")
-  for step in ["Open my own book", "Put it away"] { other.click(step) }
+  tap_through(other, ["Open my own book", "Put it away"])
   tab.click("Clear it")
   expect other.texts(css(".batch h3")) == ["Ash", "Birch", "Cedar"]
 }
@@ -142,7 +140,7 @@ test "a tap changes the batch that the page showed, or else says that it changed
   set_time_limit(120s)
   taps = batch_chores[each(0..batch_chores.size)]
   tab = open_with(tended_batches())
-  for tap in taps[..taps.size - 1] { tab.click(tap) }
+  tap_through(tab, taps[..taps.size - 1])
   miss(tab, Upheaval.all[each(0..Upheaval.all.size)])
   saved = stored_text(tab)
   tab.click(taps[taps.size - 1])
@@ -152,7 +150,7 @@ test "a tap changes the batch that the page showed, or else says that it changed
 
 test "a tray that's turned down keeps its weight, and goes in at the next tap" {
   tab = open_with(tended_batches())
-  for step in ["Weigh Cedar", "7"] { tab.click(step) }
+  tap_through(tab, ["Weigh Cedar", "7"])
   miss(tab, :blocks_spoiled)
   tab.click("Add tray")
   expect day_total(tab) == "400 g picked today in 1 tray"
@@ -163,7 +161,7 @@ test "a tray that's turned down keeps its weight, and goes in at the next tap" {
 test "a label's form that was left open doesn't write over another tab's correction" {
   var book = three_batches()
   tab = open_with(book)
-  for step in ["Weigh Ash", "Tend", "Correct the label"] { tab.click(step) }
+  tap_through(tab, ["Weigh Ash", "Tend", "Correct the label"])
   book.relabel(0, Label { ..book.batches[0].label, blocks: 11 })
   store_book(tab, book)
   tab.click("Write it in")
@@ -182,7 +180,7 @@ test "no tap writes over a book that can't be read" {
   chores = batch_chores + book_chores
   taps = chores[each(0..chores.size)]
   tab = open_with(tended_batches())
-  for tap in taps[..taps.size - 1] { tab.click(tap) }
+  tap_through(tab, taps[..taps.size - 1])
   tab.store(:unsent, "flush-tally", "smudged", is_heard: false)
   tab.click(taps[taps.size - 1])
   expect stored_text(tab) == "smudged"
@@ -196,7 +194,7 @@ test "no tap changes the shelves' size, and only weighing and undo change her tr
   var book = tended_batches()
   book.set_shelf_size(30)
   tab = open_with(book)
-  for tap in taps { tab.click(tap) }
+  tap_through(tab, taps)
   now = stored_book(tab)
   expect now.shelf_size == 30
   if taps.has("Add tray") {

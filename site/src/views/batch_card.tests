@@ -81,9 +81,9 @@ fn on_oaks_card(tab: BrowserTab) -> List<Text> {
 }
 
 fn correct_oaks_date(tab: BrowserTab, date: Str) {
-  for step in ["Weigh Oak", "Tend", "Correct the label"] { tab.click(step) }
+  tap_through(tab, ["Weigh Oak", "Tend", "Correct the label"])
   tab.type("Last picked on", date)
-  for step in ["Write it in", "Close"] { tab.click(step) }
+  tap_through(tab, ["Write it in", "Close"])
 }
 
 test "an old batch that's entered in mid-flush isn't judged by that part of a flush" {

@@ -1,5 +1,7 @@
 import test_tabs { BrowserTab, css, wait }
-import ../fixtures { day_total, days_ago, four_batches, open_with, store_book, stored_book }
+import ../fixtures {
+  day_total, days_ago, four_batches, open_with, store_book, stored_book, tap_through,
+}
 import ../rules/batch { Label }
 
 with test_tabs
@@ -57,7 +59,7 @@ test "on a smaller one, so does a second tap beside Close" {
 test "and a second tap above an answer leaves the tray that it has just added" {
   tab = open_with(four_batches())
   tab.resize(390, 844)
-  for step in ["Weigh Ash", "9", "Add tray"] { tab.click(step) }
+  tap_through(tab, ["Weigh Ash", "9", "Add tray"])
   wait(1s)
   yes = tab.bounding_box("Yes, flush III")
   tap_at(tab, "Yes, flush III", yes.x + 40.0, yes.y + 5.0)
@@ -131,6 +133,6 @@ test "a tray that's added with no question can be undone at once" {
   tab = open_with(four_batches())
   tab.click("Weigh Cedar")
   wait(1s)
-  for step in ["9", "Add tray", "Undo 9 g from Cedar"] { tab.click(step) }
+  tap_through(tab, ["9", "Add tray", "Undo 9 g from Cedar"])
   expect tab.is_visible("Removed 9 g from Cedar.") and day_total(tab) == with_cedars_tray
 }

@@ -1,5 +1,5 @@
 import test_tabs { BrowserTab, css, open_tab }
-import ../fixtures { day_total, days_ago, open_with, store_book, three_batches, weigh }
+import ../fixtures { day_total, days_ago, open_with, store_book, tap_through, three_batches, weigh }
 
 with test_tabs
 
@@ -20,7 +20,7 @@ test "she starts a book of her own, and every leaf copes with it being empty" {
 
 test "playing with the sample leaves her own book alone" {
   tab = open_with(three_batches())
-  for step in ["The Ledger", "Look at the sample", "The Pick"] { tab.click(step) }
+  tap_through(tab, ["The Ledger", "Look at the sample", "The Pick"])
   weigh(tab, "Top Shelf", "900")
   tab.click("Open my own book")
   tab.click("Put it away")
@@ -45,7 +45,7 @@ test "a copy carries the book to another phone" {
 
 test "a copy that's saved while the sample is open is of her own book" {
   tab = open_with(three_batches())
-  for step in ["The Ledger", "Look at the sample", "Save a copy"] { tab.click(step) }
+  tap_through(tab, ["The Ledger", "Look at the sample", "Save a copy"])
   expect read_backup(tab.downloads()[0].text())?.trays.size == 6
 }
 
@@ -54,7 +54,7 @@ test "a copy has a tray that its tab had missed" {
   tab = open_with(book)
   book.add_tray(0, 120, days_ago(0))
   store_book(tab, book, is_heard: false)
-  for step in ["The Ledger", "Save a copy"] { tab.click(step) }
+  tap_through(tab, ["The Ledger", "Save a copy"])
   expect read_backup(tab.downloads()[0].text()) == book
 }
 
@@ -80,7 +80,7 @@ test "a tray that can't be saved is still counted, and she's warned" {
   weigh(tab, "Cedar", "50")
   expect day_total(tab) == "550 g picked today in 3 trays"
   expect tab.has_text(css(".alert"), "This browser isn't saving.")
-  for step in ["The Ledger", "Save a copy"] { tab.click(step) }
+  tap_through(tab, ["The Ledger", "Save a copy"])
   expect read_backup(tab.downloads()[0].text())?.total_on(days_ago(0)) == 550
 }
 
@@ -108,7 +108,7 @@ fn choose_copy(tab: BrowserTab, text: Str) {
 test "a damaged book is saved to a file before a new one takes its place" {
   tab = open_tab("/")
   tab.store(:unsent, "flush-tally", "smudged")
-  for step in ["Begin a new book", "Not yet", "Begin a new book", "Begin it"] { tab.click(step) }
+  tap_through(tab, ["Begin a new book", "Not yet", "Begin a new book", "Begin it"])
   expect tab.downloads().map(file => file.text()) == ["smudged"]
   expect tab.count(css(".alert")) == 0 and tab.is_disabled("Nothing to undo")
 }
@@ -126,7 +126,7 @@ test "a damaged book is saved to a file before a copy takes its place" {
 test "a copy with a flush number in the millions doesn't stall the page" {
   tab = open_tab("/")
   choose_copy(tab, write_backup(three_batches()).replace(`"flush":2`, `"flush":3000000`))
-  for step in ["Replace it", "The Pick"] { tab.click(step) }
+  tap_through(tab, ["Replace it", "The Pick"])
   expect tab.texts(css(".score")) == ["50.0", "12.0", "35.0", "20.0"]
 }
 
@@ -170,6 +170,6 @@ test "whatever a copy's numbers are, it's refused or else every leaf can be used
   if read_backup(damaged) is none { return }
   tab = open_with(book)
   choose_copy(tab, damaged)
-  for step in ["Replace it", "Make Room", "The Pick", "Weigh Ash"] { tab.click(step) }
+  tap_through(tab, ["Replace it", "Make Room", "The Pick", "Weigh Ash"])
   expect tab.texts(css(".batch h3")) == ["Ash", "Cedar"]
 }

@@ -1,5 +1,5 @@
 import test_tabs { css }
-import ../fixtures { open_with, three_batches, weigh }
+import ../fixtures { open_with, tap_through, three_batches, weigh }
 
 with test_tabs
 
@@ -45,7 +45,7 @@ test "a batch that's older than the book is scored, but isn't taken for a fresh 
   tab.type("Last picked on", "2027-02-19")
   tab.click("Write it in")
   weigh(tab, "Elder", "960")
-  for step in ["Weigh Elder", "New flush", "Close"] { tab.click(step) }
+  tap_through(tab, ["Weigh Elder", "New flush", "Close"])
   expect tab.texts(css("#legend b")) == ["40.0"]
   expect tab.texts(css(".stamp"))[3] == "Tired 20% of fresh"  // That's 12 blocks for 10 days.
   expect tab.is_visible("Its earlier flushes are not in this book")

@@ -1,5 +1,5 @@
 import test_tabs { BrowserTab, css, wait }
-import ../fixtures { day_total, open_with, stored_book, three_batches, weigh }
+import ../fixtures { day_total, open_with, stored_book, tap_through, three_batches, weigh }
 
 with test_tabs
 
@@ -56,7 +56,7 @@ test "the table shows the working for each finished flush, newest first" {
 
 test "a cleared batch stays in the record, and can be put back" {
   tab = open_with(three_batches())
-  for step in ["Weigh Ash", "Tend", "Clear the whole batch", "Clear it"] { tab.click(step) }
+  tap_through(tab, ["Weigh Ash", "Tend", "Clear the whole batch", "Clear it"])
   expect tab.texts(css("#legend b")) == ["40.0"]
   tab.click("The Ledger")
   expect tab.texts(css(".gone p")) == ["Ash gave 6,800 g, and was cleared on Mar 1."]
@@ -67,9 +67,7 @@ test "a cleared batch stays in the record, and can be put back" {
 
 test "clearing a batch and putting it back leaves the trays and the day's total alone" {
   tab = open_with(three_batches())
-  for step in ["Make Room", "Clear Ash", "Clear it", "The Ledger", "Put back Ash", "The Pick"] {
-    tab.click(step)
-  }
+  tap_through(tab, ["Make Room", "Clear Ash", "Clear it", "The Ledger", "Put back Ash", "The Pick"])
 
   expect stored_book(tab) == three_batches() and stored_book(tab).trays.size == 6
   expect day_total(tab) == "400 g picked today in 1 tray"
@@ -77,12 +75,10 @@ test "clearing a batch and putting it back leaves the trays and the day's total 
 
 test "a batch isn't put back beside another of the same name" {
   tab = open_with(three_batches())
-  for step in ["Make Room", "Clear Ash", "Clear it", "The Pick", "Shelve a batch"] {
-    tab.click(step)
-  }
+  tap_through(tab, ["Make Room", "Clear Ash", "Clear it", "The Pick", "Shelve a batch"])
 
   tab.type("Name", "Ash")
-  for step in ["Write it in", "The Ledger", "Put back Ash", "The Pick"] { tab.click(step) }
+  tap_through(tab, ["Write it in", "The Ledger", "Put back Ash", "The Pick"])
   expect tab.texts(css(".batch h3")) == ["Birch", "Cedar", "Ash"]
   expect tab.is_visible("Another batch on the shelves has that name.")
 }

@@ -104,7 +104,7 @@ test "two batches to clear are both named and stamped, and each button clears it
   tab = open_with(book)
   expect advice(tab) == "Clear Damson and Ash. That makes room for the 12 blocks arriving."
   expect tab.texts(css(".stamp b")) == ["To clear", "Earning", "New", "To clear"]
-  for step in ["Make Room", "Clear Damson", "Clear it"] { tab.click(step) }
+  tap_through(tab, ["Make Room", "Clear Damson", "Clear it"])
   expect tab.texts(css("ol h3")) == ["Ash 10 blocks", "Birch 20 blocks"]
   expect advice(tab) == "Clear Ash. That makes room for the 12 blocks arriving."
 }
@@ -197,16 +197,16 @@ fn open_room_of(size: Str) -> BrowserTab {
 }
 
 fn shelve_fir(tab: BrowserTab) {
-  for step in ["The Pick", "Shelve a batch"] { tab.click(step) }
+  tap_through(tab, ["The Pick", "Shelve a batch"])
   tab.type("Name", "Fir")
   tab.type("Blocks shelved", "10")
-  for step in ["Write it in", "Make Room"] { tab.click(step) }
+  tap_through(tab, ["Write it in", "Make Room"])
 }
 
 fn recount_cedar(tab: BrowserTab) {
-  for step in ["The Pick", "Weigh Cedar", "Tend", "Correct the label"] { tab.click(step) }
+  tap_through(tab, ["The Pick", "Weigh Cedar", "Tend", "Correct the label"])
   tab.type("Blocks shelved", "8")
-  for step in ["Write it in", "Close", "Make Room"] { tab.click(step) }
+  tap_through(tab, ["Write it in", "Close", "Make Room"])
 }
 
 test "shelving before clearing leaves her over, and invents no room" {
@@ -218,19 +218,19 @@ test "shelving before clearing leaves her over, and invents no room" {
   expect advice(tab)
     == "Clear Ash. You will still be 5 places short for the 5 blocks arriving and the 10 without a place. {birch_is_next}"
   tab.type("Blocks arriving", "")
-  for step in ["Clear Ash", "Clear it"] { tab.click(step) }
+  tap_through(tab, ["Clear Ash", "Clear it"])
   expect tab.value("Places empty now") == "" and drawn(tab) == [0, 0, 35]
   expect tab.count(css(".overfull")) == 0
 
   tab.reload()
   tab.click("Make Room")
   expect tab.value("Places on the shelves") == "35"
-  for step in ["The Ledger", "Save a copy"] { tab.click(step) }
+  tap_through(tab, ["The Ledger", "Save a copy"])
   phone = open_tab("/", browser: "phone")
   phone.click("The Ledger")
   phone.add_file("copy.json", "application/json", tab.downloads()[0].body)
   phone.type(css("input[type=file]"), "copy.json")
-  for step in ["Replace it", "Make Room"] { phone.click(step) }
+  tap_through(phone, ["Replace it", "Make Room"])
   expect phone.value("Places on the shelves") == "35"
 }
 
@@ -265,18 +265,16 @@ test "in whatever order the blocks come and go, the room is the shelves' size le
         standing += 3
       }
       :clear if is_again => {
-        for step in ["The Ledger", "Put back Ash", "Make Room"] { tab.click(step) }
+        tap_through(tab, ["The Ledger", "Put back Ash", "Make Room"])
         standing += 10
       }
       :clear => {
-        for step in ["Clear Ash", "Clear it"] { tab.click(step) }
+        tap_through(tab, ["Clear Ash", "Clear it"])
         standing -= 10
       }
       :spoil => {
         tap = if is_again { "Put back the block from Mar 1" } else { "Throw out a spoiled block" }
-        for step in ["The Pick", "Weigh Birch", "Tend", tap, "Close", "Make Room"] {
-          tab.click(step)
-        }
+        tap_through(tab, ["The Pick", "Weigh Birch", "Tend", tap, "Close", "Make Room"])
 
         standing += if is_again { 1 } else { -1 }
       }
@@ -293,7 +291,7 @@ test "in whatever order the blocks come and go, the room is the shelves' size le
 
 test "being over marks no batch that's earning" {
   tab = open_room_of("20")
-  for step in ["Clear Ash", "Clear it", "The Pick"] { tab.click(step) }
+  tap_through(tab, ["Clear Ash", "Clear it", "The Pick"])
   expect advice(tab)
     == "You are 5 places short. You need room for the 5 blocks without a place, but no batch is worth clearing yet. {birch_is_next}"
   expect tab.texts(css(".stamp b")) == ["Earning", "New"]

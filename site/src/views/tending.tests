@@ -94,9 +94,9 @@ test "a corrected label changes the scores, unless it contradicts the trays" {
 
 test "the question before clearing says why a batch is spared, if it is" {
   tab = open_with(three_batches())
-  for step in ["Make Room", "Clear Ash"] { tab.click(step) }
+  tap_through(tab, ["Make Room", "Clear Ash"])
   expect tab.is_visible("That frees 10 places. Its harvests stay in the book.")
-  for step in ["Not now", "Keep Ash", "Clear Ash"] { tab.click(step) }
+  tap_through(tab, ["Not now", "Keep Ash", "Clear Ash"])
   expect tab.is_visible(
     "It is spared because it is kept through Mar 7. That frees 10 places. Its harvests stay in the book."
   )

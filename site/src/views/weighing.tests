@@ -85,7 +85,7 @@ test "a straggler can still join the old flush" {
   expect tab.texts(css("dialog .score")) == ["36.0"]  // That's 7,200 g, 20 blocks and 10 days.
 
   // She's asked only once that day, and the batch is still ranked.
-  for step in ["9", "Add tray", "Close", "Make Room"] { tab.click(step) }
+  tap_through(tab, ["9", "Add tray", "Close", "Make Room"])
   expect tab.texts(css(".reason"))[1]
     == "The score of flush I, the last it finished. Pick it clean before clearing."
 }
@@ -94,7 +94,7 @@ fn add_straggler_to_birch(digits: Str) -> BrowserTab {
   tab = open_with(three_batches())
   tab.click("Weigh Birch")
   thumb_in(tab, digits)
-  for step in ["Add tray", "No, still flush I", "Close"] { tab.click(step) }
+  tap_through(tab, ["Add tray", "No, still flush I", "Close"])
   tab
 }
 
@@ -111,7 +111,7 @@ test "a straggler counts in its flush's grams, and its days go to the next flush
 
   // These go by the last tray.
   expect tab.texts(css(".lately"))[1] == "Last picked 2 days ago"
-  for step in ["Weigh Birch", "5", "Add tray"] { tab.click(step) }
+  tap_through(tab, ["Weigh Birch", "5", "Add tray"])
   expect tab.is_visible("This batch was last picked 2 days ago.")
   tab.click("No, still flush I")
   wait(1s)
@@ -139,7 +139,7 @@ test "a tired batch that gives a little more is still tired" {
   expect tab.texts(css(".stamp"))[0] == "Tired 30% of fresh"
   tab.click("Weigh Ash")
   thumb_in(tab, "10")
-  for step in ["Add tray", "No, still flush II", "Close"] { tab.click(step) }
+  tap_through(tab, ["Add tray", "No, still flush II", "Close"])
 
   // That's 1,810 g, 10 blocks and 15 days, which scores 12.1.
   expect tab.texts(css(".stamp"))[0] == "Tired 30% of fresh"
@@ -170,7 +170,7 @@ test "a half-typed weight isn't carried to the next batch, and she's told" {
 
 test "she's told of a weight that wasn't added before she cleared the batch" {
   tab = open_with(three_batches())
-  for step in ["Weigh Cedar", "4", "Tend", "Clear the whole batch", "Clear it"] { tab.click(step) }
+  tap_through(tab, ["Weigh Cedar", "4", "Tend", "Clear the whole batch", "Clear it"])
   expect tab.is_visible("4 g was not added.")
 }
 
