@@ -1,6 +1,7 @@
-// A small book for the page's tests, with figures that are easy to work out by hand.
+// What the page's tests share: two small books, with figures that are easy to work out by hand, and
+// the runs of taps that several tests need.
 import json
-import test_tabs { BrowserTab, css, open_blank_tab }
+import test_tabs { BrowserTab, css, open_blank_tab, open_tab }
 import time
 import ./rules/batch { Day, Label }
 import ./rules/book { Book }
@@ -54,6 +55,12 @@ pub fn open_with(book: Book, zone: Str = "UTC") -> BrowserTab {
   tab
 }
 
+pub fn open_room(book: Book) -> BrowserTab {
+  tab = open_with(book)
+  tab.click("Make Room")
+  tab
+}
+
 // Saves her book as another tab would.
 pub fn store_book(tab: BrowserTab, book: Book, sample: Book? = none, is_heard: Bool = true) {
   text = "\{\"own\":{json.encode(book)},\"sample\":{json.encode(sample)}}"
@@ -90,6 +97,54 @@ pub fn weigh_and_answer(tab: BrowserTab, batch: Str, digits: Str, answer: Str) {
   tab.click("Weigh {batch}")
   thumb_in(tab, digits)
   tap_through(tab, ["Add tray", answer, "Close"])
+}
+
+// Does a chore from the open sheet's Tend menu.
+pub fn tend(tab: BrowserTab, chore: Str) { tap_through(tab, ["Tend", chore]) }
+
+// Giving a last pick ticks the batch as one that's older than the book.
+pub fn write_in(tab: BrowserTab, name: Str, blocks: Int, last_picked: Str? = none) {
+  tap_through(tab, ["The Pick", "Shelve a batch"])
+  tab.type("Name", name)
+  tab.type("Blocks shelved", "{blocks}")
+  if last_picked is some(date) {
+    tab.click("It had fruited before I began this book")
+    tab.type("Last picked on", date)
+  }
+
+  tab.click("Write it in")
+}
+
+pub fn correct_label(tab: BrowserTab, batch: Str, field: Str, typed: Str) {
+  tap_through(tab, ["The Pick", "Weigh {batch}", "Tend", "Correct the label"])
+  tab.type(field, typed)
+  tap_through(tab, ["Write it in", "Close"])
+}
+
+pub fn type_count(tab: BrowserTab, field: Str, count: Str) {
+  tab.click("Make Room")
+  tab.type(field, count)
+}
+
+// The page then asks whether the copy should replace her book, or says that it isn't one.
+pub fn choose_copy(tab: BrowserTab, text: Str) {
+  tab.click("The Ledger")
+  tab.add_file("copy.json", "application/json", text.bytes)
+  tab.type(css("input[type=file]"), "copy.json")
+}
+
+// Saves a copy, and returns another phone that's asking whether to open it.
+pub fn offer_copy_to_phone(tab: BrowserTab) -> BrowserTab {
+  tap_through(tab, ["The Ledger", "Save a copy"])
+  phone = open_tab("/", browser: "phone")
+  choose_copy(phone, tab.downloads()[0].text())
+  phone
+}
+
+// These are the blocks arriving, the places empty and the shelves' size. A 0 shows as a blank.
+pub fn counts(tab: BrowserTab) -> List<Text> {
+  tab.click("Make Room")
+  ["Blocks arriving", "Places empty now", "Places on the shelves"].map(field => tab.value(field))
 }
 
 pub fn day_total(tab: BrowserTab) -> Text { tab.texts(css(".day-total")).join("") }

@@ -1,5 +1,8 @@
-import test_tabs { css, open_tab, wait }
-import ../fixtures { advice, days_ago, four_batches, open_with, spared, tap_through, three_batches }
+import test_tabs { css, wait }
+import ../fixtures {
+  advice, days_ago, four_batches, offer_copy_to_phone, open_with, spared, tap_through,
+  three_batches,
+}
 import ../rules/batch { Label }
 
 with test_tabs
@@ -35,11 +38,7 @@ test "with the weak batches spared she has a next choice, after a reload and in 
     + "Passed over: Ash is in pins and Dale is kept. Your next choice is Birch, at 88% of fresh."
   expect advice(tab) == expected
 
-  tap_through(tab, ["The Ledger", "Save a copy"])
-  phone = open_tab("/", browser: "phone")
-  phone.click("The Ledger")
-  phone.add_file("copy.json", "application/json", tab.downloads()[0].body)
-  phone.type(css("input[type=file]"), "copy.json")
+  phone = offer_copy_to_phone(tab)
   tap_through(phone, ["Replace it", "The Pick"])
   tab.reload()
   for shown in [tab, phone] {

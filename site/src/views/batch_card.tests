@@ -1,6 +1,6 @@
 import test_tabs { BrowserTab, css, wait }
 import ../fixtures {
-  days_ago, four_batches, open_with, tap_through, three_batches, weigh_and_answer,
+  correct_label, days_ago, four_batches, open_with, tap_through, three_batches, weigh_and_answer,
 }
 import ../rules/batch { Label }
 
@@ -80,23 +80,16 @@ fn on_oaks_card(tab: BrowserTab) -> List<Text> {
   [".score", ".working", ".stamp"].flat_map(part => tab.texts(css(".batch:last-child {part}")))
 }
 
-fn correct_oaks_date(tab: BrowserTab, date: Str) {
-  tap_through(tab, ["Weigh Oak", "Tend", "Correct the label"])
-  tab.type("Last picked on", date)
-  tap_through(tab, ["Write it in", "Close"])
-}
-
 test "an old batch that's entered in mid-flush isn't judged by that part of a flush" {
   tab = open_with_oak()
   expect on_oaks_card(tab)
     == ["150.0", "Part of a flush: 1,500 g in 1 day, 0 of them idle", "Unranked"]
   tab.click("The Ledger")
   expect tab.texts(css("tr:first-child td")) == ["Oak I (part)", "Feb 25", "1,500", "10", "150.0"]
-  tab.click("The Pick")
-  correct_oaks_date(tab, "2027-02-22")
+  correct_label(tab, "Oak", "Last picked on", "2027-02-22")
   expect on_oaks_card(tab)
     == ["50.0", "Part of a flush: 1,500 g in 3 days, 2 of them idle", "Unranked"]
-  correct_oaks_date(tab, "2027-02-21")
+  correct_label(tab, "Oak", "Last picked on", "2027-02-21")
   expect on_oaks_card(tab) == ["37.5", "1,500 g in 4 days, 3 of them idle", "Earning 94% of fresh"]
 }
 

@@ -1,5 +1,8 @@
-import test_tabs { BrowserTab, css, open_tab }
-import ../fixtures { day_total, days_ago, open_with, store_book, tap_through, three_batches, weigh }
+import test_tabs { css, open_tab }
+import ../fixtures {
+  choose_copy, day_total, days_ago, offer_copy_to_phone, open_with, store_book, tap_through,
+  three_batches, weigh,
+}
 
 with test_tabs
 
@@ -29,14 +32,8 @@ test "playing with the sample leaves her own book alone" {
 
 test "a copy carries the book to another phone" {
   tab = open_with(three_batches())
-  tab.click("The Ledger")
-  tab.click("Save a copy")
-  saved = tab.downloads()[0]
-  expect saved.name == "flush-tally-2027-03-01.json"
-  phone = open_tab("/", browser: "phone")
-  phone.click("The Ledger")
-  phone.add_file(saved.name, "application/json", saved.body)
-  phone.type(css("input[type=file]"), saved.name)
+  phone = offer_copy_to_phone(tab)
+  expect tab.downloads()[0].name == "flush-tally-2027-03-01.json"
   expect phone.is_visible("Yours has 0 trays, and the copy has 6.")
   phone.click("Replace it")
   phone.click("The Pick")
@@ -66,9 +63,7 @@ test "there's no copy to save until she has begun her own book" {
 
 test "the wrong file replaces nothing" {
   tab = open_with(three_batches())
-  tab.click("The Ledger")
-  tab.add_file("other.json", "application/json", `{}`)
-  tab.type(css("input[type=file]"), "other.json")
+  choose_copy(tab, `{}`)
   expect tab.is_visible("That file isn't a copy of a Flush Tally book.")
   expect tab.texts(css(".turner h3")) == ["Mar 1: 400 g"]
 }
@@ -97,12 +92,6 @@ test "a damaged book is still reported after she has tried to weigh a tray" {
   weigh(tab, "Top Shelf", "900")
   tab.reload()
   expect tab.count(css(".alert"), showing: "Your saved book can't be read.") == 1
-}
-
-fn choose_copy(tab: BrowserTab, text: Str) {
-  tab.click("The Ledger")
-  tab.add_file("copy.json", "application/json", text.bytes)
-  tab.type(css("input[type=file]"), "copy.json")
 }
 
 test "a damaged book is saved to a file before a new one takes its place" {

@@ -1,8 +1,9 @@
 import random
-import test_tabs { BrowserTab, css, open_tab, wait }
+import test_tabs { BrowserTab, css, wait }
 import ../fixtures {
-  advice, days_ago, four_batches, headline, open_with, spared, store_book, stored_book, tap_through,
-  three_batches, weigh, weigh_and_answer,
+  advice, correct_label, days_ago, four_batches, headline, offer_copy_to_phone, open_room,
+  open_with, spared, store_book, stored_book, tap_through, three_batches, weigh, weigh_and_answer,
+  write_in,
 }
 import ../rules/batch { Label }
 import ../rules/book { Book }
@@ -11,19 +12,13 @@ with test_tabs
 
 const birch_is_next = "Your next choice is Birch, at 88% of fresh."
 
-fn open_room(arriving: Str) -> BrowserTab {
-  tab = open_with(three_batches())
-  tab.click("Make Room")
-  tab.type("Blocks arriving", arriving)
-  tab
-}
-
 fn drawn(tab: BrowserTab) -> List<Int> {
   [".vacant", ".leaving", ".staying"].map(kind => tab.count(css(kind)))
 }
 
 test "the advice follows the number arriving and the room that there is" {
-  tab = open_room("10")
+  tab = open_room(three_batches())
+  tab.type("Blocks arriving", "10")
   expect advice(tab) == "Clear Ash. That makes room for the 10 blocks arriving."
   tab.type("Blocks arriving", "13")
   expect advice(tab)
@@ -35,7 +30,8 @@ test "the advice follows the number arriving and the room that there is" {
 }
 
 test "a key that would spoil the count is turned down" {
-  tab = open_room("10")
+  tab = open_room(three_batches())
+  tab.type("Blocks arriving", "10")
   for (typed, kept) in [("-", "10"), ("12x", "12"), ("1000000", "10000")] {
     tab.type("Blocks arriving", typed)
     expect tab.value("Blocks arriving") == kept
@@ -43,13 +39,15 @@ test "a key that would spoil the count is turned down" {
 }
 
 test "the batch to clear is stamped in the aisle" {
-  tab = open_room("10")
+  tab = open_room(three_batches())
+  tab.type("Blocks arriving", "10")
   tab.click("The Pick")
   expect tab.texts(css(".stamp b")) == ["To clear", "Earning", "New"]
 }
 
 test "clearing a batch and shelving the arrivals settles the matter" {
-  tab = open_room("12")
+  tab = open_room(three_batches())
+  tab.type("Blocks arriving", "12")
   tab.click("Clear Ash")
   tab.click("Clear it")
   expect advice(tab)
@@ -63,7 +61,8 @@ test "clearing a batch and shelving the arrivals settles the matter" {
 }
 
 test "the picture has a block for each place, or for several in a large room" {
-  tab = open_room("12")
+  tab = open_room(three_batches())
+  tab.type("Blocks arriving", "12")
   tab.type("Places empty now", "3")
   expect drawn(tab) == [3, 10, 25]
   expect tab.texts(css("figcaption")) == ["3 empty, 10 to clear and 25 staying."]
@@ -73,7 +72,7 @@ test "the picture has a block for each place, or for several in a large room" {
 }
 
 test "the ranking gives each batch's figure and the reason for it" {
-  tab = open_room("")
+  tab = open_room(three_batches())
   expect tab.texts(css("ol h3")) == ["Ash 10 blocks", "Birch 20 blocks"]
   expect tab.texts(css(".pace")) == ["12.0", "35.0"]
   expect tab.attribute(css(".verdict-tired .bar"), "style")?.contains("24%") == true
@@ -90,8 +89,7 @@ test "a spoiled block's place is empty, and isn't freed again by clearing its ba
   var book = three_batches()
   for id in 0..2 { book.throw_out_block(id, days_ago(0)) }
   book.set_arriving(12)
-  tab = open_with(book)
-  tab.click("Make Room")
+  tab = open_room(book)
   expect drawn(tab) == [2, 9, 24]
   expect advice(tab)
     == "Clear Ash. You will still be 1 place short for the 12 blocks arriving. {birch_is_next}"
@@ -115,8 +113,7 @@ test "with only batches that are older than the book, it says why none is ranked
     book.relabel(id, Label { ..book.batches[id].label, has_fruited_before: true })
   }
 
-  tab = open_with(book)
-  tab.click("Make Room")
+  tab = open_room(book)
   expect advice(tab) == "No batch can be judged yet."
   expect tab.is_visible("Nothing is ranked until a fresh batch has finished its first flush.")
 }
@@ -184,34 +181,16 @@ test "after four weeks, a batch with only part of a flush is ranked, and it says
   var book = three_batches()
   oak = book.shelve(Label { ..book.batches[0].label, name: "Oak", has_fruited_before: true })
   book.add_tray(oak, 1500, days_ago(29))
-  tab = open_with(book)
-  tab.click("Make Room")
+  tab = open_room(book)
   expect tab.texts(css(".pace")) == ["5.0", "12.0", "35.0"]
   expect tab.texts(css(".reason"))[0] == "It has finished no whole flush in 30 days."
 }
 
-fn open_room_of(size: Str) -> BrowserTab {
-  tab = open_room("")
-  tab.type("Places on the shelves", size)
-  tab
-}
-
-fn shelve_fir(tab: BrowserTab) {
-  tap_through(tab, ["The Pick", "Shelve a batch"])
-  tab.type("Name", "Fir")
-  tab.type("Blocks shelved", "10")
-  tap_through(tab, ["Write it in", "Make Room"])
-}
-
-fn recount_cedar(tab: BrowserTab) {
-  tap_through(tab, ["The Pick", "Weigh Cedar", "Tend", "Correct the label"])
-  tab.type("Blocks shelved", "8")
-  tap_through(tab, ["Write it in", "Close", "Make Room"])
-}
-
 test "shelving before clearing leaves her over, and invents no room" {
-  tab = open_room_of("35")
-  shelve_fir(tab)
+  tab = open_room(three_batches())
+  tab.type("Places on the shelves", "35")
+  write_in(tab, "Fir", 10)
+  tab.click("Make Room")
   expect tab.texts(css(".overfull")) == ["You are 10 over, with 45 blocks in 35 places."]
   expect advice(tab) == "Clear Ash. That makes room for the 10 blocks without a place."
   tab.type("Blocks arriving", "5")
@@ -225,18 +204,16 @@ test "shelving before clearing leaves her over, and invents no room" {
   tab.reload()
   tab.click("Make Room")
   expect tab.value("Places on the shelves") == "35"
-  tap_through(tab, ["The Ledger", "Save a copy"])
-  phone = open_tab("/", browser: "phone")
-  phone.click("The Ledger")
-  phone.add_file("copy.json", "application/json", tab.downloads()[0].body)
-  phone.type(css("input[type=file]"), "copy.json")
+  phone = offer_copy_to_phone(tab)
   tap_through(phone, ["Replace it", "Make Room"])
   expect phone.value("Places on the shelves") == "35"
 }
 
 test "a corrected count leaves the shelves' size alone, and typing the empty places sets it" {
-  tab = open_room_of("40")
-  recount_cedar(tab)
+  tab = open_room(three_batches())
+  tab.type("Places on the shelves", "40")
+  correct_label(tab, "Cedar", "Blocks shelved", "8")
+  tab.click("Make Room")
   expect tab.value("Places empty now") == "2"
   tab.type("Places empty now", "6")
   expect tab.value("Places on the shelves") == "44"
@@ -247,7 +224,8 @@ type Chore = shelve | recount | clear | spoil
 test "in whatever order the blocks come and go, the room is the shelves' size less the blocks" {
   set_time_limit(120s)
   size = each(30, 40)
-  tab = open_room_of("{size}")
+  tab = open_room(three_batches())
+  tab.type("Places on the shelves", "{size}")
 
   // The second time that a chore comes up, it's taken back.
   var chores: List<Chore> = [:shelve, :recount, :clear, :clear, :spoil, :spoil]
@@ -257,15 +235,15 @@ test "in whatever order the blocks come and go, the room is the shelves' size le
     is_again = chores[..at].has(chore)
     match chore {
       :shelve => {
-        shelve_fir(tab)
+        write_in(tab, "Fir", 10)
         standing += 10
       }
       :recount => {
-        recount_cedar(tab)
+        correct_label(tab, "Cedar", "Blocks shelved", "8")
         standing += 3
       }
       :clear if is_again => {
-        tap_through(tab, ["The Ledger", "Put back Ash", "Make Room"])
+        tap_through(tab, ["The Ledger", "Put back Ash"])
         standing += 10
       }
       :clear => {
@@ -274,12 +252,13 @@ test "in whatever order the blocks come and go, the room is the shelves' size le
       }
       :spoil => {
         tap = if is_again { "Put back the block from Mar 1" } else { "Throw out a spoiled block" }
-        tap_through(tab, ["The Pick", "Weigh Birch", "Tend", tap, "Close", "Make Room"])
+        tap_through(tab, ["The Pick", "Weigh Birch", "Tend", tap, "Close"])
 
         standing += if is_again { 1 } else { -1 }
       }
     }
 
+    tab.click("Make Room")
     expect tab.value("Places on the shelves") == "{size}"
     expect drawn(tab)[0] == max(0, size - standing)
     expect tab.count(css(".overfull")) == if standing > size { 1 } else { 0 }
@@ -290,7 +269,8 @@ test "in whatever order the blocks come and go, the room is the shelves' size le
 }
 
 test "being over marks no batch that's earning" {
-  tab = open_room_of("20")
+  tab = open_room(three_batches())
+  tab.type("Places on the shelves", "20")
   tap_through(tab, ["Clear Ash", "Clear it", "The Pick"])
   expect advice(tab)
     == "You are 5 places short. You need room for the 5 blocks without a place, but no batch is worth clearing yet. {birch_is_next}"
@@ -298,7 +278,7 @@ test "being over marks no batch that's earning" {
 }
 
 test "the size stays blank until she gives it, and rubbing it out leaves no trace of it" {
-  tab = open_room("")
+  tab = open_room(three_batches())
   tab.type("Places empty now", "3")
   expect tab.value("Places on the shelves") == ""
   expect tab.attribute("Places on the shelves", "placeholder") == "not given"
@@ -310,8 +290,7 @@ test "the size stays blank until she gives it, and rubbing it out leaves no trac
 }
 
 test "on bare shelves, retyping the empty places doesn't lose their size" {
-  tab = open_with(Book())
-  tab.click("Make Room")
+  tab = open_room(Book())
   tab.type("Places on the shelves", "40")
   for typed in ["", "36"] { tab.type("Places empty now", typed) }
   expect tab.value("Places on the shelves") == "36"
@@ -360,16 +339,14 @@ test "a double tap on Picked clean finishes one flush, though the rows change pl
     book.add_tray(id, 300, days_ago(0))
   }
 
-  tab = open_with(book)
-  tab.click("Make Room")
+  tab = open_room(book)
   tab.double_click("Picked clean: Dale")
   expect tab.texts(css("ol h3"))[..2] == ["Dale 10 blocks", "Ash 10 blocks"]
   expect tab.texts(css(".pace")) == ["6.0", "12.0", "35.0"]
 }
 
 test "Keep spares a batch that day and the next six, and leaves its standing alone" {
-  tab = open_with(four_batches())
-  tab.click("Make Room")
+  tab = open_room(four_batches())
   tab.double_click("Keep Ash")
   expect tab.texts(css("li:first-child .spared")) == ["Spared: kept through Mar 7"]
   expect tab.texts(css(".pace")) == ["12.0", "20.0", "35.0"]
@@ -387,8 +364,7 @@ test "Keep spares a batch that day and the next six, and leaves its standing alo
 test "keeping a batch again counts from that day, and Let go ends it" {
   var book = four_batches()
   book.keep(0, days_ago(4))
-  tab = open_with(book)
-  tab.click("Make Room")
+  tab = open_room(book)
   expect spared(tab) == ["Spared: kept through Mar 3"]
   tab.click("Keep Ash")
   expect spared(tab) == ["Spared: kept through Mar 7"]
@@ -405,14 +381,8 @@ fn press_at(tab: BrowserTab, field: Str, caret: Int, key: Str) {
 
 fn rub_out_first_digit(tab: BrowserTab, field: Str) { press_at(tab, field, 1, "backspace") }
 
-fn open_room_of_four() -> BrowserTab {
-  tab = open_with(four_batches())
-  tab.click("Make Room")
-  tab
-}
-
 test "changing the first digit of the shelves' size keeps its zero" {
-  tab = open_room_of_four()
+  tab = open_room(four_batches())
   tab.type("Places on the shelves", "50")
   rub_out_first_digit(tab, "Places on the shelves")
   tab.press("6")
@@ -424,7 +394,7 @@ test "changing the first digit of the shelves' size keeps its zero" {
 }
 
 test "so does changing that of the blocks arriving, or of the places empty" {
-  tab = open_room_of_four()
+  tab = open_room(four_batches())
   rub_out_first_digit(tab, "Blocks arriving")
   tab.press("2")
   expect tab.value("Blocks arriving") == "20" and headline(tab) == "Clear Ash and Dale."
@@ -460,8 +430,7 @@ test "however a count is edited, it keeps her digits, is saved as it shows, and 
   (stocked, size, seed) = each((true, 0, 1), (true, 50, 2), (false, 0, 3), (false, 40, 4))
   var book = if stocked { four_batches() } else { Book() }
   book.set_shelf_size(size)
-  tab = open_with(book)
-  tab.click("Make Room")
+  tab = open_room(book)
   var digits = tab.value(count.field), dice = random.new(seed)
   for step in 1..=30 {
     (caret, key) = (dice.below(digits.size + 1), edits[dice.below(edits.size)])
@@ -485,7 +454,7 @@ test "however a count is edited, it keeps her digits, is saved as it shows, and 
 }
 
 test "a count that's being edited gives way to another tab's, and to one that can't be saved" {
-  tab = open_room_of_four()
+  tab = open_room(four_batches())
   tab.type("Blocks arriving", "05")
   expect tab.value("Blocks arriving") == "05"
   var book = four_batches()

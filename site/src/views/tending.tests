@@ -1,18 +1,14 @@
 import test_tabs { BrowserTab, css, open_tab, wait }
 import ../fixtures {
-  advice, store_book, stored_book, weigh, day_total, days_ago, four_batches, headline, open_with,
-  spared, stored_text, tap_through, three_batches, thumb_in,
+  advice, counts, day_total, days_ago, four_batches, headline, offer_copy_to_phone, open_with,
+  spared, store_book, stored_book, stored_text, tap_through, tend, three_batches, thumb_in,
+  type_count, weigh, write_in,
 }
 import ../rules/backup { read_backup, write_backup }
 import ../rules/batch { Label }
 import ../rules/book { Book }
 
 with test_tabs
-
-fn tend(tab: BrowserTab, chore: Str) {
-  tab.click("Tend")
-  tab.click(chore)
-}
 
 test "throwing out a block changes no score so far, and it's not charged for later days" {
   tab = open_with(three_batches())
@@ -112,13 +108,6 @@ test "Not now calls off clearing a batch, and doesn't spare it" {
   expect stored_text(tab) == saved
 }
 
-fn write_in(tab: BrowserTab, name: Str, blocks: Int) {
-  tap_through(tab, ["The Pick", "Shelve a batch"])
-  tab.type("Name", name)
-  tab.type("Blocks shelved", "{blocks}")
-  tab.click("Write it in")
-}
-
 fn offer_to_strike(tab: BrowserTab, name: Str) {
   tap_through(tab, ["The Pick", "Weigh {name}"])
   tend(tab, "Strike it from the book")
@@ -128,17 +117,6 @@ fn strike(tab: BrowserTab, name: Str) {
   offer_to_strike(tab, name)
   tab.click("Strike it out")
   expect tab.count(css("dialog")) == 0 and tab.is_visible("{name} is struck out.")
-}
-
-fn type_count(tab: BrowserTab, field: Str, count: Str) {
-  tab.click("Make Room")
-  tab.type(field, count)
-}
-
-// These are the blocks arriving, the places empty and the shelves' size. A 0 shows as a blank.
-fn counts(tab: BrowserTab) -> List<Text> {
-  tab.click("Make Room")
-  ["Blocks arriving", "Places empty now", "Places on the shelves"].map(field => tab.value(field))
 }
 
 test "a batch that's struck out is on no leaf, and leaves no places empty" {
@@ -205,13 +183,8 @@ test "the other batches keep their labels, marks and standings, after a reload a
   expect_all_but_elm(tab)
   tab.reload()
   expect_all_but_elm(tab)
-  tap_through(tab, ["The Ledger", "Save a copy"])
-  saved = tab.downloads()[0]
-  expect not saved.text().contains("Elm")
-  phone = open_tab("/", browser: "phone")
-  phone.click("The Ledger")
-  phone.add_file(saved.name, "application/json", saved.body)
-  phone.type(css("input[type=file]"), saved.name)
+  phone = offer_copy_to_phone(tab)
+  expect not tab.downloads()[0].text().contains("Elm")
   phone.click("Replace it")
   expect_all_but_elm(phone)
   write_in(tab, "Elm", 12)
@@ -346,26 +319,18 @@ test "striking out one of the sample's batches leaves her own book alone" {
   expect stored_book(tab) == own
 }
 
-fn write_in_oak(tab: BrowserTab) {
-  tap_through(tab, ["The Pick", "Shelve a batch", "It had fruited before I began this book"])
-  tab.type("Name", "Oak")
-  tab.type("Blocks shelved", "12")
-  tab.type("Last picked on", "2027-02-20")
-  tab.click("Write it in")
-}
-
 test "writing in a batch that's older than the book leaves the delivery and the empty places" {
   tab = open_with(four_batches())
   (empty, expected) = each(("", "Clear Ash."), ("15", "There is room for the 10 blocks arriving."))
   type_count(tab, "Places empty now", empty)
-  write_in_oak(tab)
+  write_in(tab, "Oak", 12, last_picked: "2027-02-20")
   expect counts(tab) == ["10", empty, ""] and headline(tab) == expected
 }
 
 test "an old batch takes its room from the shelves' size, and only a new one is the delivery" {
   tab = open_with(four_batches())
   type_count(tab, "Places on the shelves", "60")
-  write_in_oak(tab)
+  write_in(tab, "Oak", 12, last_picked: "2027-02-20")
   expect counts(tab) == ["10", "3", "60"] and headline(tab) == "Clear Ash."
   write_in(tab, "Elm", 4)
   expect counts(tab) == ["6", "", "60"]

@@ -90,16 +90,9 @@ test "a straggler can still join the old flush" {
     == "The score of flush I, the last it finished. Pick it clean before clearing."
 }
 
-fn add_straggler_to_birch(digits: Str) -> BrowserTab {
-  tab = open_with(three_batches())
-  tab.click("Weigh Birch")
-  thumb_in(tab, digits)
-  tap_through(tab, ["Add tray", "No, still flush I", "Close"])
-  tab
-}
-
 test "a straggler counts in its flush's grams, and its days go to the next flush" {
-  tab = add_straggler_to_birch("10")
+  tab = open_with(three_batches())
+  weigh_and_answer(tab, "Birch", "10", "No, still flush I")
   expect tab.texts(css(".working"))[2] == "7,010 g in 10 days, 9 of them idle"
   expect tab.texts(css(".score"))[2] == "35.1"
   expect tab.texts(css("#legend b")) == ["40.0"]
@@ -126,7 +119,8 @@ test "a straggler counts in its flush's grams, and its days go to the next flush
 
 test "a late tray stretches its flush only if it's over a tenth of it, and Undo takes that back" {
   (grams, days, score) = each((777, 10, "38.9"), (778, 18, "21.6"))
-  tab = add_straggler_to_birch("{grams}")
+  tab = open_with(three_batches())
+  weigh_and_answer(tab, "Birch", "{grams}", "No, still flush I")
   expect tab.texts(css(".working"))[2] == "7,{grams} g in {days} days, 9 of them idle"
   expect tab.texts(css(".score"))[2] == score
   wait(1s)
@@ -137,9 +131,7 @@ test "a late tray stretches its flush only if it's over a tenth of it, and Undo 
 test "a tired batch that gives a little more is still tired" {
   tab = open_with(three_batches())
   expect tab.texts(css(".stamp"))[0] == "Tired 30% of fresh"
-  tab.click("Weigh Ash")
-  thumb_in(tab, "10")
-  tap_through(tab, ["Add tray", "No, still flush II", "Close"])
+  weigh_and_answer(tab, "Ash", "10", "No, still flush II")
 
   // That's 1,810 g, 10 blocks and 15 days, which scores 12.1.
   expect tab.texts(css(".stamp"))[0] == "Tired 30% of fresh"
