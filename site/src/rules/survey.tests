@@ -50,18 +50,26 @@ test "flushes that undo has emptied make no difference to the average, or to how
   }
 }
 
+type Chore = new_flush | pins | keep | spoil | clear | put_back | undo | pick(Grams)
+
+// Picking is the likeliest, and a cleared batch is soon put back, so that trays pile up.
+const chores: List<Chore> = [
+  :new_flush, :pins, :keep, :spoil, :clear, :put_back, :put_back, :undo,
+  :pick(800), :pick(900), :pick(1000), :pick(1100), :pick(1200),
+]
+
 // Does one thing to a batch, unless the book refuses it.
-fn do_chore(edit book: Book, id: BatchId, chore: Int, today: Day) {
+fn do_chore(edit book: Book, id: BatchId, chore: Chore, today: Day) {
   {
     match chore {
-      0 => book.begin_flush(id)
-      1 => book.mark_pins(id, today)
-      2 => book.keep(id, today)
-      3 => book.throw_out_block(id, today)
-      4 => book.clear_batch(id, today)
-      5 | 6 => book.put_batch_back(id)
-      7 => { _ = book.undo() }
-      else => book.add_tray(id, 100 * chore, today)
+      :new_flush => book.begin_flush(id)
+      :pins => book.mark_pins(id, today)
+      :keep => book.keep(id, today)
+      :spoil => book.throw_out_block(id, today)
+      :clear => book.clear_batch(id, today)
+      :put_back => book.put_batch_back(id)
+      :undo => { _ = book.undo() }
+      :pick(grams) => book.add_tray(id, grams, today)
     }
   } catch _ {
     return
@@ -75,7 +83,7 @@ test "once a batch is struck out, the survey is that of a book which never had i
   labels.insert(mistake, label(12))
   for written in labels { blotted.shelve(written) }
   for _ in 0..60 {
-    (id, chore) = (dice.below(3), dice.below(13))
+    (id, chore) = (dice.below(3), chores[dice.below(chores.size)])
     today += dice.below(2)
     do_chore(edit clean, id, chore, today)
     do_chore(edit blotted, if id < mistake { id } else { id + 1 }, chore, today)
