@@ -1,5 +1,5 @@
 import test_tabs { css, open_tab, wait }
-import ./fixtures { days_ago, open_with, store_book, three_batches }
+import ./fixtures { days_ago, open_with, store_book, three_batches, wait_for_dialog }
 import ./rules/batch { Label }
 
 with test_tabs
@@ -13,7 +13,7 @@ test "every leaf fits a narrow phone, and the keys are large and in sight" {
   }
 
   tab.click("Weigh Top Shelf")
-  wait(1s)
+  wait_for_dialog()
   keys = tab.bounding_boxes(css(".keys button"))
   expect keys.size == 12
   expect keys.all(key => key.width >= 90.0 and key.height >= 55.0 and key.y + key.height <= 620.0)
@@ -25,7 +25,7 @@ test "Add tray is still in sight after a dozen trays" {
   tab = open_with(book)
   tab.resize(340, 620)
   tab.click("Weigh Cedar")
-  wait(1s)
+  wait_for_dialog()
   key = tab.bounding_box("Add tray")
   expect key.y + key.height <= 620.0
 }
@@ -35,7 +35,7 @@ test "the keys keep their places and every leaf fits, whatever the name and howe
   tab = open_tab("/")
   tab.resize(340, 620)
   tab.click("Weigh Top Shelf")
-  wait(1s)
+  wait_for_dialog()
   keys = tab.bounding_boxes(css(".keys button"))
   tab.click("Close")
   for name in ["Cedar", "W".repeat(30)] {
@@ -51,7 +51,7 @@ test "the keys keep their places and every leaf fits, whatever the name and howe
       }
 
       tab.click("Weigh {name}")
-      wait(1s)
+      wait_for_dialog()
       expect tab.bounding_boxes(css(".keys button")) == keys
       tab.click("Close")
     }

@@ -1,7 +1,7 @@
 // What the page's tests share: two small books, with figures that are easy to work out by hand, and
 // the runs of taps that several tests need.
 import json
-import test_tabs { BrowserTab, css, open_blank_tab, open_tab }
+import test_tabs { BrowserTab, css, open_blank_tab, open_tab, wait }
 import time
 import ./rules/batch { Day, Label }
 import ./rules/book { Book }
@@ -98,6 +98,12 @@ pub fn weigh_and_answer(tab: BrowserTab, batch: Str, digits: Str, answer: Str) {
   thumb_in(tab, digits)
   tap_through(tab, ["Add tray", answer, "Close"])
 }
+
+// Undo does nothing for up to half a second after some taps, and a test's taps take no time.
+pub fn wait_for_undo() { wait(1s) }
+
+// A sheet or a question slides in, so it has to stop before it's measured or tapped twice.
+pub fn wait_for_dialog() { wait(1s) }
 
 // Does a chore from the open sheet's Tend menu.
 pub fn tend(tab: BrowserTab, chore: Str) { tap_through(tab, ["Tend", chore]) }

@@ -2,7 +2,7 @@ import random
 import test_tabs { BrowserTab, css, open_tab, wait }
 import ./fixtures {
   day_total, days_ago, open_with, store_book, stored_book, stored_text, tap_through, three_batches,
-  thumb_in,
+  thumb_in, wait_for_undo,
 }
 
 with test_tabs
@@ -49,7 +49,7 @@ test "the day's total and Undo agree with a plain list of trays, in both of two 
       :spoil =>
         tap_through(tab, ["Weigh {rack.name}", "Tend", "Throw out a spoiled block", "Close"])
       :undo => if slate.pop() is some(last) {
-        wait(1s)
+        wait_for_undo()
         tab.click("Undo {last.grams.with_commas()} g from {last.rack.name}")
         if last.night < night { tab.click("Remove it") }
       }

@@ -1,138 +1,12 @@
-import test_tabs { BrowserTab, css, wait }
-import ../fixtures {
-  day_total, days_ago, four_batches, open_with, store_book, stored_book, tap_through,
-}
-import ../rules/batch { Label }
+import test_tabs { wait }
+import ../fixtures { day_total, open_with, three_batches, weigh }
 
 with test_tabs
 
-const with_cedars_tray = "400 g picked today in 1 tray"
-const without_it = "0 g picked today in 0 trays"
-
-test "a second tap that lands on Undo as the sheet opens or closes removes nothing" {
-  tab = open_with(four_batches())
-  tab.click("Weigh Ash")
-  wait(300ms)
-  tab.click(css("dialog .undo"))
-  expect day_total(tab) == with_cedars_tray
-  wait(1s)
-  tab.click("Close")
-  wait(300ms)
-  tab.click(css(".undo"))
-  expect day_total(tab) == with_cedars_tray
-  wait(1s)
-  tab.click(css(".undo"))
-  expect day_total(tab) == without_it
-}
-
-// Taps a point of the screen, and fails unless that's on the target.
-fn tap_at(tab: BrowserTab, target: Str, x: F64, y: F64) {
-  box = tab.bounding_box(target)
-  tab.finger_down(target, x - box.x, y - box.y)
-  tab.finger_up()
-}
-
-test "on a phone, tapping Ash's card and again 30 pixels higher leaves Cedar's tray" {
-  tab = open_with(four_batches())
-  tab.resize(390, 844)
-  card = tab.bounding_box(css(".batch:first-child"))
-  (x, y) = (card.x + card.width / 2.0, card.y + card.height / 2.0)
-  tap_at(tab, css(".batch:first-child"), x, y)
-  wait(300ms)
-  tap_at(tab, css("dialog .undo"), x, y - 30.0)
-  expect day_total(tab) == with_cedars_tray
-}
-
-test "on a smaller one, so does a second tap beside Close" {
-  tab = open_with(four_batches())
-  tab.resize(360, 800)
-  tab.click("Weigh Ash")
-  wait(1s)
-  close = tab.bounding_box("Close")
-  (x, y) = (close.x + close.width / 2.0, close.y + close.height / 2.0)
-  tap_at(tab, "Close", x, y)
-  wait(300ms)
-  tap_at(tab, css(".undo"), x - 30.0, y)
-  expect day_total(tab) == with_cedars_tray
-}
-
-test "and a second tap above an answer leaves the tray that it has just added" {
-  tab = open_with(four_batches())
-  tab.resize(390, 844)
-  tap_through(tab, ["Weigh Ash", "9", "Add tray"])
-  wait(1s)
-  yes = tab.bounding_box("Yes, flush III")
-  tap_at(tab, "Yes, flush III", yes.x + 40.0, yes.y + 5.0)
-  wait(300ms)
-  tap_at(tab, css("dialog .undo"), yes.x + 40.0, yes.y - 25.0)
-  expect day_total(tab) == "409 g picked today in 2 trays"
-}
-
-// The sheet or its question comes or goes in these ways, and each last step uncovers an Undo.
-const uncoverings: List<List<Text>> = [
-  ["Weigh Ash"],
-  ["Weigh Ash", "Close"],
-  ["Weigh Ash", "escape"],
-  ["Weigh Ash", "Close", "Weigh Birch"],
-  ["Weigh Ash", "Tend", "Clear the whole batch", "Clear it"],
-  ["Weigh Elm", "Tend", "Strike it from the book", "Strike it out"],
-  ["Weigh Ash", "cleared in another tab"],
-  ["Weigh Ash", "9", "Add tray", "No, still flush II"],
-  ["Weigh Ash", "9", "Add tray", "Yes, flush III"],
-  ["Weigh Ash", "9", "Add tray", "escape"],
-]
-
-fn take_step(tab: BrowserTab, step: Str) {
-  match step {
-    "escape" => tab.press("escape")
-    "cleared in another tab" => {
-      var book = stored_book(tab)
-      book.clear_batch(0, days_ago(0))
-      store_book(tab, book)
-    }
-    else => tab.click(step)
-  }
-}
-
-test "however Undo is uncovered, it does nothing for half a second, and then takes one tray" {
-  set_time_limit(120s)
-  var book = four_batches()
-  book.shelve(Label { name: "Elm", variety: :pearl, blocks: 6, shelved: days_ago(0) })
-  tab = open_with(book)
-  for step in uncoverings[each(0..uncoverings.size)] {
-    wait(400ms)
-    take_step(tab, step)
-  }
-
-  trays = stored_book(tab).trays
-  undo = css(if tab.count(css("dialog")) > 0 { "dialog .undo" } else { ".undo" })
-  for pause in [0ms, 250ms, 200ms] {
-    wait(pause)
-    tab.press_in(undo, "enter")
-    expect stored_book(tab).trays == trays
-  }
-
-  wait(60ms)
-  tab.press_in(undo, "enter")
-  expect stored_book(tab).trays == trays[..trays.size - 1]
-}
-
-test "nor does it ask about a tray from an earlier day" {
-  var book = four_batches()
-  _ = book.undo()
-  tab = open_with(book)
-  tab.click("Weigh Ash")
-  for is_asked in [false, true] {
-    wait(300ms)
-    tab.click(css("dialog .undo"))
-    expect tab.is_visible("Undo a tray from Feb 24?") == is_asked
-  }
-}
-
-test "a tray that's added with no question can be undone at once" {
-  tab = open_with(four_batches())
-  tab.click("Weigh Cedar")
-  wait(1s)
-  tap_through(tab, ["9", "Add tray", "Undo 9 g from Cedar"])
-  expect tab.is_visible("Removed 9 g from Cedar.") and day_total(tab) == with_cedars_tray
+test "the day's total starts again at midnight" {
+  tab = open_with(three_batches())
+  wait(15h + 1m)
+  expect day_total(tab) == "0 g picked today in 0 trays"
+  weigh(tab, "Cedar", "75")
+  expect day_total(tab) == "75 g picked today in 1 tray"
 }

@@ -2,7 +2,7 @@ import test_tabs { BrowserTab, css, open_tab, wait }
 import ../fixtures {
   advice, counts, day_total, days_ago, four_batches, headline, offer_copy_to_phone, open_with,
   spared, store_book, stored_book, stored_text, tap_through, tend, three_batches, thumb_in,
-  type_count, weigh, write_in,
+  type_count, wait_for_undo, weigh, write_in,
 }
 import ../rules/backup { read_backup, write_backup }
 import ../rules/batch { Label }
@@ -233,7 +233,7 @@ test "a batch with a tray or a spoiled block is only struck out once that's take
   tend(tab, "Strike it from the book")
   expect tab.is_visible("It can't be struck out while it has trays. Undo them, or clear it.")
   expect stored_text(tab) == saved and tab.count(css(".confirm")) == 0
-  wait(1s)
+  wait_for_undo()
   tab.click(css("dialog .undo"))
   tend(tab, "Strike it from the book")
   expect tab.is_visible("It can't be struck out until its spoiled blocks are put back.")
@@ -291,7 +291,7 @@ test "a later batch keeps its trays on every leaf of another tab" {
   expect shown.any(line => line.starts_with("Fir"))
   strike(tab, "Elm")
   expect other.texts(list) == shown
-  wait(1s)
+  wait_for_undo()
   tab.click("Undo 90 g from Fir")
   expect day_total(tab) == "400 g picked today in 1 tray"
 }

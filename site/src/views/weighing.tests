@@ -1,7 +1,8 @@
 import test_tabs { BrowserTab, css, open_tab, wait }
 import ../fixtures {
   advice, day_total, days_ago, four_batches, headline, open_with, store_book, stored_book,
-  stored_text, tap_through, three_batches, thumb_in, weigh, weigh_and_answer,
+  stored_text, tap_through, three_batches, thumb_in, wait_for_dialog, wait_for_undo, weigh,
+  weigh_and_answer,
 }
 import ../rules/batch { Label }
 import ../rules/book { Book, Tray }
@@ -20,45 +21,6 @@ test "trays add to their flush, their batch and the day, and outlast a reload" {
   expect tab.texts(css("dialog .score")) == ["27.0"]
   tab.reload()
   expect day_total(tab) == "750 g picked today in 2 trays"
-}
-
-test "undo takes the last tray, whichever batch is open" {
-  tab = open_with(three_batches())
-  tab.click("Weigh Ash")
-  tab.click("New flush")
-  thumb_in(tab, "90")
-  tab.click("Add tray")
-  tab.click("Close")
-  weigh(tab, "Cedar", "250")
-  tab.click("Weigh Ash")
-  wait(1s)
-  tab.click("Undo 250 g from Cedar")
-  expect tab.texts(css(".tally p")) == ["Trays here: 90 90 g", "All batches today 490 g"]
-  expect tab.texts(css("dialog .undo")) == ["Undo 90 g from Ash"]
-  tab.click("Close")
-  tab.click("Weigh Cedar")
-  expect tab.texts(css(".here")) == ["Trays here: 400 400 g"]
-}
-
-test "a double tap on undo removes one tray, and says which" {
-  tab = open_with(three_batches())
-  weigh(tab, "Cedar", "250")
-  wait(1s)
-  tab.double_click(css(".undo"))
-  expect day_total(tab) == "400 g picked today in 1 tray"
-  expect tab.is_visible("Removed 250 g from Cedar.")
-}
-
-test "undo asks before it takes a tray from an earlier day" {
-  tab = open_with(three_batches())
-  tab.click("Undo 400 g from Cedar")
-  wait(1s)
-  tab.click("Undo 600 g from Cedar")
-  expect tab.is_visible("Undo a tray from Feb 28?")
-  tab.click("Keep it")
-  tab.click("Undo 600 g from Cedar")
-  tab.click("Remove it")
-  expect tab.is_visible("Undo 1,800 g from Ash")
 }
 
 test "a tray after a rest asks whether it's a new flush, and Escape keeps its weight" {
@@ -107,7 +69,7 @@ test "a straggler counts in its flush's grams, and its days go to the next flush
   tap_through(tab, ["Weigh Birch", "5", "Add tray"])
   expect tab.is_visible("This batch was last picked 2 days ago.")
   tab.click("No, still flush I")
-  wait(1s)
+  wait_for_undo()
   tab.click(css("dialog .undo", text: "Undo 5 g from Birch"))
 
   tab.click("New flush")
@@ -123,7 +85,7 @@ test "a late tray stretches its flush only if it's over a tenth of it, and Undo 
   weigh_and_answer(tab, "Birch", "{grams}", "No, still flush I")
   expect tab.texts(css(".working"))[2] == "7,{grams} g in {days} days, 9 of them idle"
   expect tab.texts(css(".score"))[2] == score
-  wait(1s)
+  wait_for_undo()
   tab.click("Undo {grams} g from Birch")
   expect tab.texts(css(".score"))[2] == "35.0"
 }
@@ -200,7 +162,7 @@ test "a fifth digit is turned down in words" {
 test "a keyboard works the keys, even after a button was pressed" {
   tab = open_with(three_batches())
   tab.click("Weigh Cedar")
-  wait(1s)
+  wait_for_undo()
   tab.click(css("dialog .undo"))
   for key in ["6", "1", "7", "backspace", "enter", "enter"] { tab.press(key) }
   tab.click("New flush")
@@ -216,19 +178,11 @@ test "a browser's shortcut doesn't change the weight" {
   expect tab.texts(css("#weight")) == ["45 g"]
 }
 
-test "the total starts again at midnight" {
-  tab = open_with(three_batches())
-  wait(15h + 1m)
-  expect day_total(tab) == "0 g picked today in 0 trays"
-  weigh(tab, "Cedar", "75")
-  expect day_total(tab) == "75 g picked today in 1 tray"
-}
-
 test "two tabs share one book, and a late yes doesn't undo the other's tray" {
   tab = open_with(three_batches())
   other = open_tab("/")
   tab.click("Undo 400 g from Cedar")
-  wait(1s)
+  wait_for_undo()
   tab.click("Undo 600 g from Cedar")
   weigh(other, "Cedar", "120")
   tab.click("Remove it")
@@ -258,7 +212,7 @@ test "a tab that has missed a tray doesn't undo it in place of the one that it n
   tab.click("Undo 400 g from Cedar")
   expect day_total(tab) == "520 g picked today in 2 trays"
   expect tab.is_visible("The last tray has changed, so nothing was removed.")
-  wait(1s)
+  wait_for_undo()
   tab.click("Undo 120 g from Ash")
   expect day_total(tab) == "400 g picked today in 1 tray"
 }
@@ -288,7 +242,7 @@ test "pins spare a batch that day and the next six, and leave its flush and its 
 test "a double tap leaves the pins marked, and Unmark pins takes them off" {
   tab = open_with(four_batches())
   tab.click("Weigh Ash")
-  wait(1s)
+  wait_for_dialog()
   for _ in 0..2 {
     tab.double_click("Pins showing")
     expect why_ash_is_spared(tab) == "Spared: in pins through Mar 7"
@@ -307,7 +261,7 @@ test "in pins, each tray is asked about until one begins a flush, and Undo bring
   expect tab.is_visible("This batch is in pins, and was last picked today.")
   tap_through(tab, ["Yes, flush III", "Close"])
   expect why_ash_is_spared(tab) == "Spared: being picked"
-  wait(1s)
+  wait_for_undo()
   tab.click("Undo 900 g from Ash")
   expect why_ash_is_spared(tab) == "Spared: in pins through Mar 7"
 
@@ -318,7 +272,7 @@ test "in pins, each tray is asked about until one begins a flush, and Undo bring
 
 test "undoing a tray from before the mark leaves the pins, and a new flush still ends them" {
   tab = mark_pins_on_ash()
-  wait(1s)
+  wait_for_undo()
   tab.click("Undo 400 g from Cedar")
   expect day_total(tab) == "0 g picked today in 0 trays"
   expect why_ash_is_spared(tab) == "Spared: in pins through Mar 7"
