@@ -157,3 +157,7 @@ pub fn day_total(tab: BrowserTab) -> Text { tab.texts(css(".day-total")).join(""
 pub fn advice(tab: BrowserTab) -> Text { tab.texts(css(".advice")).join("") }
 pub fn headline(tab: BrowserTab) -> Text { tab.texts(css(".headline")).join("") }
 pub fn spared(tab: BrowserTab) -> List<Text> { tab.texts(css(".spared")) }
+
+pub fn why_ash_is_spared(tab: BrowserTab) -> Text {
+  tab.texts(css("li:first-child .spared")).join("")
+}

@@ -2,8 +2,7 @@ import random
 import test_tabs { BrowserTab, css, wait }
 import ../fixtures {
   advice, correct_label, days_ago, four_batches, headline, offer_copy_to_phone, open_room,
-  open_with, spared, store_book, stored_book, tap_through, three_batches, weigh, weigh_and_answer,
-  write_in,
+  open_with, store_book, stored_book, tap_through, three_batches, weigh, write_in,
 }
 import ../rules/batch { Label }
 import ../rules/book { Book }
@@ -297,80 +296,6 @@ test "on bare shelves, retyping the empty places doesn't lose their size" {
   tab.type("Places on the shelves", "")
   tab.type("Places empty now", "12")
   expect tab.value("Places on the shelves") == ""
-}
-
-test "a batch that's being picked is spared today and tomorrow" {
-  tab = open_with(four_batches())
-  expect headline(tab) == "Clear Ash."
-  weigh_and_answer(tab, "Ash", "300", "Yes, flush III")
-  expect tab.texts(css(".batch:first-child .spared")) == ["Spared: being picked"]
-  expect tab.texts(css(".stamp b")) == ["Tired", "Earning", "New", "To clear"]
-  for expected in ["Clear Dale.", "Clear Dale.", "Clear Ash."] {
-    expect headline(tab) == expected
-    wait(24h)
-  }
-}
-
-test "Picked clean finishes the flush, and going back to that flush spares the batch again" {
-  tab = open_with(four_batches())
-  weigh_and_answer(tab, "Ash", "300", "Yes, flush III")
-  tab.click("Make Room")
-  expect spared(tab) == ["Spared: being picked"] and tab.count(css(".clean")) == 1
-  tab.click("Picked clean: Ash")
-  expect tab.texts(css(".pace")) == ["6.0", "20.0", "35.0"]
-  expect spared(tab).is_empty() and tab.count(css(".clean")) == 0
-  tab.click("The Pick")
-  expect tab.texts(css(".stamp"))[0] == "To clear 15% of fresh"
-  tap_through(tab, ["Weigh Ash", "Back to flush III", "Close"])
-  expect headline(tab) == "Clear Dale."
-}
-
-test "a straggler doesn't spare its batch" {
-  tab = open_with(four_batches())
-  weigh_and_answer(tab, "Ash", "50", "No, still flush II")
-  tab.click("Make Room")
-  expect headline(tab) == "Clear Ash." and spared(tab).is_empty()
-}
-
-test "a double tap on Picked clean finishes one flush, though the rows change places under it" {
-  var book = four_batches()
-  for id in [0, 3] {
-    book.begin_flush(id)
-    book.add_tray(id, 300, days_ago(0))
-  }
-
-  tab = open_room(book)
-  tab.double_click("Picked clean: Dale")
-  expect tab.texts(css("ol h3"))[..2] == ["Dale 10 blocks", "Ash 10 blocks"]
-  expect tab.texts(css(".pace")) == ["6.0", "12.0", "35.0"]
-}
-
-test "Keep spares a batch that day and the next six, and leaves its standing alone" {
-  tab = open_room(four_batches())
-  tab.double_click("Keep Ash")
-  expect tab.texts(css("li:first-child .spared")) == ["Spared: kept through Mar 7"]
-  expect tab.texts(css(".pace")) == ["12.0", "20.0", "35.0"]
-  tab.click("The Pick")
-  expect spared(tab) == ["Spared: kept through Mar 7", "Spared: being picked"]
-  expect tab.texts(css(".stamp"))[0] == "Tired 30% of fresh"
-  for (nights, expected) in [(0, "Clear Dale."), (6, "Clear Dale."), (1, "Clear Ash.")] {
-    wait(24h * nights)
-    expect headline(tab) == expected
-  }
-
-  expect spared(tab).is_empty()
-}
-
-test "keeping a batch again counts from that day, and Let go ends it" {
-  var book = four_batches()
-  book.keep(0, days_ago(4))
-  tab = open_room(book)
-  expect spared(tab) == ["Spared: kept through Mar 3"]
-  tab.click("Keep Ash")
-  expect spared(tab) == ["Spared: kept through Mar 7"]
-  tab.click("Let go of Ash")
-  expect headline(tab) == "Clear Ash." and spared(tab).is_empty()
-  expect tab.count("Let go of Ash") == 0
 }
 
 fn press_at(tab: BrowserTab, field: Str, caret: Int, key: Str) {

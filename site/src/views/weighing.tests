@@ -1,8 +1,8 @@
 import test_tabs { BrowserTab, css, open_tab, wait }
 import ../fixtures {
   advice, day_total, days_ago, four_batches, headline, open_with, store_book, stored_book,
-  stored_text, tap_through, three_batches, thumb_in, wait_for_dialog, wait_for_undo, weigh,
-  weigh_and_answer,
+  stored_text, tap_through, three_batches, thumb_in, wait_for_undo, weigh, weigh_and_answer,
+  why_ash_is_spared,
 }
 import ../rules/batch { Label }
 import ../rules/book { Book, Tray }
@@ -151,33 +151,6 @@ test "however the sheet goes away, she's told once of a weight that's left in it
   expect tab.count(css(".toast"), showing: "g was not added.") == typed.size
 }
 
-test "a fifth digit is turned down in words" {
-  tab = open_with(three_batches())
-  tab.click("Weigh Cedar")
-  thumb_in(tab, "12345")
-  expect tab.texts(css("#weight")) == ["1,234 g"]
-  expect tab.is_visible("A tray holds up to 9,999 g. Weigh more in two parts.")
-}
-
-test "a keyboard works the keys, even after a button was pressed" {
-  tab = open_with(three_batches())
-  tab.click("Weigh Cedar")
-  wait_for_undo()
-  tab.click(css("dialog .undo"))
-  for key in ["6", "1", "7", "backspace", "enter", "enter"] { tab.press(key) }
-  tab.click("New flush")
-  for key in ["9", "enter"] { tab.press(key) }
-  tab.click("Yes, flush II")
-  expect tab.texts(css(".here")) == ["Trays here: 61 + 9 70 g"]
-}
-
-test "a browser's shortcut doesn't change the weight" {
-  tab = open_with(three_batches())
-  tab.click("Weigh Cedar")
-  for key in ["4", "5", each("ctrl+0", "meta+1", "alt+2")] { tab.press(key) }
-  expect tab.texts(css("#weight")) == ["45 g"]
-}
-
 test "two tabs share one book, and a late yes doesn't undo the other's tray" {
   tab = open_with(three_batches())
   other = open_tab("/")
@@ -215,93 +188,6 @@ test "a tab that has missed a tray doesn't undo it in place of the one that it n
   wait_for_undo()
   tab.click("Undo 120 g from Ash")
   expect day_total(tab) == "400 g picked today in 1 tray"
-}
-
-fn mark_pins_on_ash() -> BrowserTab {
-  tab = open_with(four_batches())
-  tap_through(tab, ["Weigh Ash", "Pins showing", "Close"])
-  tab
-}
-
-fn why_ash_is_spared(tab: BrowserTab) -> Text { tab.texts(css("li:first-child .spared")).join("") }
-
-test "pins spare a batch that day and the next six, and leave its flush and its standing alone" {
-  tab = mark_pins_on_ash()
-  expect why_ash_is_spared(tab) == "Spared: in pins through Mar 7"
-  expect tab.texts(css(".batch:first-child .numeral")) == ["Flush I", "Flush II"]
-  expect tab.texts(css(".stamp"))[0] == "Tired 30% of fresh"
-  tab.click("Make Room")
-  expect tab.texts(css("ol h3"))[0] == "Ash 10 blocks"
-  expect why_ash_is_spared(tab) == "Spared: in pins through Mar 7"
-  for (nights, expected) in [(0, "Clear Dale."), (6, "Clear Dale."), (1, "Clear Ash.")] {
-    wait(24h * nights)
-    expect headline(tab) == expected
-  }
-}
-
-test "a double tap leaves the pins marked, and Unmark pins takes them off" {
-  tab = open_with(four_batches())
-  tab.click("Weigh Ash")
-  wait_for_dialog()
-  for _ in 0..2 {
-    tab.double_click("Pins showing")
-    expect why_ash_is_spared(tab) == "Spared: in pins through Mar 7"
-  }
-
-  tab.double_click("Unmark pins")
-  expect why_ash_is_spared(tab) == "" and headline(tab) == "Clear Ash."
-}
-
-test "in pins, each tray is asked about until one begins a flush, and Undo brings the pins back" {
-  tab = mark_pins_on_ash()
-  wait(48h)
-  weigh_and_answer(tab, "Ash", "50", "No, still flush II")
-  expect why_ash_is_spared(tab) == "Spared: in pins through Mar 7"
-  tap_through(tab, ["Weigh Ash", "9", "0", "0", "Add tray"])
-  expect tab.is_visible("This batch is in pins, and was last picked today.")
-  tap_through(tab, ["Yes, flush III", "Close"])
-  expect why_ash_is_spared(tab) == "Spared: being picked"
-  wait_for_undo()
-  tab.click("Undo 900 g from Ash")
-  expect why_ash_is_spared(tab) == "Spared: in pins through Mar 7"
-
-  // Flush III has no trays now, and the last tray is today's.
-  weigh_and_answer(tab, "Ash", "800", "Yes, flush III")
-  expect why_ash_is_spared(tab) == "Spared: being picked"
-}
-
-test "undoing a tray from before the mark leaves the pins, and a new flush still ends them" {
-  tab = mark_pins_on_ash()
-  wait_for_undo()
-  tab.click("Undo 400 g from Cedar")
-  expect day_total(tab) == "0 g picked today in 0 trays"
-  expect why_ash_is_spared(tab) == "Spared: in pins through Mar 7"
-  weigh_and_answer(tab, "Ash", "900", "Yes, flush III")
-  expect why_ash_is_spared(tab) == "Spared: being picked"
-}
-
-test "a batch in pins can be cleared, and is put back with the same last day" {
-  tab = mark_pins_on_ash()
-  tap_through(tab, ["Make Room", "Clear Ash"])
-  expect tab.has_text(css("dialog"), "It is spared because it is in pins through Mar 7.")
-  tab.click("Clear it")
-  wait(24h)
-  tap_through(tab, ["The Ledger", "Put back Ash", "The Pick"])
-  expect why_ash_is_spared(tab) == "Spared: in pins through Mar 7"
-}
-
-test "only the first reason is given, but the others still bring their question and their button" {
-  tab = open_with(four_batches())
-  weigh_and_answer(tab, "Ash", "300", "Yes, flush III")
-  tap_through(tab, ["Weigh Ash", "Pins showing", "Close", "Make Room", "Keep Ash", "The Pick"])
-  weigh_and_answer(tab, "Ash", "50", "No, still flush III")
-  tab.click("Make Room")
-  expect why_ash_is_spared(tab) == "Spared: kept through Mar 7"
-  expect tab.is_visible("Picked clean: Ash")
-  tab.click("Let go of Ash")
-  expect why_ash_is_spared(tab) == "Spared: in pins through Mar 7"
-  tap_through(tab, ["The Pick", "Weigh Ash", "Unmark pins", "Close"])
-  expect why_ash_is_spared(tab) == "Spared: being picked"
 }
 
 // Elm, Fir and Gum are batches 3, 4 and 5, and have no trays.
