@@ -1,5 +1,5 @@
-// What the page's tests share: two small books, with figures that are easy to work out by hand, and
-// the runs of taps that several tests need.
+// What the page's tests share: a few small books, with figures that are easy to work out by hand,
+// and the runs of taps that several tests need.
 import json
 import test_tabs { BrowserTab, css, open_blank_tab, open_tab, wait }
 import time
@@ -44,6 +44,16 @@ pub fn four_batches() -> Book {
   book.add_tray(dale, 2000, days_ago(5))
   book.add_tray(last.batch, last.grams, last.day)
   book.set_arriving(10)
+  book
+}
+
+// Elm, Fir and Gum are batches 3, 4 and 5, and have no trays.
+pub fn three_unpicked_batches() -> Book {
+  var book = three_batches()
+  for name in ["Elm", "Fir", "Gum"] {
+    book.shelve(Label { name, variety: :pearl, blocks: 6, shelved: days_ago(0) })
+  }
+
   book
 }
 

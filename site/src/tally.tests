@@ -2,7 +2,7 @@ import random
 import test_tabs { BrowserTab, css, open_tab, wait }
 import ./fixtures {
   day_total, days_ago, open_with, store_book, stored_book, stored_text, tap_through, three_batches,
-  thumb_in, wait_for_undo,
+  thumb_in, wait_for_undo, weigh,
 }
 
 with test_tabs
@@ -67,6 +67,45 @@ test "the day's total and Undo agree with a plain list of trays, in both of two 
       expect shown.is_disabled(css(".undo")) == slate.is_empty()
     }
   }
+}
+
+test "two tabs share one book, and a late yes doesn't undo the other's tray" {
+  tab = open_with(three_batches())
+  other = open_tab("/")
+  tab.click("Undo 400 g from Cedar")
+  wait_for_undo()
+  tab.click("Undo 600 g from Cedar")
+  weigh(other, "Cedar", "120")
+  tab.click("Remove it")
+  weigh(tab, "Cedar", "30")
+  expect day_total(tab) == "150 g picked today in 2 trays"
+  expect day_total(other) == "150 g picked today in 2 trays"
+}
+
+// Another tab has added 120 g to Ash while this one was frozen in the background.
+fn miss_a_tray() -> BrowserTab {
+  var book = three_batches()
+  tab = open_with(book)
+  book.add_tray(0, 120, days_ago(0))
+  store_book(tab, book, is_heard: false)
+  expect day_total(tab) == "400 g picked today in 1 tray"
+  tab
+}
+
+test "a tab that has missed a tray doesn't write over it" {
+  tab = miss_a_tray()
+  weigh(tab, "Cedar", "30")
+  expect day_total(tab) == "550 g picked today in 3 trays"
+}
+
+test "a tab that has missed a tray doesn't undo it in place of the one that it names" {
+  tab = miss_a_tray()
+  tab.click("Undo 400 g from Cedar")
+  expect day_total(tab) == "520 g picked today in 2 trays"
+  expect tab.is_visible("The last tray has changed, so nothing was removed.")
+  wait_for_undo()
+  tab.click("Undo 120 g from Ash")
+  expect day_total(tab) == "400 g picked today in 1 tray"
 }
 
 test "a yes to clearing one of the sample's batches doesn't clear one of hers" {

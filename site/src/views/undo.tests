@@ -1,7 +1,7 @@
 import test_tabs { BrowserTab, css, wait }
 import ../fixtures {
   day_total, days_ago, four_batches, open_with, store_book, stored_book, tap_through, three_batches,
-  thumb_in, wait_for_dialog, wait_for_undo, weigh,
+  three_unpicked_batches, thumb_in, wait_for_dialog, wait_for_undo, weigh,
 }
 import ../rules/batch { Label }
 
@@ -175,4 +175,16 @@ test "a tray that's added with no question can be undone at once" {
   wait_for_undo()
   tap_through(tab, ["9", "Add tray", "Undo 9 g from Cedar"])
   expect tab.is_visible("Removed 9 g from Cedar.") and day_total(tab) == with_cedars_tray
+}
+
+test "undo doesn't take a tray of the same weight from a batch that has moved into its batch's place" {
+  var book = three_unpicked_batches()
+  book.add_tray(4, 250, days_ago(0))
+  tab = open_with(book)
+  book.strike_out(3)
+  book.add_tray(4, 250, days_ago(0))
+  store_book(tab, book, is_heard: false)
+  tab.click("Undo 250 g from Fir")
+  expect tab.is_visible("The last tray has changed, so nothing was removed.")
+  expect day_total(tab) == "900 g picked today in 3 trays"
 }
