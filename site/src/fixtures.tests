@@ -57,6 +57,9 @@ pub fn three_unpicked_batches() -> Book {
   book
 }
 
+// The advice ends with this when three_batches() has too few places.
+pub const birch_is_next = "Your next choice is Birch, at 88% of fresh."
+
 pub fn open_with(book: Book, zone: Str = "UTC") -> BrowserTab {
   tab = open_blank_tab()
   tab.set_time_zone(zone)
@@ -167,6 +170,11 @@ pub fn day_total(tab: BrowserTab) -> Text { tab.texts(css(".day-total")).join(""
 pub fn advice(tab: BrowserTab) -> Text { tab.texts(css(".advice")).join("") }
 pub fn headline(tab: BrowserTab) -> Text { tab.texts(css(".headline")).join("") }
 pub fn spared(tab: BrowserTab) -> List<Text> { tab.texts(css(".spared")) }
+
+// The places in Make Room's picture that are empty, to be cleared and staying.
+pub fn drawn(tab: BrowserTab) -> List<Int> {
+  [".vacant", ".leaving", ".staying"].map(kind => tab.count(css(kind)))
+}
 
 pub fn why_ash_is_spared(tab: BrowserTab) -> Text {
   tab.texts(css("li:first-child .spared")).join("")

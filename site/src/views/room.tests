@@ -1,74 +1,13 @@
 import random
 import test_tabs { BrowserTab, css, wait }
 import ../fixtures {
-  advice, correct_label, days_ago, four_batches, headline, offer_copy_to_phone, open_room,
-  open_with, store_book, stored_book, tap_through, three_batches, weigh, write_in,
+  advice, birch_is_next, correct_label, days_ago, drawn, four_batches, headline,
+  offer_copy_to_phone, open_room, store_book, stored_book, tap_through, three_batches, write_in,
 }
 import ../rules/batch { Label }
 import ../rules/book { Book }
 
 with test_tabs
-
-const birch_is_next = "Your next choice is Birch, at 88% of fresh."
-
-fn drawn(tab: BrowserTab) -> List<Int> {
-  [".vacant", ".leaving", ".staying"].map(kind => tab.count(css(kind)))
-}
-
-test "the advice follows the number arriving and the room that there is" {
-  tab = open_room(three_batches())
-  tab.type("Blocks arriving", "10")
-  expect advice(tab) == "Clear Ash. That makes room for the 10 blocks arriving."
-  tab.type("Blocks arriving", "13")
-  expect advice(tab)
-    == "Clear Ash. You will still be 3 places short for the 13 blocks arriving. {birch_is_next}"
-  tab.type("Places empty now", "13")
-  expect advice(tab) == "There is room for the 13 blocks arriving."
-  tab.type("Blocks arriving", "")
-  expect advice(tab) == "No blocks are due. Ash earns least, at 30% of fresh."
-}
-
-test "a key that would spoil the count is turned down" {
-  tab = open_room(three_batches())
-  tab.type("Blocks arriving", "10")
-  for (typed, kept) in [("-", "10"), ("12x", "12"), ("1000000", "10000")] {
-    tab.type("Blocks arriving", typed)
-    expect tab.value("Blocks arriving") == kept
-  }
-}
-
-test "the batch to clear is stamped in the aisle" {
-  tab = open_room(three_batches())
-  tab.type("Blocks arriving", "10")
-  tab.click("The Pick")
-  expect tab.texts(css(".stamp b")) == ["To clear", "Earning", "New"]
-}
-
-test "clearing a batch and shelving the arrivals settles the matter" {
-  tab = open_room(three_batches())
-  tab.type("Blocks arriving", "12")
-  tab.click("Clear Ash")
-  tab.click("Clear it")
-  expect advice(tab)
-    == "You are 2 places short. You need room for the 12 blocks arriving, but no batch is worth clearing yet. {birch_is_next}"
-  tab.click("The Pick")
-  tab.click("Shelve a batch")
-  expect tab.value("Blocks shelved") == "12"
-  tab.type("Name", "Ash")
-  tab.click("Write it in")
-  expect advice(tab) == "No blocks are due. Birch earns least, at 88% of fresh."
-}
-
-test "the picture has a block for each place, or for several in a large room" {
-  tab = open_room(three_batches())
-  tab.type("Blocks arriving", "12")
-  tab.type("Places empty now", "3")
-  expect drawn(tab) == [3, 10, 25]
-  expect tab.texts(css("figcaption")) == ["3 empty, 10 to clear and 25 staying."]
-  tab.type("Places empty now", "500")
-  expect drawn(tab) == [100, 0, 7]
-  expect tab.has_text(css("figcaption"), "Each one drawn stands for about 5.")
-}
 
 test "the ranking gives each batch's figure and the reason for it" {
   tab = open_room(three_batches())
@@ -84,99 +23,7 @@ test "the ranking gives each batch's figure and the reason for it" {
   ]
 }
 
-test "a spoiled block's place is empty, and isn't freed again by clearing its batch" {
-  var book = three_batches()
-  for id in 0..2 { book.throw_out_block(id, days_ago(0)) }
-  book.set_arriving(12)
-  tab = open_room(book)
-  expect drawn(tab) == [2, 9, 24]
-  expect advice(tab)
-    == "Clear Ash. You will still be 1 place short for the 12 blocks arriving. {birch_is_next}"
-}
-
-test "two batches to clear are both named and stamped, and each button clears its own" {
-  var book = three_batches()
-  book.shelve(Label { name: "Damson", variety: :king, blocks: 4, shelved: days_ago(29) })
-  book.set_arriving(12)
-  tab = open_with(book)
-  expect advice(tab) == "Clear Damson and Ash. That makes room for the 12 blocks arriving."
-  expect tab.texts(css(".stamp b")) == ["To clear", "Earning", "New", "To clear"]
-  tap_through(tab, ["Make Room", "Clear Damson", "Clear it"])
-  expect tab.texts(css("ol h3")) == ["Ash 10 blocks", "Birch 20 blocks"]
-  expect advice(tab) == "Clear Ash. That makes room for the 12 blocks arriving."
-}
-
-test "with only batches that are older than the book, it says why none is ranked" {
-  var book = three_batches()
-  for id in 0..3 {
-    book.relabel(id, Label { ..book.batches[id].label, has_fruited_before: true })
-  }
-
-  tab = open_room(book)
-  expect advice(tab) == "No batch can be judged yet."
-  expect tab.is_visible("Nothing is ranked until a fresh batch has finished its first flush.")
-}
-
-test "with no fresh average, she's still told which batch earns least" {
-  var book = three_batches()
-  for id in 0..2 {
-    book.relabel(id, Label { ..book.batches[id].label, has_fruited_before: true })
-  }
-
-  book.shelve(Label { ..book.batches[0].label, name: "Elder", shelved: days_ago(25) })
-  book.set_arriving(10)
-  tab = open_with(book)
-  expect advice(tab)
-    == "You are 10 places short. You need room for the 10 blocks arriving. There is no fresh average to go by, but Ash earns least, at 12.0."
-  expect tab.texts(css(".stamp")) == ["Unranked", "Unranked", "New", "Unranked"]
-  expect tab.texts(css(".lately"))[3] == "Last picked 25 days ago"
-}
-
-test "the aisle names the tired batch, whichever batches are older than the book" {
-  var book = three_batches()
-  for id in 0..3 {
-    book.relabel(id, Label { ..book.batches[id].label, has_fruited_before: each(false, true) })
-  }
-
-  book.set_arriving(each(1, 99))
-  tab = open_with(book)
-  expect advice(tab).contains("Ash") and tab.texts(css(".stamp b"))[0] != "New"
-}
-
-test "with only a new batch, she isn't told that it has been judged" {
-  var book = three_batches()
-  for id in 0..2 { book.clear_batch(id, days_ago(0)) }
-  book.set_arriving(31)
-  expect advice(open_with(book))
-    == "You are 1 place short. You need room for the 31 blocks arriving, and no batch can be judged yet."
-}
-
-test "a slow batch has a week from its first tray before it's judged" {
-  var book = three_batches()
-  book.shelve(Label { name: "Elm", variety: :king, blocks: 10, shelved: days_ago(29) })
-  book.set_arriving(10)
-  tab = open_with(book)
-  for (nights, grams) in [(0, "1500"), (3, "100"), (3, "200")] {
-    wait(24h * nights)
-    weigh(tab, "Elm", grams)
-    expect tab.texts(css(".stamp"))[3] == "New"
-    expect advice(tab) == "Clear Ash. That makes room for the 10 blocks arriving."
-  }
-
-  wait(24h)
-  expect tab.texts(css("#legend b")) == ["37.1"]
-  expect tab.texts(css(".stamp"))[3] == "Tired 13% of fresh"
-  tab.click("Make Room")
-  expect tab.texts(css(".pace"))[0] == "5.0"  // That's 1,800 g, 10 blocks and 36 days.
-
-  // Yesterday's tray spares it for one more day.
-  wait(24h)
-  tab.click("The Pick")
-  expect tab.texts(css(".stamp"))[3] == "To clear 13% of fresh"
-  expect advice(tab) == "Clear Elm. That makes room for the 10 blocks arriving."
-}
-
-test "after four weeks, a batch with only part of a flush is ranked, and it says why" {
+test "after four weeks, a batch with only part of a flush is ranked, and its row says why" {
   var book = three_batches()
   oak = book.shelve(Label { ..book.batches[0].label, name: "Oak", has_fruited_before: true })
   book.add_tray(oak, 1500, days_ago(29))
@@ -267,16 +114,7 @@ test "in whatever order the blocks come and go, the room is the shelves' size le
   }
 }
 
-test "being over marks no batch that's earning" {
-  tab = open_room(three_batches())
-  tab.type("Places on the shelves", "20")
-  tap_through(tab, ["Clear Ash", "Clear it", "The Pick"])
-  expect advice(tab)
-    == "You are 5 places short. You need room for the 5 blocks without a place, but no batch is worth clearing yet. {birch_is_next}"
-  expect tab.texts(css(".stamp b")) == ["Earning", "New"]
-}
-
-test "the size stays blank until she gives it, and rubbing it out leaves no trace of it" {
+test "the shelves' size stays blank until she gives it, and rubbing it out leaves no trace of it" {
   tab = open_room(three_batches())
   tab.type("Places empty now", "3")
   expect tab.value("Places on the shelves") == ""
@@ -296,6 +134,15 @@ test "on bare shelves, retyping the empty places doesn't lose their size" {
   tab.type("Places on the shelves", "")
   tab.type("Places empty now", "12")
   expect tab.value("Places on the shelves") == ""
+}
+
+test "a key that would spoil the count is turned down" {
+  tab = open_room(three_batches())
+  tab.type("Blocks arriving", "10")
+  for (typed, kept) in [("-", "10"), ("12x", "12"), ("1000000", "10000")] {
+    tab.type("Blocks arriving", typed)
+    expect tab.value("Blocks arriving") == kept
+  }
 }
 
 fn press_at(tab: BrowserTab, field: Str, caret: Int, key: Str) {
@@ -318,7 +165,7 @@ test "changing the first digit of the shelves' size keeps its zero" {
   expect advice(tab) == "There is room for the 10 blocks arriving."
 }
 
-test "so does changing that of the blocks arriving, or of the places empty" {
+test "changing the first digit of the blocks arriving, or of the places empty, keeps the zeros" {
   tab = open_room(four_batches())
   rub_out_first_digit(tab, "Blocks arriving")
   tab.press("2")
