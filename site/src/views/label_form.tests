@@ -1,5 +1,8 @@
 import test_tabs { css }
-import ../fixtures { open_with, tap_through, three_batches, weigh }
+import ../fixtures {
+  counts, four_batches, headline, open_with, tap_through, tend, three_batches, type_count, weigh,
+  write_in,
+}
 
 with test_tabs
 
@@ -49,4 +52,36 @@ test "a batch that's older than the book is scored, but isn't taken for a fresh 
   expect tab.texts(css("#legend b")) == ["40.0"]
   expect tab.texts(css(".stamp"))[3] == "Tired 20% of fresh"  // That's 12 blocks for 10 days.
   expect tab.is_visible("Its earlier flushes are not in this book")
+}
+
+test "writing in a batch that's older than the book leaves the delivery and the empty places" {
+  tab = open_with(four_batches())
+  (empty, expected) = each(("", "Clear Ash."), ("15", "There is room for the 10 blocks arriving."))
+  type_count(tab, "Places empty now", empty)
+  write_in(tab, "Oak", 12, last_picked: "2027-02-20")
+  expect counts(tab) == ["10", empty, ""] and headline(tab) == expected
+}
+
+test "an old batch takes its room from the shelves' size, and only a new one is the delivery" {
+  tab = open_with(four_batches())
+  type_count(tab, "Places on the shelves", "60")
+  write_in(tab, "Oak", 12, last_picked: "2027-02-20")
+  expect counts(tab) == ["10", "3", "60"] and headline(tab) == "Clear Ash."
+  write_in(tab, "Elm", 4)
+  expect counts(tab) == ["6", "", "60"]
+  expect tab.texts(css(".overfull")) == ["You are 1 over, with 61 blocks in 60 places."]
+}
+
+test "a corrected label changes the scores, unless it contradicts the trays" {
+  tab = open_with(three_batches())
+  tab.click("Weigh Cedar")
+  tend(tab, "Correct the label")
+  tab.type("Blocks shelved", "10")
+  tab.type("Shelved on", "2027-03-01")
+  tab.click("Write it in")
+  expect tab.is_visible("It was already picked, or had lost a block, before that day.")
+  tab.type("Shelved on", "2027-02-21")
+  tab.click("Write it in")
+  expect tab.texts(css("dialog .score")) == ["12.5"]
+  expect tab.texts(css("#weight")) == ["0 g"]
 }
