@@ -126,6 +126,22 @@ test "answering No goes back over every flush that Undo has emptied, and Yes kee
   expect last_tray(tab)?.flush == flush and stored_book(tab).batches[2].flush == flush
 }
 
+test "in pins with a flush just marked, the question suggests No, and only Yes ends the pins" {
+  tab = open_with(four_batches())
+  tap_through(tab, ["Weigh Cedar", "New flush", "Pins showing", "5", "0", "Add tray"])
+  expect tab.is_visible("This batch is in pins, and was last picked today.")
+  expect tab.texts(css(".confirm .primary")) == ["No, still flush I"]
+  (answer, flush, score, working, reason) = each(
+    ("No, still flush I", "I", "21.0", "1,050 g in 10 days, 8", "in pins through Mar 7"),
+    ("Yes, flush II", "II", "10.0", "50 g in 1 day, 0", "being picked"),
+  )
+  tab.click(answer)
+  expect tab.texts(css("dialog .numeral, dialog .score, dialog .working"))
+    == ["Flush {flush}", score, "{working} of them idle"]
+  tab.click("Close")
+  expect tab.texts(css(".batch:nth-child(3) .spared")) == ["Spared: {reason}"]
+}
+
 test "a tab that has missed an undo doesn't begin a flush without asking" {
   var book = four_batches()
   book.begin_flush(2)

@@ -85,3 +85,18 @@ test "a corrected label changes the scores, unless it contradicts the trays" {
   expect tab.texts(css("dialog .score")) == ["12.5"]
   expect tab.texts(css("#weight")) == ["0 g"]
 }
+
+test "a corrected count has to be more than the blocks thrown out, and their places stay empty" {
+  tab = open_with(four_batches())
+  tab.click("Weigh Cedar")
+  for _ in 0..2 { tend(tab, "Throw out a spoiled block") }
+  tend(tab, "Correct the label")
+  tab.type("Blocks shelved", "2")
+  tab.click("Write it in")
+  expect tab.is_visible("It has to have more blocks than you have thrown out.")
+  tab.type("Blocks shelved", "3")
+  tap_through(tab, ["Write it in", "Close"])
+  expect tab.texts(css(".batch:nth-child(3) .score")) == ["33.3"]
+  expect tab.texts(css(".about"))[2] == "Pearl oyster · 1 block · day 10"
+  expect counts(tab) == ["10", "2", ""]
+}

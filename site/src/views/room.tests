@@ -178,6 +178,19 @@ test "changing the first digit of the blocks arriving, or of the places empty, k
   expect tab.value("Places empty now") == "205" and headline(tab).starts_with("There is room")
 }
 
+test "the shelves' size and the advice follow each key in Places empty now" {
+  tab = open_room(four_batches())
+  tab.type("Places on the shelves", "60")
+  tab.type("Places empty now", "10")
+  expect tab.value("Places on the shelves") == "55"
+  rub_out_first_digit(tab, "Places empty now")
+  expect tab.value("Places empty now") == "0" and tab.value("Places on the shelves") == "45"
+  expect headline(tab) == "Clear Ash."
+  tab.press("2")
+  expect tab.value("Places empty now") == "20" and tab.value("Places on the shelves") == "65"
+  expect advice(tab) == "There is room for the 10 blocks arriving."
+}
+
 table Count | field: Str {
   arriving  | "Blocks arriving"
   empty     | "Places empty now"

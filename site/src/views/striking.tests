@@ -221,3 +221,12 @@ test "striking out one of the sample's batches leaves her own book alone" {
   expect tab.texts(css(".batch h3")).last() == "Top Shelf"
   expect stored_book(tab) == own
 }
+
+test "writing in an old batch and striking it out leaves the delivery and the empty places" {
+  tab = open_with(four_batches())
+  type_count(tab, "Places empty now", "15")
+  write_in(tab, "Oak", 12, last_picked: "2027-02-20")
+  strike(tab, "Oak")
+  expect counts(tab) == ["10", "15", ""]
+  expect tab.texts(css("figcaption")) == ["15 empty, 0 to clear and 45 staying."]
+}

@@ -28,6 +28,17 @@ test "undo takes the last tray, whichever batch is open" {
   expect tab.texts(css(".here")) == ["Trays here: 400 400 g"]
 }
 
+test "undo takes the last tray even if its batch has been cleared" {
+  tab = open_with(four_batches())
+  tap_through(tab, ["Weigh Cedar", "Tend", "Clear the whole batch", "Clear it"])
+  expect tab.texts(css("#legend b")) == ["37.1"]
+  wait_for_undo()
+  tab.click("Undo 400 g from Cedar")
+  expect day_total(tab) == without_it and tab.texts(css("#legend b")) == ["36.5"]
+  tab.click("The Ledger")
+  expect tab.texts(css(".gone p")) == ["Cedar gave 600 g, and was cleared on Mar 1."]
+}
+
 test "a double tap on undo removes one tray, and says which" {
   tab = open_with(three_batches())
   weigh(tab, "Cedar", "250")

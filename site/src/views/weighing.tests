@@ -1,6 +1,7 @@
 import test_tabs { css }
 import ../fixtures {
-  day_total, days_ago, open_with, store_book, tap_through, three_batches, thumb_in,
+  day_total, days_ago, four_batches, open_with, store_book, tap_through, three_batches, thumb_in,
+  wait_for_undo,
 }
 import ../rules/book { Book }
 
@@ -30,6 +31,21 @@ test "marking a flush finishes the last one, counts once if it's tapped twice, a
   tab.click("Weigh Cedar")
   tab.click("Back to flush I")
   expect tab.texts(css("dialog .beside")) == ["so far"]
+}
+
+test "after Undo has emptied a flush, each Back to flush goes back just one" {
+  tab = open_with(four_batches())
+  tap_through(tab, ["Weigh Cedar", "New flush", "7", "0", "Add tray", "Yes, flush II", "New flush"])
+  wait_for_undo()
+  tab.click(css("dialog .undo", text: "Undo 70 g from Cedar"))
+  expect tab.texts(css("dialog .numeral")) == ["Flush III"]
+  expect tab.texts(css("#legend b")) == ["37.1"]
+  tab.click("Back to flush II")
+  expect tab.texts(css("dialog .numeral")) == ["Flush II"]
+  expect tab.texts(css("#legend b")) == ["37.1"]
+  tab.click("Back to flush I")
+  expect tab.texts(css("dialog .score, dialog .beside")) == ["20.0", "so far"]
+  expect tab.texts(css("#legend b")) == ["40.0"]
 }
 
 test "a half-typed weight isn't carried to the next batch, and she's told" {
