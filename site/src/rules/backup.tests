@@ -27,3 +27,13 @@ test "a copy from before the shelves had a size opens with it blank, and with no
   expect read_backup(older) is some(book) and book.shelf_size == 0 and book.empty_places() == 3
   expect read_backup(older)?.batches.all(batch => batch.kept is none and batch.pins is none) == true
 }
+
+test "a copy gives the shelves' two sizes under the names that older pages read" {
+  var book = Book()
+  book.set_empty_places(3)
+  blank = `{"flush_tally":{"batches":[],"trays":[],"places":3,"arriving":0,"shelf_size":0}}`
+  expect write_backup(book) == blank and read_backup(blank) == book
+  book.set_shelf_size(20)
+  given = blank.replace(`"shelf_size":0`, `"shelf_size":20`)
+  expect write_backup(book) == given and read_backup(given) == book
+}

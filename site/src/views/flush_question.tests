@@ -1,9 +1,10 @@
 import test_tabs { BrowserTab, css, wait }
 import ../fixtures {
   advice, days_ago, four_batches, headline, open_with, store_book, stored_book, stored_text,
-  tap_through, three_batches, thumb_in, weigh, weigh_and_answer, why_ash_is_spared,
+  tap_through, three_batches, three_unpicked_batches, thumb_in, weigh, weigh_and_answer,
+  why_ash_is_spared,
 }
-import ../rules/book { Tray }
+import ../rules/book { Book, Tray }
 
 with test_tabs
 
@@ -165,4 +166,45 @@ test "answering No writes nothing once another tab has begun the flush, and keep
   tab.click("No, still flush II")
   expect tab.is_visible("The book was changed in another tab, so nothing was written.")
   expect stored_book(tab) == book and tab.texts(css("#weight")) == ["100 g"]
+}
+
+test "answering Yes writes nothing once another tab has emptied the flush that it would follow" {
+  var book = four_batches()
+  book.begin_flush(2)
+  book.add_tray(2, 70, days_ago(0))
+  book.mark_pins(2, days_ago(0))
+  tab = open_with(book)
+  tap_through(tab, ["Weigh Cedar", "9", "Add tray"])
+  _ = book.undo()
+  store_book(tab, book, is_heard: false)
+  tab.click("Yes, flush III")
+  expect tab.is_visible("This flush has no trays yet.") and stored_book(tab) == book
+}
+
+test "an open question follows what another tab does, and stays though it's no longer needed" {
+  var book = four_batches()
+  tab = open_with(book)
+  tap_through(tab, ["Weigh Birch", "9", "Add tray"])
+  book.begin_flush(1)
+  store_book(tab, book)
+  expect answers(tab) == ["No, still flush I", "Yes, flush II"]
+  expect tab.texts(css(".confirm .primary")) == ["No, still flush I"]
+  book.add_tray(1, 70, days_ago(0))
+  store_book(tab, book)
+  expect tab.is_visible("This batch was last picked today.")
+  expect answers(tab) == ["No, still flush II", "Yes, flush III"]
+  expect tab.texts(css(".confirm .primary")) == ["Yes, flush III"]
+}
+
+test "an open question moves down with its batch, and goes when its batch does" {
+  var book = three_unpicked_batches()
+  book.add_tray(5, 70, days_ago(0))
+  book.begin_flush(5)
+  tab = open_with(book)
+  tap_through(tab, ["Weigh Gum", "9", "Add tray"])
+  book.strike_out(3)
+  store_book(tab, book)
+  expect answers(tab) == ["No, still flush I", "Yes, flush II"]
+  store_book(tab, Book())
+  expect tab.count(css("dialog")) == 0
 }

@@ -1,7 +1,7 @@
 import random
 import test_tabs { BrowserTab, css, wait }
 import ../fixtures {
-  advice, birch_is_next, correct_label, days_ago, drawn, four_batches, headline,
+  advice, birch_is_next, correct_label, counts, days_ago, drawn, four_batches, headline,
   offer_copy_to_phone, open_room, store_book, stored_book, tap_through, three_batches, write_in,
 }
 import ../rules/batch { Label }
@@ -134,6 +134,15 @@ test "on bare shelves, retyping the empty places doesn't lose their size" {
   tab.type("Places on the shelves", "")
   tab.type("Places empty now", "12")
   expect tab.value("Places on the shelves") == ""
+}
+
+test "on bare shelves, leaving the empty places at 0 rubs out their size" {
+  tab = open_room(Book())
+  tab.type("Places on the shelves", "40")
+  tab.type("Places empty now", "")
+  tab.press("tab")
+  tab.type("Places empty now", "12")
+  expect counts(tab) == ["", "12", ""]
 }
 
 test "a key that would spoil the count is turned down" {

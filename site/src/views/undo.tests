@@ -48,6 +48,21 @@ test "a double tap on undo removes one tray, and says which" {
   expect tab.is_visible("Removed 250 g from Cedar.")
 }
 
+test "after Undo has taken a tray, it does nothing for four-tenths of a second" {
+  var book = four_batches()
+  book.add_tray(2, 70, days_ago(0))
+  tab = open_with(book)
+  for pause in [0ms, 200ms, 150ms] {
+    wait(pause)
+    tab.press_in(css(".undo"), "enter")
+    expect day_total(tab) == with_cedars_tray
+  }
+
+  wait(60ms)
+  tab.press_in(css(".undo"), "enter")
+  expect day_total(tab) == without_it
+}
+
 test "undo asks before it takes a tray from an earlier day" {
   tab = open_with(three_batches())
   tab.click("Undo 400 g from Cedar")

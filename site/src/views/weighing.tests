@@ -1,7 +1,7 @@
 import test_tabs { css }
 import ../fixtures {
-  day_total, days_ago, four_batches, open_with, store_book, tap_through, three_batches, thumb_in,
-  wait_for_undo,
+  day_total, days_ago, four_batches, open_with, store_book, stored_book, tap_through, three_batches,
+  thumb_in, wait_for_undo,
 }
 import ../rules/book { Book }
 
@@ -46,6 +46,17 @@ test "after Undo has emptied a flush, each Back to flush goes back just one" {
   tab.click("Back to flush I")
   expect tab.texts(css("dialog .score, dialog .beside")) == ["20.0", "so far"]
   expect tab.texts(css("#legend b")) == ["40.0"]
+}
+
+test "Back to flush is refused once another tab has weighed a tray to the new one" {
+  var book = four_batches()
+  book.begin_flush(2)
+  tab = open_with(book)
+  tab.click("Weigh Cedar")
+  book.add_tray(2, 70, days_ago(0))
+  store_book(tab, book, is_heard: false)
+  tab.click("Back to flush I")
+  expect tab.is_visible("That flush already has trays.") and stored_book(tab) == book
 }
 
 test "a half-typed weight isn't carried to the next batch, and she's told" {
