@@ -167,7 +167,6 @@ pub fn counts(tab: BrowserTab) -> List<Text> {
 }
 
 pub fn day_total(tab: BrowserTab) -> Text { tab.texts(css(".day-total")).join("") }
-
 pub fn advice(tab: BrowserTab) -> Text { tab.texts(css(".advice")).join("") }
 pub fn headline(tab: BrowserTab) -> Text { tab.texts(css(".headline")).join("") }
 pub fn spared(tab: BrowserTab) -> List<Text> { tab.texts(css(".spared")) }
