@@ -85,8 +85,8 @@ claim before Book.add_tray(book, id, _, day) {
 
 // The shelves' size only changes when she types in Make Room, or replaces the book.
 claim before tally.overwrite(saved, changed) {
-  changed.own.shelf_size == saved.own.shelf_size
-    or Book.set_shelf_size returned _
+  changed.own.given_size() == saved.own.given_size()
+    or Book.set_given_size returned _
     or Book.set_empty_places returned _
 }
 
@@ -98,7 +98,7 @@ claim before tally.overwrite(saved, changed) {
 }
 
 claim never uses Book.set_arriving except [Room, sample_book]
-claim never uses Book.set_shelf_size except [Room]
+claim never uses Book.set_given_size except [Room]
 claim never uses Book.set_empty_places except [Room, sample_book]
 
 // No tray is removed without being named.

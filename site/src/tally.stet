@@ -112,7 +112,7 @@ pub fn let_go(seen: Report) { write_about(seen, book => book.let_go(seen.id)) }
 pub fn unmark_pins(seen: Report) { write_about(seen, book => book.unmark_pins(seen.id)) }
 pub fn set_arriving(count: PlaceCount) { write(book => book.set_arriving(count)) }
 pub fn set_empty_places(count: PlaceCount) { write(book => book.set_empty_places(count)) }
-pub fn set_shelf_size(count: PlaceCount) { write(book => book.set_shelf_size(count)) }
+pub fn set_given_size(count: PlaceCount) { write(book => book.set_given_size(count)) }
 
 pub fn relabel(seen: Report, label: Label) -> Bool {
   write_about(seen, book => book.relabel(seen.id, label))

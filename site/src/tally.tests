@@ -231,11 +231,11 @@ test "no tap changes the shelves' size, and only weighing and undo change her tr
   chores = batch_chores + book_chores
   taps = chores[each(0..chores.size)]
   var book = tended_batches()
-  book.set_shelf_size(30)
+  book.set_given_size(30)
   tab = open_with(book)
   tap_through(tab, taps)
   now = stored_book(tab)
-  expect now.shelf_size == 30
+  expect now.given_size() == 30
   if taps.has("Add tray") {
     expect now.trays[..6] == book.trays and now.trays[6..].map(tray => tray.grams) == [7]
   } else if taps.has("Undo 400 g from Cedar") {

@@ -24,7 +24,7 @@ test "a copy whose shelves hold an absurdly low number has no empty places" {
 test "a copy from before the shelves had a size opens with it blank, and with no marks" {
   older = `{"flush_tally":{"batches":[{"label":{"name":"Rack 0","variety":"pearl","blocks":10,`
     + `"shelved":0,"has_fruited_before":false},"flush":1,"spoiled":[]}],"trays":[],"places":13,"arriving":0}}`
-  expect read_backup(older) is some(book) and book.shelf_size == 0 and book.empty_places() == 3
+  expect read_backup(older) is some(book) and book.given_size() is none and book.empty_places() == 3
   expect read_backup(older)?.batches.all(batch => batch.kept is none and batch.pins is none) == true
 }
 
@@ -33,7 +33,7 @@ test "a copy gives the shelves' two sizes under the names that older pages read"
   book.set_empty_places(3)
   blank = `{"flush_tally":{"batches":[],"trays":[],"places":3,"arriving":0,"shelf_size":0}}`
   expect write_backup(book) == blank and read_backup(blank) == book
-  book.set_shelf_size(20)
+  book.set_given_size(20)
   given = blank.replace(`"shelf_size":0`, `"shelf_size":20`)
   expect write_backup(book) == given and read_backup(given) == book
 }

@@ -12,8 +12,7 @@ pub type Grams = Int where 1 <= it <= max_grams
 
 pub type PlaceCount = Int where 0 <= it <= 99_999
 
-// It's 0 until she gives it. It may be more than she could type, since it takes in the blocks
-// standing.
+// It may be more than she could type, since it takes in the blocks standing.
 type ShelfSize = Int where it >= 0
 
 // A batch's position in the book. It goes down by one when an earlier batch is struck out.
@@ -38,11 +37,9 @@ pub type Refusal =
 pub type Book {
   pub readonly batches: List<Batch> = [],
   pub readonly trays: List<Tray> = [],  // In the order that they were entered, whatever the batch.
-  places: Int = 0,                      // How many blocks the shelves seem to hold.
+  guessed_size: Int = 0,                // How many blocks the shelves seem to hold.
   pub readonly arriving: PlaceCount = 0,
-
-  // This overrules `places`, which is still kept up in case she rubs this out.
-  pub readonly shelf_size: ShelfSize = 0,
+  given_size_or_zero: ShelfSize = 0,  // How many she says that they hold. Read it by `given_size`.
 }
   // A tray names one flush of one batch, and that flush exists.
   claim every tray in @trays {
@@ -56,7 +53,19 @@ pub type Book {
     keeps_spoiled_days(old @batches, @batches)
   }
   claim every method except [relabel, strike_out] { keeps_labels(old @batches, @batches) }
-  claim every method except [set_shelf_size, set_empty_places] { @shelf_size == old @shelf_size }
+  claim every method except [set_given_size, set_empty_places] {
+    @given_size() == old @given_size()
+  }
+  claim every method except [
+    shelve,
+    relabel,
+    strike_out,
+    put_block_back,
+    put_batch_back,
+    set_empty_places,
+    grow_guess_to_fit,
+    shift_guess,
+  ] { @guessed_size == old @guessed_size }
   claim every method except [set_arriving] {
     @arriving == old @arriving or has_taken_delivery(old @batches, @batches)
   }
@@ -67,7 +76,11 @@ pub type Book {
     if are_told_apart(old @batches) { are_told_apart(@batches) }
   }
 
-pub Book is Json
+// Saved books and copies have the two sizes under their older names.
+pub Book is Json {
+  guessed_size as "places"
+  given_size_or_zero as "shelf_size"
+}
 
 spec fn keeps_spoiled_days(was: [Batch], now: [Batch]) -> Bool {
   was.size <= now.size and every id in 0..was.size { was[id].spoiled.is_prefix_of(now[id].spoiled) }

@@ -68,7 +68,7 @@ test "any history can be ranked, and clearing what's advised makes the room that
   arriving: u8,
 ) {
   var book = book_of([2, 7, 999]), today = 0
-  book.set_shelf_size(each(0, 1000))
+  book.set_given_size(each(0, 1000))
   book.set_arriving(arriving)
   for (nights, id, chore) in history {
     today += nights

@@ -25,16 +25,16 @@ pub view Room() {
         <EmptyPlacesField/>
         <CountField
           label="Places on the shelves"
-          count={tally.open_book.shelf_size}
+          count={tally.open_book.given_size() else 0}
           when_blank="not given"
-          on.count={tally.set_shelf_size(value)}
+          on.count={tally.set_given_size(value)}
         />
       </div>
-      if tally.open_book.blocks_over() > 0 {
+      if tally.open_book.given_size() is some(size) and tally.open_book.blocks_over() > 0 {
         <p class="note overfull">
           "You are {tally.open_book.blocks_over().with_commas()} over, with "
           "{words.blocks(tally.open_book.blocks_standing())} in "
-          "{words.places(tally.open_book.shelf_size)}."
+          "{words.places(size)}."
         </p>
       }
       <Advice/>
@@ -65,9 +65,9 @@ view EmptyPlacesField() {
 
   fn enter(count: PlaceCount) {
     is_bare = tally.open_book.blocks_standing() == 0
-    @is_typing_size = is_bare and (@is_typing_size or tally.open_book.shelf_size > 0)
+    @is_typing_size = is_bare and (@is_typing_size or tally.open_book.given_size() is not none)
     tally.set_empty_places(count)
-    if @is_typing_size and tally.open_book.shelf_size == 0 { tally.set_shelf_size(count) }
+    if @is_typing_size and tally.open_book.given_size() is none { tally.set_given_size(count) }
   }
 
   <CountField

@@ -211,7 +211,7 @@ fn saved_count(tab: BrowserTab, count: Count) -> Int {
   match count {
     :arriving => book.arriving
     :empty => book.empty_places()
-    :size => book.shelf_size
+    :size => book.given_size() else 0
   }
 }
 
@@ -223,7 +223,7 @@ test "however a count is edited, it keeps her digits, is saved as it shows, and 
   count = Count.all[each(0..Count.all.size)]
   (stocked, size, seed) = each((true, 0, 1), (true, 50, 2), (false, 0, 3), (false, 40, 4))
   var book = if stocked { four_batches() } else { Book() }
-  book.set_shelf_size(size)
+  book.set_given_size(size)
   tab = open_room(book)
   var digits = tab.value(count.field), dice = random.new(seed)
   for step in 1..=30 {

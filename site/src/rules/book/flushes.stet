@@ -18,7 +18,7 @@ pub fn Book.begin_flush(edit self, id: BatchId) {
     @batches[id] == Batch { ..(old self).batches[id], flush: @batches[id].flush }
   }
 
-  claim changes_only_batch(old self, self, id) and @places == old @places
+  claim changes_only_batch(old self, self, id)
 
   if not @is_on_shelf(id) { fail Refusal.not_on_shelf }
   if not @has_picked_current_flush(id) { fail Refusal.flush_is_empty }
@@ -39,7 +39,7 @@ pub fn Book.unmark_flush(edit self, id: BatchId) {
     @batches[id] == Batch { ..(old self).batches[id], flush: @batches[id].flush }
   }
 
-  claim changes_only_batch(old self, self, id) and @places == old @places
+  claim changes_only_batch(old self, self, id)
 
   if not @is_on_shelf(id) { fail Refusal.not_on_shelf }
   if @batches[id].flush == 1 or @has_picked_current_flush(id) { fail Refusal.flush_is_not_new }
@@ -54,7 +54,7 @@ pub fn Book.turn_to_flush(edit self, id: BatchId, number: FlushNumber) {
     @batches[id] == Batch { ..(old self).batches[id], flush: number }
   }
 
-  claim changes_only_batch(old self, self, id) and @places == old @places
+  claim changes_only_batch(old self, self, id)
 
   if not @is_on_shelf(id) { fail Refusal.not_on_shelf }
   if number > @batches[id].flush + 1 { fail Refusal.out_of_date }

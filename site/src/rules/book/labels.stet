@@ -15,19 +15,19 @@ pub fn Book.shelve(edit self, label: Label) -> ignorable BatchId {
   // A batch that's older than the book was already on the shelves, so no blocks have come in.
   spec delivered = if label.has_fruited_before { 0 } else { label.blocks }
   claim if succeeds { @arriving == max(0, old @arriving - delivered) }
-  claim if succeeds and @shelf_size == 0 {
+  claim if succeeds and @given_size() is none {
     @empty_places() == max(0, old @empty_places() - delivered)
   }
 
   if @is_name_taken(label.name) { fail Refusal.name_is_taken }
   if label.has_fruited_before {
-    @places = max(@places, @blocks_standing()) + label.blocks
+    @shift_guess(label.blocks)  // It brings the places that it already stands in.
   } else {
     @arriving = max(0, @arriving - label.blocks)
   }
 
   @batches.push(Batch { label })
-  @grow_to_fit()
+  @grow_guess_to_fit()
   @batches.size - 1
 }
 
@@ -49,7 +49,7 @@ pub fn Book.relabel(edit self, id: BatchId, label: Label) {
   claim if fails { identical(self, old self) }
   claim if succeeds { @batches[id] == Batch { ..(old self).batches[id], label } }
   claim changes_only_batch(old self, self, id)
-  claim if @shelf_size == 0 { @empty_places() == old @empty_places() }
+  claim if @given_size() is none { @empty_places() == old @empty_places() }
 
   if not @is_on_shelf(id) { fail Refusal.not_on_shelf }
   if not @may_be_named(id, label.name) { fail Refusal.name_is_taken }
@@ -58,7 +58,6 @@ pub fn Book.relabel(edit self, id: BatchId, label: Label) {
   had_spoiled_earlier = @batches[id].spoiled.any(day => day < label.shelved)
   if was_picked_earlier or had_spoiled_earlier { fail Refusal.shelved_too_late }
 
-  // Correcting a miscount moves no blocks, so the same places seem empty afterward.
-  @places += label.blocks - @batches[id].label.blocks
+  @shift_guess(label.blocks - @batches[id].label.blocks)
   @batches[id].label = label
 }

@@ -8,7 +8,7 @@ pub fn Book.keep(edit self, id: BatchId, today: Day) {
     @batches[id] == Batch { ..(old self).batches[id], kept: today }
   }
 
-  claim changes_only_batch(old self, self, id) and @places == old @places
+  claim changes_only_batch(old self, self, id)
 
   if not @is_on_shelf(id) { fail Refusal.not_on_shelf }
   @batches[id].kept = today
@@ -21,7 +21,7 @@ pub fn Book.let_go(edit self, id: BatchId) {
     @batches[id] == Batch { ..(old self).batches[id], kept: none }
   }
 
-  claim changes_only_batch(old self, self, id) and @places == old @places
+  claim changes_only_batch(old self, self, id)
 
   if not @is_on_shelf(id) { fail Refusal.not_on_shelf }
   @batches[id].kept = none
@@ -34,7 +34,7 @@ pub fn Book.mark_pins(edit self, id: BatchId, today: Day) {
     @batches[id] == Batch { ..(old self).batches[id], pins: @batches[id].pins }
   }
 
-  claim changes_only_batch(old self, self, id) and @places == old @places
+  claim changes_only_batch(old self, self, id)
 
   if not @is_on_shelf(id) { fail Refusal.not_on_shelf }
   @batches[id].pins = PinMark { day: today, position: @trays.size }
@@ -47,7 +47,7 @@ pub fn Book.unmark_pins(edit self, id: BatchId) {
     @batches[id] == Batch { ..(old self).batches[id], pins: none }
   }
 
-  claim changes_only_batch(old self, self, id) and @places == old @places
+  claim changes_only_batch(old self, self, id)
 
   if not @is_on_shelf(id) { fail Refusal.not_on_shelf }
   @batches[id].pins = none

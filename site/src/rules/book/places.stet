@@ -1,51 +1,77 @@
 // How many places the shelves have, and how many are needed.
+//
+// The shelves have two sizes. The given size is hers, and is used whenever there is one. The
+// guessed size is the page's own, and is kept up all along in case she rubs hers out. Only this
+// file writes either of them.
 part of book
+
+// It's none until she gives it, and once she has rubbed it out. That's saved as 0.
+pub fn Book.given_size(self) -> ShelfSize? {
+  claim if result is some(size) {
+    size > 0 and size == @given_size_or_zero
+  } else {
+    @given_size_or_zero == 0
+  }
+
+  if @given_size_or_zero == 0 { none } else { @given_size_or_zero }
+}
 
 pub fn Book.blocks_standing(self) -> Int { @batches.sum(batch => batch.blocks_left()) }
 
 // A copy can hold any number of places, so this compares before it subtracts.
 pub fn Book.empty_places(self) -> Int {
   spec blocks = @batches.sum(batch => batch.blocks_left())
-  claim if @shelf_size == 0 { result == max(0, @places - blocks) }
-  claim if @shelf_size > 0 { result == max(0, @shelf_size - blocks) }
+  claim if @given_size() is none { result == max(0, @guessed_size - blocks) }
+  claim if @given_size() is some(given) { result == max(0, given - blocks) }
 
   standing = @blocks_standing()
-  room = if @shelf_size > 0 { @shelf_size } else { @places }
-  max(room, standing) - standing
+  size = @given_size() else @guessed_size
+  max(size, standing) - standing
 }
 
 pub fn Book.blocks_over(self) -> Int {
   spec blocks = @batches.sum(batch => batch.blocks_left())
-  claim if 0 < @shelf_size < blocks { @shelf_size + result == blocks } else { result == 0 }
+  claim if @given_size() is some(given) and given < blocks {
+    given + result == blocks
+  } else {
+    result == 0
+  }
 
-  if @shelf_size == 0 { 0 } else { max(0, @blocks_standing() - @shelf_size) }
+  size = @given_size() else return 0
+  max(0, @blocks_standing() - size)
 }
 
 // How many blocks have to go. It's below 0 if there's room to spare.
 pub fn Book.places_needed(self) -> Int {
-  claim if @shelf_size == 0 { result == @arriving - @empty_places() }
+  claim if @given_size() is none { result == @arriving - @empty_places() }
 
   // With that many gone and the arrivals in, the shelves are just full.
-  claim if @shelf_size > 0 {
-    @batches.sum(batch => batch.blocks_left()) - result + @arriving == @shelf_size
+  claim if @given_size() is some(given) {
+    @batches.sum(batch => batch.blocks_left()) - result + @arriving == given
   }
 
   @arriving + @blocks_over() - @empty_places()
 }
 
-pub fn Book.set_shelf_size(edit self, count: PlaceCount) {
-  claim identical(self, Book { ..old self, shelf_size: count })
+// A count of 0 rubs the size out.
+pub fn Book.set_given_size(edit self, count: PlaceCount) {
+  claim identical(self, Book { ..old self, given_size_or_zero: count })
 
-  @shelf_size = count
+  @given_size_or_zero = count
 }
 
 pub fn Book.set_empty_places(edit self, count: PlaceCount) {
   claim @empty_places() == count and @blocks_over() == 0
-  claim @shelf_size == if old @shelf_size == 0 { 0 } else { @blocks_standing() + count }
-  claim identical(self, Book { ..old self, places: @places, shelf_size: @shelf_size })
+  claim @given_size_or_zero
+    == if old @given_size() is none { 0 } else { @blocks_standing() + count }
+  claim identical(self, Book {
+    ..old self,
+    guessed_size: @guessed_size,
+    given_size_or_zero: @given_size_or_zero,
+  })
 
-  @places = @blocks_standing() + count
-  if @shelf_size > 0 { @shelf_size = @places }
+  @guessed_size = @blocks_standing() + count
+  if @given_size() is not none { @given_size_or_zero = @guessed_size }
 }
 
 pub fn Book.set_arriving(edit self, count: PlaceCount) {
@@ -54,5 +80,10 @@ pub fn Book.set_arriving(edit self, count: PlaceCount) {
   @arriving = count
 }
 
-// The shelves evidently hold whatever is on them, so nobody has to measure them to get started.
-fn Book.grow_to_fit(edit self) { @places = max(@places, @blocks_standing()) }
+// For when blocks come onto the shelves. Those evidently hold whatever is on them, so nobody has to
+// measure them to get started. Blocks that leave don't change the guess, so their places are empty.
+fn Book.grow_guess_to_fit(edit self) { @guessed_size = max(@guessed_size, @blocks_standing()) }
+
+// For when the book gains or loses blocks that haven't really moved, as with a miscount. The guess
+// changes by as many, so that the same places seem empty afterward.
+fn Book.shift_guess(edit self, blocks: Int) { @guessed_size += blocks }

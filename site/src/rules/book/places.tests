@@ -20,16 +20,17 @@ test "places come free as blocks leave, and arrivals fill them" {
 test "an old batch brings its own places, also to the count that's kept behind the shelves' size" {
   var book = book_of([10])
   book.set_empty_places(15)
-  book.set_shelf_size(30)
+  book.set_given_size(30)
   book.shelve(Label { ..label(12), has_fruited_before: true })
   expect book.empty_places() == 8
-  book.set_shelf_size(0)
+  book.set_given_size(0)
   expect book.empty_places() == 15
 }
 
 test "the most empty places that she can type are added to the blocks standing" {
   var book = book_of([10])
-  book.set_shelf_size(4)
+  book.set_given_size(4)
   book.set_empty_places(99_999)
-  expect (book.shelf_size, book.empty_places(), book.blocks_over()) == (100_009, 99_999, 0)
+  expect book.given_size() == 100_009
+  expect (book.empty_places(), book.blocks_over()) == (99_999, 0)
 }

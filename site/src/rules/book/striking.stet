@@ -40,7 +40,7 @@ pub fn Book.strike_out(edit self, id: BatchId) {
   }
 
   claim @arriving == old @arriving
-  claim if @shelf_size == 0 { @empty_places() == old @empty_places() }
+  claim if @given_size() is none { @empty_places() == old @empty_places() }
 
   // No harvest is lost or passed to another batch, and no spoiled block loses its days.
   claim keeps_harvests(old self, self)
@@ -49,9 +49,8 @@ pub fn Book.strike_out(edit self, id: BatchId) {
 
   if @refusal_to_strike(id) is some(refusal) { fail refusal }
 
-  // As with a miscount, no blocks have moved, so the same places seem empty afterward.
-  @grow_to_fit()
-  @places -= @batches[id].label.blocks
+  @grow_guess_to_fit()  // An edited copy's guess may be too low to take anything from.
+  @shift_guess(-@batches[id].label.blocks)
   _ = @batches.remove(id)
   for edit tray in @trays {
     if tray.batch > id { tray.batch -= 1 }

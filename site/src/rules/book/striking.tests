@@ -40,10 +40,11 @@ test "a batch isn't struck out while it has a tray or a spoiled block, or is off
 test "striking out keeps the shelves' size, and rubbing that out finds the same places empty" {
   var book = book_of([10, 8])
   book.set_empty_places(3)
-  book.set_shelf_size(15)
+  book.set_given_size(15)
   book.set_arriving(4)
   book.strike_out(1)
-  expect (book.shelf_size, book.empty_places(), book.blocks_over(), book.arriving) == (15, 5, 0, 4)
-  book.set_shelf_size(0)
+  expect book.given_size() == 15
+  expect (book.empty_places(), book.blocks_over(), book.arriving) == (5, 0, 4)
+  book.set_given_size(0)
   expect book.empty_places() == 3
 }

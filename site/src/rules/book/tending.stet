@@ -31,7 +31,7 @@ pub fn Book.throw_out_block(edit self, id: BatchId, today: Day) {
     @batches[id] == Batch { ..was, spoiled: was.spoiled + [today] }
   }
 
-  claim changes_only_batch(old self, self, id) and @places == old @places
+  claim changes_only_batch(old self, self, id)
 
   if not @is_on_shelf(id) { fail Refusal.not_on_shelf }
   if @batches[id].blocks_left() == 1 { fail Refusal.last_block }
@@ -44,7 +44,7 @@ pub fn Book.put_block_back(edit self, id: BatchId) {
   claim if fails {
     identical(self, old self)
   } else {
-    @places == max(old @places, @blocks_standing())
+    @guessed_size == max(old @guessed_size, @blocks_standing())
   }
 
   claim if succeeds {
@@ -56,7 +56,7 @@ pub fn Book.put_block_back(edit self, id: BatchId) {
 
   if not @is_on_shelf(id) { fail Refusal.not_on_shelf }
   _ = @batches[id].spoiled.pop()
-  @grow_to_fit()
+  @grow_guess_to_fit()
 }
 
 pub fn Book.clear_batch(edit self, id: BatchId, today: Day) {
@@ -66,7 +66,7 @@ pub fn Book.clear_batch(edit self, id: BatchId, today: Day) {
     @batches[id] == Batch { ..(old self).batches[id], cleared: today }
   }
 
-  claim changes_only_batch(old self, self, id) and @places == old @places
+  claim changes_only_batch(old self, self, id)
 
   if not @is_on_shelf(id) { fail Refusal.not_on_shelf }
   @batches[id].cleared = today
@@ -77,7 +77,7 @@ pub fn Book.put_batch_back(edit self, id: BatchId) {
   claim if fails {
     identical(self, old self)
   } else {
-    @places == max(old @places, @blocks_standing())
+    @guessed_size == max(old @guessed_size, @blocks_standing())
   }
 
   claim if succeeds {
@@ -89,5 +89,5 @@ pub fn Book.put_batch_back(edit self, id: BatchId) {
   if id >= @batches.size { fail Refusal.not_on_shelf }
   if @is_name_taken(@batches[id].label.name) { fail Refusal.name_is_taken }
   @batches[id].cleared = none
-  @grow_to_fit()
+  @grow_guess_to_fit()
 }
