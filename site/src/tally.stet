@@ -111,8 +111,11 @@ pub fn put_batch_back(seen: Report) { write_about(seen, book => book.put_batch_b
 pub fn let_go(seen: Report) { write_about(seen, book => book.let_go(seen.id)) }
 pub fn unmark_pins(seen: Report) { write_about(seen, book => book.unmark_pins(seen.id)) }
 pub fn set_arriving(count: PlaceCount) { write(book => book.set_arriving(count)) }
-pub fn set_empty_places(count: PlaceCount) { write(book => book.set_empty_places(count)) }
 pub fn set_given_size(count: PlaceCount) { write(book => book.set_given_size(count)) }
+
+pub fn set_empty_places(count: PlaceCount, is_retyping_size: Bool) {
+  write(book => book.set_empty_places(count, is_retyping_size: is_retyping_size))
+}
 
 pub fn relabel(seen: Report, label: Label) -> Bool {
   write_about(seen, book => book.relabel(seen.id, label))

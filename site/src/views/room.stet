@@ -59,22 +59,18 @@ pub view Room() {
 }
 
 view EmptyPlacesField() {
-  // On bare shelves, rubbing out the old number takes their size to 0, as if she had never given
-  // it. So the number that she goes on to type has to give it again.
-  var is_typing_size = false
+  var is_retyping_size = false  // It lasts until she leaves the field.
 
   fn enter(count: PlaceCount) {
-    is_bare = tally.open_book.blocks_standing() == 0
-    @is_typing_size = is_bare and (@is_typing_size or tally.open_book.given_size() is not none)
-    tally.set_empty_places(count)
-    if @is_typing_size and tally.open_book.given_size() is none { tally.set_given_size(count) }
+    if tally.open_book.is_given_size_all_empty() { @is_retyping_size = true }
+    tally.set_empty_places(count, @is_retyping_size)
   }
 
   <CountField
     label="Places empty now"
     count={tally.open_book.empty_places()}
     on.count={enter(value)}
-    on.blur={@is_typing_size = false}
+    on.blur={@is_retyping_size = false}
   />
 }
 

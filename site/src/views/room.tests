@@ -2,7 +2,8 @@ import random
 import test_tabs { BrowserTab, css, wait }
 import ../fixtures {
   advice, birch_is_next, correct_label, counts, days_ago, drawn, four_batches, headline,
-  offer_copy_to_phone, open_room, store_book, stored_book, tap_through, three_batches, write_in,
+  offer_copy_to_phone, open_room, store_book, stored_book, stored_text, tap_through, three_batches,
+  write_in,
 }
 import ../rules/batch { Label }
 import ../rules/book { Book }
@@ -143,6 +144,20 @@ test "on bare shelves, leaving the empty places at 0 rubs out their size" {
   tab.press("tab")
   tab.type("Places empty now", "12")
   expect counts(tab) == ["", "12", ""]
+}
+
+test "on bare shelves, a key that's refused because the sample has opened writes nothing in it" {
+  var book = Book()
+  book.set_given_size(40)
+  tab = open_room(book)
+  tab.press_in("Places empty now", "end")
+  store_book(tab, book, sample: four_batches(), is_heard: false)
+  saved = stored_text(tab)
+  tab.press("5")
+  expect tab.is_visible("The book was changed in another tab, so nothing was written.")
+  expect stored_text(tab) == saved
+  tab.press("5")
+  expect counts(tab) == ["10", "5", ""]
 }
 
 test "a key that would spoil the count is turned down" {

@@ -60,18 +60,29 @@ pub fn Book.set_given_size(edit self, count: PlaceCount) {
   @given_size_or_zero = count
 }
 
-pub fn Book.set_empty_places(edit self, count: PlaceCount) {
+// With a size given and no block standing, the empty places are that size.
+pub fn Book.is_given_size_all_empty(self) -> Bool {
+  @given_size() is not none and @blocks_standing() == 0
+}
+
+// The empty places tell the shelves' size, so they set the guess, and the given size if there is
+// one. If that was all empty, rubbing out the old number has left none, and `is_retyping_size` has
+// her next key give it again.
+pub fn Book.set_empty_places(edit self, count: PlaceCount, is_retyping_size: Bool = false) {
+  spec is_given = old (@given_size() is not none or (is_retyping_size and @blocks_standing() == 0))
   claim @empty_places() == count and @blocks_over() == 0
-  claim @given_size_or_zero
-    == if old @given_size() is none { 0 } else { @blocks_standing() + count }
+  claim @given_size_or_zero == if is_given { @blocks_standing() + count } else { 0 }
   claim identical(self, Book {
     ..old self,
     guessed_size: @guessed_size,
     given_size_or_zero: @given_size_or_zero,
   })
 
-  @guessed_size = @blocks_standing() + count
-  if @given_size() is not none { @given_size_or_zero = @guessed_size }
+  standing = @blocks_standing()
+  @guessed_size = standing + count
+  if @given_size() is not none or (is_retyping_size and standing == 0) {
+    @given_size_or_zero = @guessed_size
+  }
 }
 
 pub fn Book.set_arriving(edit self, count: PlaceCount) {
