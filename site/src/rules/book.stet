@@ -154,15 +154,15 @@ pub fn Book.add_tray(edit self, id: BatchId, grams: Grams, today: Day) {
   // It ends its batch's pins just if it's the first of its flush, and never ends another's.
   claim every other in 0..@batches.size {
     if succeeds and other == id and not old @has_picked_current_flush(id) {
-      @day_of_pins(other) is none
+      @spec_pins_marked_on(other) is none
     } else {
-      @day_of_pins(other) == (old self).day_of_pins(other)
+      @spec_pins_marked_on(other) == (old self).spec_pins_marked_on(other)
     }
   }
 
   // Without this tray, as undo would leave it, the mark stands just if it did, with its old date.
   claim if succeeds {
-    day_of_mark(@batches[id].pins, old @trays, id) == (old self).day_of_pins(id)
+    Book { ..self, trays: old @trays }.spec_pins_marked_on(id) == (old self).spec_pins_marked_on(id)
   }
 
   if not @is_on_shelf(id) { fail Refusal.not_on_shelf }
@@ -186,7 +186,7 @@ pub fn Book.undo(edit self) -> Tray? {
 
   // It never ends a batch's pins, even if it takes a tray from before the mark.
   claim every id in 0..@batches.size {
-    if (old self).day_of_pins(id) is some(day) { @day_of_pins(id) == day }
+    if (old self).spec_pins_marked_on(id) is some(day) { @spec_pins_marked_on(id) == day }
   }
 
   @trays.pop()

@@ -31,7 +31,7 @@ pub spec fn would_join_finished_flush(book: Book, id: BatchId, today: Day) -> Bo
 pub fn is_flush_in_doubt(book: Book, id: BatchId, today: Day) -> Bool {
   spec is_early = would_begin_flush_early(book, id, today)
   spec is_late = would_join_finished_flush(book, id, today)
-  spec is_in_pins = book.day_of_pins(id) is some(day) and day <= today <= day + 6
+  spec is_in_pins = book.spec_pins_marked_on(id) is some(day) and day <= today <= day + 6
   spec has_trays = book.trays.any(tray => tray.batch == id and tray.flush == book.batches[id].flush)
   claim if is_early or is_late or (is_in_pins and has_trays) { result }
 

@@ -36,7 +36,7 @@ spec fn is_week_from(marked: Day?, today: Day, through: Day?) -> Bool {
 
 pub fn sparing_of(book: Book, id: BatchId, flushes: [Flush], today: Day) -> Sparing {
   claim is_week_from(book.batches[id].kept, today, result.kept_through)
-  claim is_week_from(book.day_of_pins(id), today, result.pins_through)
+  claim is_week_from(book.spec_pins_marked_on(id), today, result.pins_through)
   claim result.is_being_picked == any flush in flushes {
     not flush.is_finished and any tray in book.trays {
       tray.batch == id
@@ -46,24 +46,25 @@ pub fn sparing_of(book: Book, id: BatchId, flushes: [Flush], today: Day) -> Spar
   }
 
   Sparing {
-    kept_through: last_day_of(book.batches[id].kept, today),
-    pins_through: last_day_of_pins(book, id, today),
+    kept_through: in_force_through(book.batches[id].kept, today),
+    pins_through: in_pins_through(book, id, today),
     is_being_picked: flushes.any(
       flush => not flush.is_finished and has_recent_tray(book.trays, id, flush.number, today)
     ),
   }
 }
 
-// It's none unless the mark is in force today.
-fn last_day_of(marked: Day?, today: Day) -> Day? {
+// The last day of a mark's week, or none unless that week includes today.
+fn in_force_through(marked: Day?, today: Day) -> Day? {
   day = try marked
   if 0 <= today - day < mark_days { day + mark_days - 1 } else { none }
 }
 
-fn last_day_of_pins(book: Book, id: BatchId, today: Day) -> Day? {
+// The last day that pins spare the batch, or none if they don't today.
+fn in_pins_through(book: Book, id: BatchId, today: Day) -> Day? {
   // Old marks stay in the book, so this saves going through the trays for each of them.
-  if last_day_of(book.batches[id].pins?.day, today) is none { return none }
-  last_day_of(book.pinned_on(id), today)
+  if in_force_through(book.batches[id].pins?.day, today) is none { return none }
+  in_force_through(book.pins_marked_on(id), today)
 }
 
 // The flush's last pick won't do, since that's in the future if the clock has been set back.

@@ -29,7 +29,7 @@ pub fn Book.let_go(edit self, id: BatchId) {
 
 pub fn Book.mark_pins(edit self, id: BatchId, today: Day) {
   claim succeeds == old @is_on_shelf(id)
-  claim if fails { identical(self, old self) } else { @day_of_pins(id) == today }
+  claim if fails { identical(self, old self) } else { @spec_pins_marked_on(id) == today }
   claim if succeeds {
     @batches[id] == Batch { ..(old self).batches[id], pins: @batches[id].pins }
   }
@@ -53,8 +53,10 @@ pub fn Book.unmark_pins(edit self, id: BatchId) {
   @batches[id].pins = none
 }
 
-pub fn Book.pinned_on(self, id: BatchId) -> Day? {
-  claim result == @day_of_pins(id)
+// The day that she last pressed Pins showing, however long ago. It's none if she has unmarked them,
+// or if a tray has begun a flush since.
+pub fn Book.pins_marked_on(self, id: BatchId) -> Day? {
+  claim result == @spec_pins_marked_on(id)
 
   mark = try @batches[id].pins
   var begun = Set<Int>()
@@ -73,14 +75,10 @@ pub fn Book.pinned_on(self, id: BatchId) -> Day? {
   mark.day
 }
 
-pub spec fn Book.day_of_pins(self, id: BatchId) -> Day? {
-  day_of_mark(@batches[id].pins, @trays, id)
-}
-
-// The day that the batch was marked for pins, unless a tray has begun a flush since.
-spec fn day_of_mark(pins: PinMark?, trays: [Tray], id: BatchId) -> Day? {
-  mark = try pins
-  if begins_no_flush(trays, id, mark.position) { mark.day } else { none }
+// This is what `pins_marked_on` has to give, and is only for claims.
+pub spec fn Book.spec_pins_marked_on(self, id: BatchId) -> Day? {
+  mark = try @batches[id].pins
+  if begins_no_flush(@trays, id, mark.position) { mark.day } else { none }
 }
 
 // Each of the batch's trays from this position on has an earlier one in its flush.
