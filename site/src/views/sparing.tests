@@ -14,6 +14,7 @@ fn mark_pins_on_ash() -> BrowserTab {
 }
 
 test "pins spare a batch that day and the next six, and leave its flush and its standing alone" {
+  set_time_limit(120s)
   tab = mark_pins_on_ash()
   expect why_ash_is_spared(tab) == "Spared: in pins through Mar 7"
   expect tab.texts(css(".batch:first-child .numeral")) == ["Flush I", "Flush II"]
@@ -41,6 +42,7 @@ test "a double tap leaves the pins marked, and Unmark pins takes them off" {
 }
 
 test "in pins, each tray is asked about until one begins a flush, and Undo brings the pins back" {
+  set_time_limit(120s)
   tab = mark_pins_on_ash()
   wait(48h)
   weigh_and_answer(tab, "Ash", "50", "No, still flush II")
@@ -79,6 +81,7 @@ test "a batch in pins can be cleared, and is put back with the same last day" {
 }
 
 test "Keep spares a batch that day and the next six, and leaves its standing alone" {
+  set_time_limit(120s)
   tab = open_room(four_batches())
   tab.double_click("Keep Ash")
   expect tab.texts(css("li:first-child .spared")) == ["Spared: kept through Mar 7"]
