@@ -11,6 +11,7 @@ import ./rules/doubt { would_begin_flush_early, would_join_finished_flush }
 import ./rules/sample { sample_book }
 import ./tally
 import ./views/day_total
+import ./views/flush_question
 import ./views/keeping { BookNotices }
 import ./views/ledger { Ledger }
 import ./views/masthead { Masthead, Tailpiece }
@@ -60,13 +61,13 @@ claim before tally.overwrite(saved, changed) {
 // No other tap can borrow one of those three.
 claim never uses Book.add_tray except [tally.add_tray, tally.add_answered_tray, sample_book]
 claim never uses tally.add_tray except [weighing.Weighing]
-claim never uses tally.add_answered_tray except [weighing.FlushQuestion]
+claim never uses tally.add_answered_tray except [flush_question.FlushQuestion]
 claim never uses Book.undo_named except [day_total.undo_last_tray]
 claim never uses tally.replace_own_book except [keeping.open_copy, keeping.begin_again]
 claim never uses Storage.set except [tally.change_saved, tally.replace_own_book]
 
 // Only an answer to the question turns a batch to a flush.
-claim never uses Book.turn_to_flush except [weighing.FlushQuestion]
+claim never uses Book.turn_to_flush except [flush_question.FlushQuestion]
 
 spec fn was_answered(book: Book, id: BatchId) -> Bool {
   any Book.turn_to_flush(_, turned, flush) returned _ {

@@ -61,7 +61,7 @@ fn in_force_through(marked: Day?, today: Day) -> Day? {
 }
 
 // The last day that pins spare the batch, or none if they don't today.
-fn in_pins_through(book: Book, id: BatchId, today: Day) -> Day? {
+pub fn in_pins_through(book: Book, id: BatchId, today: Day) -> Day? {
   // Old marks stay in the book, so this saves going through the trays for each of them.
   if in_force_through(book.batches[id].pins?.day, today) is none { return none }
   in_force_through(book.pins_marked_on(id), today)

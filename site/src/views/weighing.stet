@@ -3,16 +3,15 @@ import icons { Icon }
 import widgets/dialog
 import widgets/toasts
 import ../calendar
-import ../rules/batch { FlushNumber }
 import ../rules/book { Grams, max_grams }
-import ../rules/doubt { is_flush_in_doubt }
+import ../rules/doubt { is_flush_in_doubt, question_for }
 import ../rules/entry { Entry, with_digit, without_last_digit }
-import ../rules/flush { Flush }
 import ../rules/survey { Report }
 import ../tally
 import ../words
 import ./batch_card { FlushRow }
 import ./day_total { UndoButton }
+import ./flush_question { FlushQuestion }
 import ./keypad { Key, Keypad, key_named }
 import ./label_form { LabelForm }
 import ./tending { TendMenu }
@@ -25,6 +24,13 @@ pub view Weighing(report: Report, on.close) {
   var is_too_heavy = false
   var is_asking = false
   var relabeling: Report? = none  // The batch as it was when its form was opened.
+
+  // An open question follows the book and the date, since either may change before she answers.
+  live question = if @is_asking {
+    question_for(tally.open_book, report.id, calendar.today)
+  } else {
+    none
+  }
 
   fn press(key: Key) {
     @is_too_heavy = false
@@ -119,10 +125,10 @@ pub view Weighing(report: Report, on.close) {
       on.close={@relabeling = none}
     />
   }
-  if @is_asking and report.flushes.last() is some(latest) and Grams.of(@weight) is some(grams) {
+  if @question is some(question) and Grams.of(@weight) is some(grams) {
     <FlushQuestion
+      question={question}
       report={report}
-      latest={latest}
       grams={grams}
       on.added={@weight = 0}
       on.close={@is_asking = false}
@@ -169,34 +175,4 @@ view TraysToday(report: Report) {
   <p class="everywhere">
     <span>"All batches today"</span><b>" {words.grams(tally.total_today)}"</b>
   </p>
-}
-
-// Forgetting to mark a flush would merge two scores, and marking one too soon would split one.
-view FlushQuestion(report: Report, latest: Flush, grams: Grams, on.added, on.close) {
-  live days = calendar.today - latest.last_pick
-  live last_picked = if @days > 0 { "{words.days(@days)} ago" } else { "today" }
-  live is_marked = latest.number < report.batch.flush
-  live next = if @is_marked { report.batch.flush } else { latest.number + 1 }
-
-  fn answer(flush: FlushNumber) {
-    if tally.add_answered_tray(report, grams, flush) { on.added() }
-    on.close()
-  }
-
-  <dialog.AlertDialog class="confirm" aria-label="Has a new flush begun?" on.close={on.close()}>
-    <h2>"Has a new flush begun?"</h2>
-    <p>
-      "This batch "
-      if report.sparing.pins_through is not none { "is in pins, and " }
-      "was last picked {@last_picked}."
-    </p>
-    <div class="confirm-buttons">
-      <button class.primary={@is_marked} autofocus={@is_marked} on.click={answer(latest.number)}>
-        "No, still flush {words.roman(latest.number)}"
-      </button>
-      <button class.primary={not @is_marked} autofocus={not @is_marked} on.click={answer(@next)}>
-        "Yes, flush {words.roman(@next)}"
-      </button>
-    </div>
-  </dialog.AlertDialog>
 }

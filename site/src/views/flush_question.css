@@ -1,0 +1,1 @@
+button { min-width: 44px; min-height: 44px; }
