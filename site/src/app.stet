@@ -67,10 +67,10 @@ claim never uses tally.replace_own_book except [keeping.open_copy, keeping.begin
 claim never uses Storage.set except [tally.change_saved, tally.replace_own_book]
 
 // Only an answer to the question turns a batch to a flush.
-claim never uses Book.turn_to_flush except [flush_question.FlushQuestion]
+claim never uses Book.follow_answer except [flush_question.FlushQuestion]
 
 spec fn was_answered(book: Book, id: BatchId) -> Bool {
-  any Book.turn_to_flush(_, turned, flush) returned _ {
+  any Book.follow_answer(_, turned, flush) returned _ {
     turned == id and book.batches.get(id)?.flush == flush
   }
 }

@@ -91,7 +91,7 @@ pub fn add_tray(seen: Report, grams: Grams) -> Bool {
 pub fn add_answered_tray(seen: Report, grams: Grams, flush: FlushNumber) -> Bool {
   today = calendar.look_at_clock()
   write_about(seen, book => {
-    book.turn_to_flush(seen.id, flush)
+    book.follow_answer(seen.id, flush)
     book.add_tray(seen.id, grams, today)
   })
 }

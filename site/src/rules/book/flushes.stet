@@ -42,13 +42,12 @@ pub fn Book.unmark_flush(edit self, id: BatchId) {
   claim changes_only_batch(old self, self, id)
 
   if not @is_on_shelf(id) { fail Refusal.not_on_shelf }
-  if @batches[id].flush == 1 or @has_picked_current_flush(id) { fail Refusal.flush_is_not_new }
-  @batches[id].flush -= 1
+  @go_back_to_flush(id, @batches[id].flush - 1)
 }
 
-// Has the next tray join the flush of the batch's last tray, or else a new one. Undo may have left
-// several empty flushes to go back over.
-pub fn Book.turn_to_flush(edit self, id: BatchId, number: FlushNumber) {
+// Turns the batch to the flush that she named in answer to "Has a new flush begun?". That's either
+// a new one, or one that it's on or can go back to.
+pub fn Book.follow_answer(edit self, id: BatchId, number: FlushNumber) {
   claim if fails { identical(self, old self) }
   claim if succeeds {
     @batches[id] == Batch { ..(old self).batches[id], flush: number }
@@ -57,8 +56,18 @@ pub fn Book.turn_to_flush(edit self, id: BatchId, number: FlushNumber) {
   claim changes_only_batch(old self, self, id)
 
   if not @is_on_shelf(id) { fail Refusal.not_on_shelf }
-  if number > @batches[id].flush + 1 { fail Refusal.out_of_date }
-  if number > @batches[id].flush { return @begin_flush(id) }
-  if @trays.any(tray => tray.batch == id and tray.flush > number) { fail Refusal.out_of_date }
+  if number - 1 == @batches[id].flush { return @begin_flush(id) }
+
+  // The question only offers a flush that the batch can go back to. So if that's refused, another
+  // tab has since weighed a tray to a later one, and she has to be asked afresh.
+  @go_back_to_flush(id, number) catch _ { fail Refusal.out_of_date }
+}
+
+// It only goes back over empty flushes, of which Undo may have left several.
+fn Book.go_back_to_flush(edit self, id: BatchId, number: Int) {
+  require id < @batches.size
+
+  would_strand_trays = @trays.any(tray => tray.batch == id and tray.flush > number)
+  if would_strand_trays or not (1 <= number <= @batches[id].flush) { fail Refusal.flush_is_not_new }
   @batches[id].flush = number
 }
