@@ -62,6 +62,18 @@ pub fn question_for(book: Book, id: BatchId, today: Day) -> Question? {
     is_early or is_late or (is_in_pins and has_trays)
   }
 
+  // No is the latest flush with trays, and Yes is an empty one after it: the one that she has
+  // marked, if there is one. No is suggested just if there is, and Yes otherwise.
+  spec own = book.trays.filter(tray => tray.batch == id)
+  claim (result is none) == own.is_empty()
+  claim if result is some(question) {
+    own.any(tray => tray.flush == question.no().flush)
+      and own.all(tray => tray.flush <= question.no().flush)
+      and question.yes().flush == book.batches[id].flush + (if has_trays { 1 } else { 0 })
+      and question.no().is_suggested == not has_trays
+      and question.yes().is_suggested == has_trays
+  }
+
   batch = book.batches[id]
   trays = book.trays_of(id)
   latest = try flushes_of(batch, trays, today).last()
