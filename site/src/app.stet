@@ -10,7 +10,6 @@ import ./rules/book { BatchId, Book, has_taken_delivery, keeps_harvests }
 import ./rules/doubt { would_begin_flush_early, would_join_finished_flush }
 import ./rules/sample { sample_book }
 import ./tally
-import ./views/day_total
 import ./views/flush_question
 import ./views/keeping { BookNotices }
 import ./views/ledger { Ledger }
@@ -18,6 +17,7 @@ import ./views/masthead { Masthead, Tailpiece }
 import ./views/pick { Pick }
 import ./views/room { Room }
 import ./views/tending
+import ./views/undo
 import ./views/weighing
 
 // A fruiting room seldom has a signal, so the page opens without one.
@@ -62,7 +62,7 @@ claim before tally.overwrite(saved, changed) {
 claim never uses Book.add_tray except [tally.add_tray, tally.add_answered_tray, sample_book]
 claim never uses tally.add_tray except [weighing.Weighing]
 claim never uses tally.add_answered_tray except [flush_question.FlushQuestion]
-claim never uses Book.undo_named except [day_total.undo_last_tray]
+claim never uses Book.undo_named except [undo.undo_last_tray]
 claim never uses tally.replace_own_book except [keeping.open_copy, keeping.begin_again]
 claim never uses Storage.set except [tally.change_saved, tally.replace_own_book]
 

@@ -112,7 +112,7 @@ pub fn weigh_and_answer(tab: BrowserTab, batch: Str, digits: Str, answer: Str) {
   tap_through(tab, ["Add tray", answer, "Close"])
 }
 
-// Undo does nothing for up to half a second after some taps, and a test's taps take no time.
+// Outlasts both of Undo's pauses, which views/undo.stet explains. A test's taps take no time.
 pub fn wait_for_undo() { wait(1s) }
 
 // A sheet or a question slides in, so it has to stop before it's measured or tapped twice.

@@ -4,8 +4,9 @@ import ../tally
 import ./advice { Advice }
 import ./batch_card { BatchCard }
 import ./caps { stand_in_average }
-import ./day_total { DayTotal, UndoButton }
+import ./day_total { DayTotal }
 import ./label_form { ShelveButton }
+import ./undo { UndoButton }
 import ./weighing { Weighing }
 
 pub view Pick() {

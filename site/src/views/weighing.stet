@@ -10,11 +10,11 @@ import ../rules/survey { Report }
 import ../tally
 import ../words
 import ./batch_card { FlushRow }
-import ./day_total { UndoButton }
 import ./flush_question { FlushQuestion }
 import ./keypad { Key, Keypad, key_named }
 import ./label_form { LabelForm }
 import ./tending { TendMenu }
+import ./undo { SheetUndoButton }
 
 pub view Weighing(report: Report, on.close) {
   // The sheet holds the Tend menu and other buttons too, and none of those may add a tray.
@@ -63,15 +63,6 @@ pub view Weighing(report: Report, on.close) {
     await until false
   }
 
-  // An Undo is uncovered when the sheet opens or closes, and when its question does.
-  task guard_undo {
-    restart on @is_asking
-
-    day_total.hold_undo()
-    on_exit(() => day_total.hold_undo())
-    await until false
-  }
-
   <dialog.Sheet
     side={:bottom}
     class="slip"
@@ -113,7 +104,7 @@ pub view Weighing(report: Report, on.close) {
         </div>
       </div>
       // The display lies between Undo and the keys, so a stray thumb can't remove a tray.
-      <UndoButton/>
+      <SheetUndoButton is_asking={@is_asking}/>
       <Keypad entry={@weight} on.press={press(value)}/>
     </div>
   </dialog.Sheet>
