@@ -32,24 +32,25 @@ const config = site.Config {
   },
 }
 
-// Her book is never replaced unless she has said yes.
+// The claims below hold for every tap, and are grouped by subject.
+
+// Saving and copies
+
+// There are just two ways to save. `change_saved` goes through `overwrite`, so a claim about that
+// call covers every change to her book, short of replacing it.
+claim never uses Storage.set except [tally.change_saved, tally.replace_own_book]
+
+// Her book is only replaced by opening a copy or beginning again, and after she has said yes.
+claim never uses tally.replace_own_book except [keeping.open_copy, keeping.begin_again]
 claim before tally.replace_own_book(_) { dialog.confirm returned true }
-
-// No batch is struck out unless she has said yes, and nothing else takes one from her book.
-claim before Book.strike_out(_, _) { dialog.confirm returned true }
-claim never uses Book.strike_out except [tending.TendMenu]
-
-claim before tally.overwrite(saved, changed) {
-  (was, now) = (saved.own.batches.size, changed.own.batches.size)
-  now >= was or (Book.strike_out returned _ and now == was - 1)
-}
 
 // Every copy is of her own book, as it's saved at that moment.
 claim before write_backup(book) { tally.newest_own_book returned book }
 
-// Only weighing, undo and replacing the book change her trays. Whatever else a tap does to her
-// book, what's saved has the trays that it had, but for one that was weighed or undone. Striking
-// out a batch only renumbers them, to follow their own batches.
+// Trays and Undo
+
+// A save keeps her trays as they were, but for one that was weighed or undone. Striking out a batch
+// only renumbers them, to follow their own batches.
 claim before tally.overwrite(saved, changed) {
   (was, now) = (saved.own.trays, changed.own.trays)
   now == was
@@ -58,15 +59,27 @@ claim before tally.overwrite(saved, changed) {
     or (Book.strike_out returned _ and keeps_harvests(saved.own, changed.own))
 }
 
-// No other tap can borrow one of those three.
+// Only the weighing sheet, its question and the sample add a tray.
 claim never uses Book.add_tray except [tally.add_tray, tally.add_answered_tray, sample_book]
 claim never uses tally.add_tray except [weighing.Weighing]
 claim never uses tally.add_answered_tray except [flush_question.FlushQuestion]
-claim never uses Book.undo_named except [undo.undo_last_tray]
-claim never uses tally.replace_own_book except [keeping.open_copy, keeping.begin_again]
-claim never uses Storage.set except [tally.change_saved, tally.replace_own_book]
 
-// Only an answer to the question turns a batch to a flush.
+// Only Undo removes a tray, and never without naming it.
+claim never uses Book.undo_named except [undo.undo_last_tray]
+claim never uses Book.undo except [Book.undo_named]
+
+// The question about a new flush
+
+// Unless she has been asked, no tray begins a flush within three days of its batch's last, or is
+// the day's first in a finished flush. That's judged by the book that it's written in, which may be
+// newer than the one on the screen. The sample is let off, since she weighs none of its trays.
+claim before Book.add_tray(book, id, _, day) {
+  if would_begin_flush_early(book, id, day) or would_join_finished_flush(book, id, day) {
+    was_answered(book, id) or is_inventing_the_sample()
+  }
+}
+
+// Only the question can give an answer.
 claim never uses Book.follow_answer except [flush_question.FlushQuestion]
 
 spec fn was_answered(book: Book, id: BatchId) -> Bool {
@@ -75,48 +88,20 @@ spec fn was_answered(book: Book, id: BatchId) -> Bool {
   }
 }
 
-// Unless she has been asked, no tray begins a flush within three days of its batch's last, or is
-// the day's first in a finished flush. That's judged by the book that it's written in, which may be
-// newer than the one on the screen.
-claim before Book.add_tray(book, id, _, day) {
-  if would_begin_flush_early(book, id, day) or would_join_finished_flush(book, id, day) {
-    was_answered(book, id) or Book.new returned _
-  }
-}
+// `sample_book` enters its invented harvests through the book's own methods. It's told by the new
+// book that it starts from, so any other tap that made a new book would be let off too.
+spec fn is_inventing_the_sample() -> Bool { Book.new returned _ }
 
-// The shelves' size only changes when she types in Make Room, or replaces the book.
+// Striking out and putting back
+
+// A batch only leaves her book by being struck out from the Tend menu, after she has said yes.
 claim before tally.overwrite(saved, changed) {
-  changed.own.given_size() == saved.own.given_size()
-    or Book.set_given_size returned _
-    or Book.set_empty_places returned _
+  (was, now) = (saved.own.batches.size, changed.own.batches.size)
+  now >= was or (Book.strike_out returned _ and now == was - 1)
 }
 
-// So does Blocks arriving, unless she writes in a batch that isn't older than the book.
-claim before tally.overwrite(saved, changed) {
-  changed.own.arriving == saved.own.arriving
-    or Book.set_arriving returned _
-    or has_taken_delivery(saved.own.batches, changed.own.batches)
-}
-
-claim never uses Book.set_arriving except [Room, sample_book]
-claim never uses Book.set_given_size except [Room]
-claim never uses Book.set_empty_places except [Room, sample_book]
-
-// No tray is removed without being named.
-claim never uses Book.undo except [Book.undo_named]
-
-// The day that the page shows may be yesterday's, so a date has to come from a look at the clock
-// during the same tap. Only the sample is let off, since it's written into a book that's just been
-// made.
-spec fn is_from_the_clock(day: Day) -> Bool {
-  calendar.look_at_clock returned day or Book.new returned _
-}
-
-claim before Book.add_tray(_, _, _, day) { is_from_the_clock(day) }
-claim before Book.throw_out_block(_, _, day) { is_from_the_clock(day) }
-claim before Book.clear_batch(_, _, day) { is_from_the_clock(day) }
-claim before Book.keep(_, _, day) { is_from_the_clock(day) }
-claim before Book.mark_pins(_, _, day) { is_from_the_clock(day) }
+claim never uses Book.strike_out except [tending.TendMenu]
+claim before Book.strike_out(_, _) { dialog.confirm returned true }
 
 // A block that was thrown out before today is never put back unless she has said yes.
 claim before Book.put_block_back(book, id) {
@@ -124,6 +109,42 @@ claim before Book.put_block_back(book, id) {
     dialog.confirm returned true or any calendar.look_at_clock() returned today { day >= today }
   }
 }
+
+// The counts in Make Room
+
+// A save only changes the shelves' given size when she types that, or the empty places.
+claim before tally.overwrite(saved, changed) {
+  changed.own.given_size() == saved.own.given_size()
+    or Book.set_given_size returned _
+    or Book.set_empty_places returned _
+}
+
+// A save only changes Blocks arriving when she types that, or writes in a batch that isn't older
+// than the book.
+claim before tally.overwrite(saved, changed) {
+  changed.own.arriving == saved.own.arriving
+    or Book.set_arriving returned _
+    or has_taken_delivery(saved.own.batches, changed.own.batches)
+}
+
+// Only Make Room sets a count, apart from the two that the sample begins with.
+claim never uses Book.set_given_size except [Room]
+claim never uses Book.set_empty_places except [Room, sample_book]
+claim never uses Book.set_arriving except [Room, sample_book]
+
+// Dates
+
+// The day that the page shows may be yesterday's, so a date has to come from a look at the clock
+// during the same tap. The sample is let off, since its harvests are dated over eight past weeks.
+spec fn is_from_the_clock(day: Day) -> Bool {
+  calendar.look_at_clock returned day or is_inventing_the_sample()
+}
+
+claim before Book.add_tray(_, _, _, day) { is_from_the_clock(day) }
+claim before Book.throw_out_block(_, _, day) { is_from_the_clock(day) }
+claim before Book.clear_batch(_, _, day) { is_from_the_clock(day) }
+claim before Book.keep(_, _, day) { is_from_the_clock(day) }
+claim before Book.mark_pins(_, _, day) { is_from_the_clock(day) }
 
 table Leaf | title: Str {
   pick     | "The Pick"
