@@ -1,4 +1,5 @@
-// Chooses which batches should give up their places to new blocks.
+// Chooses which batches should give up their places to new blocks. The claims spell out 70% on
+// purpose, so that they check `slowing_below`.
 import ./book { BatchId }
 import ./flush { Score }
 import ./outlook { percent_of_fresh, slowing_below }
@@ -106,18 +107,18 @@ pub fn plan_for(ranked: [Candidate], places_needed: Int) -> Plan {
   claim result.still_short == max(0, places_needed - result.to_clear.sum(it => it.blocks))
 
   // It never gives up a batch that's earning, or goes on once there's room.
-  claim every candidate in ranked[..count] { candidate.percent < slowing_below }
+  claim every candidate in ranked[..count] { candidate.percent < 70 }
   claim count == 0
     or ranked[..count - 1].filter(it => it.spared is none).sum(it => it.blocks) < places_needed
 
   // It falls short only if the next batch is earning, or there isn't one.
-  claim result.still_short == 0 or count == ranked.size or ranked[count].percent >= slowing_below
+  claim result.still_short == 0 or count == ranked.size or ranked[count].percent >= 70
 
   // Otherwise it stops at the last batch that it marks.
   claim result.still_short > 0 or count == 0 or ranked[count - 1].spared is none
 
   // If she's short, her next choice is the first batch that's earning and isn't spared.
-  spec choices = ranked.filter(it => it.percent >= slowing_below and it.spared is none)
+  spec choices = ranked.filter(it => it.percent >= 70 and it.spared is none)
   claim result.next_choice == if result.still_short > 0 { choices.first() } else { none }
 
   var reached = 0, freed = 0
@@ -154,7 +155,7 @@ pub proof fn advice_does_no_harm(
 
   // She's never told to clear a batch that's gone already, too new to judge, earning or spared.
   claim every going in plan.to_clear {
-    going.percent < slowing_below
+    going.percent < 70
       and going.spared is none
       and any report in survey.reports { stands_for(going, report, survey.fresh) }
   }
@@ -177,7 +178,7 @@ pub proof fn advice_does_no_harm(
         and report.batch.cleared is none
         and report.sparing.reason() is none
         and report.percent(survey.fresh) is some(percent)
-        and percent < slowing_below {
+        and percent < 70 {
       plan.clears(report.id)
     }
   }
@@ -193,7 +194,7 @@ pub proof fn advice_does_no_harm(
 
   // If she's short, each slowing or tired batch that's spared is named.
   claim every candidate in ranked {
-    if plan.still_short > 0 and candidate.spared is not none and candidate.percent < slowing_below {
+    if plan.still_short > 0 and candidate.spared is not none and candidate.percent < 70 {
       plan.passed_over.has(candidate)
     }
   }

@@ -1,4 +1,5 @@
 // A tray in the wrong flush can condemn a good batch, so she's asked when its flush is in doubt.
+// The claims spell out their days on purpose, so that they check `rest_days` and `mark_days`.
 import ./batch { Day, FlushNumber }
 import ./book { BatchId, Book, Tray }
 import ./flush { flushes_of }

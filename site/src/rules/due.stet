@@ -2,7 +2,8 @@
 import ./batch { Day }
 import ./flush { Flush }
 
-// A flush that's this near may already be showing pins.
+// A flush that's this near may already be showing pins. The claim spells out the number on
+// purpose, so that it checks this constant.
 pub const pins_show_days = 3
 
 // It's below 0 if the flush is late, and none if there's no whole wait to go by.

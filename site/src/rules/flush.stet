@@ -3,6 +3,7 @@ import ./batch { Batch, Day, block_days_add_up }
 import ./book { BatchId, Tray }
 
 // A flush that has gone this many days without a tray is finished, even if no other has begun.
+// Claims here and in doubt.stet spell out the number on purpose, so that they check this constant.
 pub const rest_days = 4
 
 // Grams per block per day, to the tenth that the page shows.
@@ -136,9 +137,9 @@ pub fn flush_of(
   // is recent or was soon followed by another.
   claim if result is some(flush) {
     is_unbroken = every tray in trays {
-      tray.flush != number or today < tray.day + rest_days or any next in trays {
-        next.flush == number and tray.day < next.day < tray.day + rest_days
-      }
+      tray.flush != number
+        or today < tray.day + 4
+        or any next in trays { next.flush == number and tray.day < next.day < tray.day + 4 }
     }
 
     flush.is_finished != (number >= batch.flush and batch.cleared is none and is_unbroken)

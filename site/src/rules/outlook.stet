@@ -4,7 +4,8 @@ import ./batch { Batch, Day }
 import ./book { Tray }
 import ./flush { Flush, Score, flushes_of, is_quotient, score_of }
 
-// A new batch has this long to finish a flush before it's judged without one.
+// A new batch has this long to finish a flush before it's judged without one. Claims spell out this
+// number and the next on purpose, so that they check the constants.
 pub const grace_days = 28
 
 // Even then, a flush that's under way has this long from its first tray.
@@ -31,8 +32,7 @@ spec fn is_last_guide(flushes: [Flush], at: Int) -> Bool {
 pub fn outlook_of(batch: Batch, flushes: [Flush], today: Day) -> Outlook? {
   spec has_guide = flushes.any(flush => is_guide(flush))
   spec is_cropping = flushes.any(flush => not flush.is_finished and today < flush.first_pick + 7)
-  claim (result is none)
-    == (not has_guide and (is_cropping or today <= batch.label.shelved + grace_days))
+  claim (result is none) == (not has_guide and (is_cropping or today <= batch.label.shelved + 28))
   claim if not has_guide and not is_cropping { result == slow_start(batch, flushes, today) }
 
   // A flush that's being picked takes over from the last finished one just when it's better.
@@ -122,7 +122,7 @@ pub proof fn waiting_never_helps(last: Flush, today: Day, later: Day) {
 }
 
 fn slow_start(batch: Batch, flushes: [Flush], today: Day) -> Outlook? {
-  claim (result is none) == (today <= batch.label.shelved + grace_days)
+  claim (result is none) == (today <= batch.label.shelved + 28)
 
   // All that it has given is spread over all the room that it has taken.
   claim if result is some(outlook) {
@@ -151,7 +151,7 @@ pub fn percent_of_fresh(score: Score, fresh: Score?) -> Int? {
   (200 * score.units + whole).floor_div(2 * whole)
 }
 
-// These are percentages of the fresh average.
+// These are percentages of the fresh average. Claims spell them out on purpose, to check them.
 pub const slowing_below = 70
 pub const tired_below = 40
 
@@ -164,8 +164,8 @@ pub table Verdict | title: Str {
 
 pub fn verdict_for(percent: Int?) -> Verdict {
   claim (result == :unjudged) == (percent is none)
-  claim (result == :tired) == (percent is some(low) and low < tired_below)
-  claim (result == :earning) == (percent is some(high) and high >= slowing_below)
+  claim (result == :tired) == (percent is some(low) and low < 40)
+  claim (result == :earning) == (percent is some(high) and high >= 70)
 
   share = percent else return :unjudged
   if share < tired_below { :tired } else if share < slowing_below { :slowing } else { :earning }

@@ -3,7 +3,8 @@ import ./batch { Day }
 import ./book { BatchId, Book, Tray }
 import ./flush { Flush }
 
-// A mark lasts this many days, counting the one that it's made on.
+// A mark lasts this many days, counting the one that it's made on. Claims spell out the six days
+// after that on purpose, so that they check this constant.
 pub const mark_days = 7
 
 pub type Reason = kept(through: Day) | in_pins(through: Day) | being_picked
