@@ -1,8 +1,37 @@
 import test_tabs { css, open_tab, wait }
-import ./fixtures { days_ago, open_with, store_book, three_batches, wait_for_dialog }
+import ./fixtures {
+  advice, counts, day_total, days_ago, headline, open_with, store_book, tap_through, three_batches,
+  wait_for_dialog,
+}
 import ./rules/batch { Label }
 
 with test_tabs
+
+test "README.md's example of a morning's pick runs as it's shown" {
+  tab = open_tab("/")
+  expect day_total(tab) == "3,842 g picked today in 6 trays"
+  expect tab.texts(css("#legend b")) == ["45.3"]
+
+  tab.click("Weigh Top Shelf")
+  expect tab.texts(css("dialog .score")) == ["33.8"]
+  tap_through(tab, ["8", "5", "0", "Add tray"])
+  expect tab.texts(css("dialog .score, dialog .working"))
+    == ["39.7", "5,714 g in 12 days, 10 of them idle"]
+  tap_through(tab, ["Close", "Weigh Long Rack", "1", "5", "0", "Add tray", "Close"])
+  expect tab.texts(css(".batch:nth-child(2) .score"))[3] == "6.4"
+  expect day_total(tab) == "4,842 g picked today in 8 trays"
+
+  expect counts(tab) == ["11", "2", ""]
+  expect advice(tab)
+    == "Clear Window Side. That makes room for the 11 blocks arriving. "
+      + "Passed over: Cellar Door is in pins and Long Rack is being picked."
+  tab.click("Picked clean: Long Rack")
+  expect tab.texts(css(".heading"))[0] == "Long Rack 12 blocks 6.4"
+  expect headline(tab) == "Clear Long Rack."
+  tap_through(tab, ["Clear Long Rack", "Clear it"])
+  expect counts(tab) == ["11", "14", ""]
+  expect advice(tab) == "There is room for the 11 blocks arriving."
+}
 
 test "every leaf fits a narrow phone, and the keys are large and in sight" {
   tab = open_tab("/")
