@@ -7,7 +7,7 @@ import ./rules/batch { FlushNumber, Label }
 import ./rules/book { BatchId, Book, Grams, PlaceCount, Refusal, Tray }
 import ./rules/bookmark { Bookmark }
 import ./rules/clearing { plan_for, weakest_first }
-import ./rules/doubt { is_flush_in_doubt }
+import ./rules/doubt { question_for }
 import ./rules/sample { sample_book }
 import ./rules/survey { Report, survey_of }
 import ./words
@@ -83,7 +83,7 @@ fn write_about(seen: Report, change: pure fn(edit Book) fails Refusal) -> ignora
 pub fn add_tray(seen: Report, grams: Grams) -> Bool {
   today = calendar.look_at_clock()
   write_about(seen, book => {
-    if is_flush_in_doubt(book, seen.id, today) { fail Refusal.out_of_date }
+    if question_for(book, seen.id, today)?.is_needed == true { fail Refusal.out_of_date }
     book.add_tray(seen.id, grams, today)
   })
 }

@@ -109,7 +109,3 @@ pub fn question_for(book: Book, id: BatchId, today: Day) -> Question? {
 fn was_picked_on(day: Day, trays: [Tray], flush: Int) -> Bool {
   trays.any(tray => tray.flush == flush and tray.day == day)
 }
-
-pub fn is_flush_in_doubt(book: Book, id: BatchId, today: Day) -> Bool {
-  question_for(book, id, today)?.is_needed == true
-}

@@ -4,7 +4,7 @@ import widgets/dialog
 import widgets/toasts
 import ../calendar
 import ../rules/book { Grams, max_grams }
-import ../rules/doubt { is_flush_in_doubt, question_for }
+import ../rules/doubt { question_for }
 import ../rules/entry { Entry, with_digit, without_last_digit }
 import ../rules/survey { Report }
 import ../tally
@@ -50,7 +50,7 @@ pub view Weighing(report: Report, on.close) {
 
     // The rest or the pins may have ended overnight, since this report was drawn.
     today = calendar.look_at_clock()
-    @is_asking = is_flush_in_doubt(tally.open_book, report.id, today)
+    @is_asking = question_for(tally.open_book, report.id, today)?.is_needed == true
     if not @is_asking and tally.add_tray(report, grams) { @weight = 0 }
   }
 
